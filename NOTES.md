@@ -1,0 +1,14 @@
+# Notes
+
+## Open questions
+- Is a point that misses an edge only by rounding outside? The midpoint of a slanted edge seldom lies exactly on it in floats. We take a point within 1e-14 times the cage's largest coordinate of an edge to be on that edge, from either side.
+- What should moving the cage do to a point that's unbound? We leave it where it was, so that the caller's indexes still hold. It gets no blended value.
+
+## Rules that must always hold
+1. If I don't move the cage, my drawing doesn't move.
+2. A point's untrimmed weights are its mean value coordinates. They add up to 1, and mixing the corners by them gives the point, up to rounding.
+3. A point on a corner has exactly one weight, and one on an edge has at most two.
+4. Every point outside the cage is reported and left alone, and every other point is bound.
+5. Trimming leaves no point with more weights than I asked for, and none with no weights.
+6. I'm told of every triangle that flipped over, and of no other.
+7. A cage that isn't a simple polygon, or input that doesn't fit the binding, is refused with the reason.
