@@ -1,0 +1,70 @@
+// Points in the plane, and which way three of them turn.
+
+import vectors { Vec2 }
+
+pub type Point = Vec2<F64>
+
+// The names suit a y axis that points up.
+pub type Turn = left | right | straight
+
+// Returns the way that the path from a through b to c turns. The answer is exact for any finite
+// coordinates, however thin the triangle is.
+pub fn turn(a: Point, b: Point, c: Point) -> Turn {
+  first = (b.x - a.x) * (c.y - a.y)
+  second = (b.y - a.y) * (c.x - a.x)
+
+  // Rounding and underflow can't have changed the difference by more than this. After an overflow,
+  // both comparisons are false.
+  error = 2.0 * F64.epsilon() * (first.abs() + second.abs()) + F64.smallest_normal()
+  if first - second > error { return :left }
+  if second - first > error { return :right }
+  exact_turn(a, b, c)
+}
+
+// The number digits * 2^exponent.
+data Term { digits: i128, exponent: Int }
+
+fn product(x: F64, y: F64) -> Term {
+  (x_digits, x_exponent) = split(x)
+  (y_digits, y_exponent) = split(y)
+  Term { digits: i128(x_digits) * y_digits, exponent: x_exponent + y_exponent }
+}
+
+// Returns the digits, of at most 53 bits, and the exponent of a float.
+fn split(x: F64) -> (Int, Int) {
+  (fraction, exponent) = x.frexp()
+  digits = fraction.ldexp(53).to_int(-(1 << 53), 1 << 53) else panic("a coordinate isn't finite")
+  (digits, exponent - 53)
+}
+
+// The six products of a determinant add up to less than 2 to this power, if none is shifted left.
+const sum_bits = 109
+
+// Adds up the determinant in integers, from the highest exponent down. math.ExactSum would round a
+// tiny determinant to 0, and lose its sign.
+fn exact_turn(a: Point, b: Point, c: Point) -> Turn {
+  var terms = [
+    product(a.x, b.y),
+    product(b.x, c.y),
+    product(c.x, a.y),
+    product(-a.y, b.x),
+    product(-b.y, c.x),
+    product(-c.y, a.x),
+  ]
+  terms.sort_by(term => -term.exponent)
+
+  var sum = terms[0].digits
+  for i in 1..terms.size {
+    if sum != 0 {
+      shift = terms[i - 1].exponent - terms[i].exponent
+
+      // The terms that are left are too small to change the sign.
+      if shift >= sum_bits or sum.abs() >= i128(1) << (sum_bits - shift) { break }
+      sum *= i128(1) << shift
+    }
+
+    sum += terms[i].digits
+  }
+
+  if sum > 0 { :left } else if sum < 0 { :right } else { :straight }
+}
