@@ -12,3 +12,6 @@
 5. Trimming leaves no point with more weights than I asked for, and none with no weights.
 6. I'm told of every triangle that flipped over, and of no other.
 7. A cage that isn't a simple polygon, or input that doesn't fit the binding, is refused with the reason.
+
+## Other rules
+- A cage that comes within that same rounding distance of touching itself is refused, as one that touches is.

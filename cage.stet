@@ -4,5 +4,8 @@
 pub module
 
 import ./plane
+import ./polygon
 
 pub type Point = plane.Point
+pub type Cage = polygon.Cage
+pub type CageError = polygon.CageError

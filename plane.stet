@@ -7,6 +7,12 @@ pub type Point = Vec2<F64>
 // The names suit a y axis that points up.
 pub type Turn = left | right | straight
 
+pub table Turn.is_opposite(self, other: Turn) -> Bool {
+  :left  | :right => true
+  :right | :left  => true
+  _      | _      => false
+}
+
 // Returns the way that the path from a through b to c turns. The answer is exact for any finite
 // coordinates, however thin the triangle is.
 pub fn turn(a: Point, b: Point, c: Point) -> Turn {

@@ -1,0 +1,111 @@
+// The cage at rest: a simple polygon, and where a point lies in it.
+
+import ./plane { Point, turn }
+
+// Edge i runs from corner i to the next, and the last edge runs back to corner 0.
+pub type CageError =
+  | too_few_corners(Int)
+  | corner_not_finite(Int)
+  | repeated_corner(Int, Int)
+  | edges_meet(Int, Int)
+
+CageError is Shown {
+  fn text(self) -> Text {
+    match self {
+      :too_few_corners(count) => "a cage needs at least 3 corners, and this one has {count}"
+      :corner_not_finite(i) => "corner {i} of the cage isn't finite"
+      :repeated_corner(i, j) => "corners {i} and {j} of the cage are in the same place"
+      :edges_meet(i, j) => "edges {i} and {j} of the cage cross or touch"
+    }
+  }
+}
+
+// Two things touch if they're no further apart than this times the cage's largest coordinate. It's
+// several times the rounding error in making a point on an edge and measuring its distance.
+const relative_tolerance = 1e-14
+
+// A simple polygon, which may be concave and may wind either way.
+pub type Cage {
+  pub readonly corners: List<Point>,
+
+  // The edges are scaled by 2^exponent, which brings every coordinate below 1 and changes no
+  // weight. So a product of two lengths can't overflow or underflow, whatever the caller's units.
+  exponent: Int,
+  edges: List<Edge>,
+  tolerance: F64,
+} where edges.size == corners.size
+
+data Edge { from: Point, to: Point, length: F64 }
+
+// Makes a cage from its corners, in order. Don't repeat the first corner at the end.
+//
+// A polygon that misses itself only by rounding is refused too, since the weights beside such a gap
+// would be noise.
+pub fn Cage.new(corners: [Point]) -> Cage fails CageError {
+  if corners.size < 3 { fail :too_few_corners(corners.size) }
+  if corners.find_where(corner => not corner.is_finite()) is some(i) { fail :corner_not_finite(i) }
+
+  var largest = 0.0
+  for corner in corners { largest = max(largest, corner.max_abs_component()) }
+  exponent = -largest.frexp().1
+  tolerance = relative_tolerance * largest.ldexp(exponent)
+  edges = List.filled_by(corners.size, i => {
+    from = scaled(corners[i], exponent)
+    to = scaled(corners[(i + 1) % corners.size], exponent)
+    Edge { from, to, length: (to - from).length() }
+  })
+
+  check_simple(edges, tolerance)
+  Cage { corners, exponent, edges, tolerance }
+}
+
+fn scaled(point: Point, exponent: Int) -> Point { point.map(x => x.ldexp(exponent)) }
+
+fn check_simple(edges: [Edge], tolerance: F64) fails CageError {
+  // This comes first, because a distance can't be measured from an edge that has no length.
+  for j, later in edges {
+    for i, earlier in edges[..j] {
+      if (later.from - earlier.from).length() <= tolerance { fail :repeated_corner(i, j) }
+    }
+  }
+
+  for j, later in edges {
+    for i, earlier in edges[..j] {
+      // Neighbors share a corner, which doesn't count as touching.
+      is_next = j == i + 1
+      is_previous = i == 0 and j == edges.size - 1
+      if (not is_next and earlier.touched_by(later.from, tolerance))
+          or (not is_previous and later.touched_by(earlier.from, tolerance))
+          or (not is_next and not is_previous and earlier.crosses(later)) {
+        fail :edges_meet(i, j)
+      }
+    }
+  }
+}
+
+// The point of an edge that's nearest to some other, as a fraction of the way along the edge.
+data Contact { along: F64, distance: F64 }
+
+// Returns none if the point is further from the edge than the tolerance.
+fn Edge.contact(self, point: Point, tolerance: F64) -> Contact? {
+  direction = @to - @from
+  offset = point - @from
+
+  // Most points are far from the edge's line, which takes no division or root to see.
+  if direction.cross(offset).abs() > tolerance * @length { return none }
+
+  along = (direction.dot(offset) / direction.length_squared()).clamp(0.0, 1.0)
+  distance = (offset - direction * along).length()
+  if distance <= tolerance { Contact { along, distance } } else { none }
+}
+
+fn Edge.touched_by(self, point: Point, tolerance: F64) -> Bool {
+  @contact(point, tolerance) is not none
+}
+
+// Whether each edge has its ends strictly on opposite sides of the other.
+fn Edge.crosses(self, other: Edge) -> Bool { @separates_ends(other) and other.separates_ends(self) }
+
+fn Edge.separates_ends(self, other: Edge) -> Bool {
+  turn(@from, @to, other.from).is_opposite(turn(@from, @to, other.to))
+}

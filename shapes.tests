@@ -1,0 +1,39 @@
+// Polygons for the tests, and a model of their geometry in whole numbers, where nothing is rounded.
+
+import random
+import vectors { vec2 }
+import ./plane { Point }
+
+pub fn points(pairs: [(F64, F64)]) -> List<Point> { pairs.map(((x, y)) => vec2(x, y)) }
+
+pub fn square() -> List<Point> { points([(0.0, 0.0), (4.0, 0.0), (4.0, 4.0), (0.0, 4.0)]) }
+
+// The grid is small so that corners often line up, repeat or land on an edge.
+pub type Coordinate = Int where 0 <= it <= 8
+pub data Cell { x: Coordinate, y: Coordinate }
+
+pub fn Cell.point(self) -> Point { vec2(F64(@x), F64(@y)) }
+
+pub fn random_cells(edit rng: random.Rng, count: Size) -> List<Cell> {
+  List.filled_by(count, _ => Cell { x: rng.below(9), y: rng.below(9) })
+}
+
+fn area(a: Cell, b: Cell, c: Cell) -> Int { (b.x - a.x) * (c.y - a.y) - (b.y - a.y) * (c.x - a.x) }
+
+pub fn is_between(a: Cell, b: Cell, cell: Cell) -> Bool {
+  area(a, b, cell) == 0 and (a.x - cell.x) * (b.x - cell.x) + (a.y - cell.y) * (b.y - cell.y) <= 0
+}
+
+pub fn is_simple(cells: [Cell]) -> Bool {
+  n = cells.size
+  for i in 0..n {
+    (a, b) = (cells[i], cells[(i + 1) % n])
+    for j in 0..n {
+      (c, d) = (cells[j], cells[(j + 1) % n])
+      if j != i and j != (i + 1) % n and is_between(a, b, c) { return false }
+      if area(a, b, c) * area(a, b, d) < 0 and area(c, d, a) * area(c, d, b) < 0 { return false }
+    }
+  }
+
+  n >= 3
+}
