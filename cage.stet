@@ -9,3 +9,4 @@ import ./polygon
 pub type Point = plane.Point
 pub type Cage = polygon.Cage
 pub type CageError = polygon.CageError
+pub type Location = polygon.Location

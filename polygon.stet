@@ -109,3 +109,51 @@ fn Edge.crosses(self, other: Edge) -> Bool { @separates_ends(other) and other.se
 fn Edge.separates_ends(self, other: Edge) -> Bool {
   turn(@from, @to, other.from).is_opposite(turn(@from, @to, other.to))
 }
+
+// The number beside an edge is the fraction of the way along it, which is neither 0 nor 1.
+pub type Location = outside | on_corner(Size) | on_edge(Size, F64) | inside
+
+// Says where a point lies. One that misses an edge only by rounding is on it, and one that isn't
+// finite is outside.
+pub fn Cage.locate(self, point: Point) -> Location {
+  if @corners.find(point) is some(corner) { return :on_corner(corner) }
+
+  // The scaled cage is within 1 of the origin, and a point far beyond that could overflow.
+  at = scaled(point, @exponent)
+  if not (at.x.abs() < 2.0 and at.y.abs() < 2.0) { return :outside }
+
+  (edge, along) = @nearest_contact(at) else return if @encloses(at) { :inside } else { :outside }
+  if along == 0.0 { return :on_corner(edge) }
+  if along == 1.0 { return :on_corner(@corner_after(edge)) }
+  :on_edge(edge, along)
+}
+
+fn Cage.corner_after(self, corner: Size) -> Size {
+  if corner + 1 == @corners.size { 0 } else { corner + 1 }
+}
+
+// Returns the nearest edge that a scaled point touches, and how far along it the point is.
+fn Cage.nearest_contact(self, at: Point) -> (Size, F64)? {
+  var nearest: (Size, F64)? = none, least = F64.infinity()
+  for i, edge in @edges {
+    if edge.contact(at, @tolerance) is some(contact) and contact.distance < least {
+      nearest = (i, contact.along)
+      least = contact.distance
+    }
+  }
+
+  nearest
+}
+
+// Whether a ray to the right from a scaled point crosses an odd number of edges.
+fn Cage.encloses(self, at: Point) -> Bool {
+  var is_odd = false
+  for edge in @edges {
+    rises = edge.to.y > at.y
+    if rises != (edge.from.y > at.y) and rises == (turn(edge.from, edge.to, at) is :left) {
+      is_odd = not is_odd
+    }
+  }
+
+  is_odd
+}

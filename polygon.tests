@@ -1,6 +1,8 @@
 import random
 import vectors { vec2 }
-import ./shapes { is_simple, points, random_cells, square }
+import ./shapes {
+  all_cells, is_between, is_simple, points, random_cells, random_polygon, square, winds_around,
+}
 
 test "a cage keeps its corners as they were given" {
   expect Cage.new(square()).corners == square()
@@ -55,4 +57,60 @@ test "a refusal says what's wrong" {
   expect "{CageError.corner_not_finite(4)}" == "corner 4 of the cage isn't finite"
   expect "{CageError.repeated_corner(0, 4)}" == "corners 0 and 4 of the cage are in the same place"
   expect "{CageError.edges_meet(0, 2)}" == "edges 0 and 2 of the cage cross or touch"
+}
+
+test "a point is on a corner, on an edge, inside or outside" {
+  cage = Cage.new(square())
+  expect cage.locate(vec2(4.0, 4.0)) == :on_corner(2)
+  expect cage.locate(vec2(0.0, 3.0)) == :on_edge(3, 0.25)
+  expect cage.locate(vec2(1.0, 1.0)) == :inside
+  expect cage.locate(vec2(each(-1.0, 5.0, F64.max_value(), F64.nan()), each(0.0, 2.0, 4.0)))
+    == :outside
+}
+
+test "only rounding is forgiven beside an edge or a corner" {
+  cage = Cage.new(square())
+  expect cage.locate(vec2(1.0, each(1e-14, -1e-14))) == :on_edge(0, 0.25)
+  expect cage.locate(vec2(1.0, 1e-13)) == :inside
+  expect cage.locate(vec2(1.0, -1e-13)) == :outside
+  expect cage.locate(vec2(-1e-15, -1e-15)) == :on_corner(0)
+  expect cage.locate(vec2(-1e-15, 4.0 + 1e-15)) == :on_corner(3)
+}
+
+test "a point that touches two edges is on the nearer" {
+  cage = Cage.new(square())
+  expect cage.locate(vec2(2e-14, 1e-14)) is :on_edge(0, _)
+  expect cage.locate(vec2(1e-14, 2e-14)) is :on_edge(3, _)
+}
+
+test "every grid point is located as the model says, in any units" (seed: u32) {
+  cells = random_polygon(seed)
+  for unit in [1.0, 0.1, 1e-300, 1e300] {
+    cage = Cage.new(cells.map(cell => cell.point() * unit))
+    for cell in all_cells() {
+      location = cage.locate(cell.point() * unit)
+      edges = List.filled_by(cells.size, i => (cells[i], cells[(i + 1) % cells.size]))
+      if cells.find(cell) is some(corner) {
+        expect location == :on_corner(corner)
+      } else if edges.find_where(((a, b)) => is_between(a, b, cell)) is some(edge) {
+        expect location is :on_edge(found, _) and found == edge
+      } else {
+        expect location == if winds_around(cells, cell) { :inside } else { :outside }
+      }
+    }
+  }
+}
+
+test "a point that's computed along an edge is on it, however it was rounded" (
+  seed: u32,
+  shift: i32,
+) {
+  corners = random_polygon(seed).map(cell => cell.point() / 7.0 + vec2(F64(shift), 0.3))
+  cage = Cage.new(corners)
+  for edge, from in corners {
+    for step in 1..10 {
+      point = from + (corners[(edge + 1) % corners.size] - from) * (F64(step) / 10.0)
+      expect cage.locate(point) is :on_edge(found, _) and found == edge
+    }
+  }
 }

@@ -37,3 +37,29 @@ pub fn is_simple(cells: [Cell]) -> Bool {
 
   n >= 3
 }
+
+// Returns a simple polygon of three to twelve corners. Most are concave.
+pub fn random_polygon(seed: u32) -> List<Cell> {
+  var rng = random.new(seed), cells = List<Cell>()
+  while not is_simple(cells) { cells = random_cells(edit rng, 3) }
+  for cell in random_cells(edit rng, rng.below(10)) {
+    at = rng.below(cells.size)
+    cells.insert(at, cell)
+    if not is_simple(cells) { _ = cells.remove(at) }
+  }
+
+  cells
+}
+
+pub fn all_cells() -> List<Cell> { List.filled_by(81, i => Cell { x: i % 9, y: i / 9 }) }
+
+// Whether the outline winds around a cell that isn't on it. It adds up angles, and casts no ray.
+pub fn winds_around(cells: [Cell], cell: Cell) -> Bool {
+  var angle = 0.0
+  for i in 0..cells.size {
+    (a, b) = (cells[i].point() - cell.point(), cells[(i + 1) % cells.size].point() - cell.point())
+    angle += a.cross(b).atan2(a.dot(b))
+  }
+
+  angle.abs() > 3.0
+}
