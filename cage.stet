@@ -5,8 +5,10 @@ pub module
 
 import ./plane
 import ./polygon
+import ./weights
 
 pub type Point = plane.Point
 pub type Cage = polygon.Cage
 pub type CageError = polygon.CageError
 pub type Location = polygon.Location
+pub type Weight = weights.Weight

@@ -1,6 +1,7 @@
-// The cage at rest: a simple polygon, and where a point lies in it.
+// The cage at rest: a simple polygon, where a point lies in it, and that point's weights.
 
 import ./plane { Point, turn }
+import ./weights { Weight }
 
 // Edge i runs from corner i to the next, and the last edge runs back to corner 0.
 pub type CageError =
@@ -33,7 +34,7 @@ pub type Cage {
   exponent: Int,
   edges: List<Edge>,
   tolerance: F64,
-} where edges.size == corners.size
+} where corners.size >= 3, edges.size == corners.size
 
 data Edge { from: Point, to: Point, length: F64 }
 
@@ -156,4 +157,58 @@ fn Cage.encloses(self, at: Point) -> Bool {
   }
 
   is_odd
+}
+
+// Returns a point's mean value coordinates, which add up to 1, in order of corner. A corner that
+// isn't listed has no weight, so the list is empty for a point that's outside. Where the cage is
+// concave, some weights are negative.
+pub fn Cage.weights_at(self, point: Point) -> List<Weight> {
+  match @locate(point) {
+    :outside => []
+    :on_corner(corner) => [Weight { corner, value: 1.0 }]
+    :on_edge(edge, along) => {
+      from = Weight { corner: edge, value: 1.0 - along }
+      to = Weight { corner: @corner_after(edge), value: along }
+      if from.corner < to.corner { [from, to] } else { [to, from] }
+    }
+    :inside => mean_value_weights(@edges, scaled(point, @exponent))
+  }
+}
+
+// The line from a point to a corner.
+data Spoke { offset: Point, length: F64 }
+
+fn spoke(point: Point, corner: Point) -> Spoke {
+  offset = corner - point
+  Spoke { offset, length: offset.length() }
+}
+
+// Returns the tangent of half the signed angle from a to b. The two forms are equal, and each is
+// used where it doesn't cancel. The point is on no edge, so the angle is never a half turn.
+fn half_angle_tangent(a: Spoke, b: Spoke) -> F64 {
+  (cross, dot) = (a.offset.cross(b.offset), a.offset.dot(b.offset))
+  lengths = a.length * b.length
+  if dot >= 0.0 { cross / (lengths + dot) } else { (lengths - dot) / cross }
+}
+
+// Each of a corner's two edges spans an angle, as seen from the point. The corner's weight is the
+// sum of the tangents of half those angles, over its distance (Hormann and Floater, 2006).
+fn mean_value_weights(edges: [Edge], point: Point) -> List<Weight> {
+  require edges.size > 0
+
+  var current = spoke(point, edges[0].from)
+  var before = half_angle_tangent(spoke(point, edges[edges.size - 1].from), current)
+  var found = List<Weight>(), total = 0.0
+  found.reserve(edges.size)
+  for corner, edge in edges {
+    next = spoke(point, edge.to)
+    after = half_angle_tangent(current, next)
+    value = (before + after) / current.length
+    found.push(Weight { corner, value })
+    total += value
+    (current, before) = (next, after)
+  }
+
+  for edit weight in found { weight.value /= total }
+  found
 }

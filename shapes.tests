@@ -63,3 +63,17 @@ pub fn winds_around(cells: [Cell], cell: Cell) -> Bool {
 
   angle.abs() > 3.0
 }
+
+// A square with a slit of the given width cut halfway down from its top.
+pub fn slit(width: F64) -> List<Point> {
+  points([
+    (0.0, 0.0),
+    (4.0, 0.0),
+    (4.0, 4.0),
+    (2.0 + width, 4.0),
+    (2.0 + width, 2.0),
+    (2.0, 2.0),
+    (2.0, 4.0),
+    (0.0, 4.0),
+  ])
+}

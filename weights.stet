@@ -1,0 +1,3 @@
+// The shares that a cage's corners have in a point.
+
+pub data Weight { corner: Size, value: F64 }
