@@ -3,7 +3,8 @@
 
 pub module
 
-import ./plane
+import parallel
+import ./plane { first_not_finite }
 import ./polygon
 import ./weights
 
@@ -12,3 +13,78 @@ pub type Cage = polygon.Cage
 pub type CageError = polygon.CageError
 pub type Location = polygon.Location
 pub type Weight = weights.Weight
+
+// What's wrong with the input to a binding. A number on its own is an index in that input.
+pub type BindingError =
+  | point_not_finite(Int)
+  | wrong_corner_count(Mismatch)
+  | moved_corner_not_finite(Int)
+  | point_overflows(Int)
+
+pub data Mismatch { expected: Int, given: Int }
+
+BindingError is Shown {
+  fn text(self) -> Text {
+    match self {
+      :point_not_finite(i) => "point {i} isn't finite"
+      :wrong_corner_count(count) => "the cage has {count.expected} corners, not {count.given}"
+      :moved_corner_not_finite(i) => "moved corner {i} isn't finite"
+      :point_overflows(i) => "moving point {i} overflows a float"
+    }
+  }
+}
+
+// Points that are tied to a cage's corners. Every list here is in the order they were given.
+pub type Binding {
+  pub readonly corners: List<Point>,
+  pub readonly points: List<Point>,
+
+  // Each point's weights, in order of corner. A point that's outside has none.
+  pub readonly weights: List<List<Weight>>,
+
+  // The indexes of the points that are outside the cage, and so weren't bound.
+  pub readonly outside: List<Int>,
+} where weights.size == points.size
+
+// Binds points to a cage at rest.
+pub fn Binding.new(cage: Cage, points: [Point]) -> Binding fails BindingError {
+  if first_not_finite(points) is some(i) { fail :point_not_finite(i) }
+
+  rows = parallel.map(points, point => cage.weights_at(point))
+  var outside = List<Int>()
+  for i, row in rows {
+    if row.is_empty() { outside.push(i) }
+  }
+
+  Binding { corners: cage.corners, points, weights: rows, outside }
+}
+
+// Returns where the points go when the cage's corners are moved to new places, which needn't make a
+// simple polygon. An unbound point stays where it was.
+pub fn Binding.deform(self, moved_corners: [Point]) -> List<Point> fails BindingError {
+  @check_corner_count(moved_corners.size)
+  if first_not_finite(moved_corners) is some(i) { fail :moved_corner_not_finite(i) }
+
+  // Mixing the corners' shifts comes to the same as mixing their new places, but adds no rounding
+  // where nothing has moved.
+  shifts = List.filled_by(@corners.size, i => moved_corners[i] - @corners[i])
+  moved = parallel.filled_by(@points.size, i => {
+    (point, row) = (@points[i], @weights[i][..])
+
+    // Adding a shift would leave a point on a corner a rounding error away from that corner.
+    if row is [only] and point == @corners[only.corner] { return moved_corners[only.corner] }
+
+    var shift = Point.zero()
+    for weight in row { shift += shifts[weight.corner] * weight.value }
+    point + shift
+  })
+
+  if first_not_finite(moved) is some(i) { fail :point_overflows(i) }
+  moved
+}
+
+fn Binding.check_corner_count(self, given: Size) fails BindingError {
+  if given != @corners.size {
+    fail :wrong_corner_count(Mismatch { expected: @corners.size, given })
+  }
+}

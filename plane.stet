@@ -4,6 +4,10 @@ import vectors { Vec2 }
 
 pub type Point = Vec2<F64>
 
+pub fn first_not_finite(points: [Point]) -> Size? {
+  points.find_where(point => not point.is_finite())
+}
+
 // The names suit a y axis that points up.
 pub type Turn = left | right | straight
 

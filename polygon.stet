@@ -1,6 +1,6 @@
 // The cage at rest: a simple polygon, where a point lies in it, and that point's weights.
 
-import ./plane { Point, turn }
+import ./plane { Point, first_not_finite, turn }
 import ./weights { Weight }
 
 // Edge i runs from corner i to the next, and the last edge runs back to corner 0.
@@ -44,7 +44,7 @@ data Edge { from: Point, to: Point, length: F64 }
 // would be noise.
 pub fn Cage.new(corners: [Point]) -> Cage fails CageError {
   if corners.size < 3 { fail :too_few_corners(corners.size) }
-  if corners.find_where(corner => not corner.is_finite()) is some(i) { fail :corner_not_finite(i) }
+  if first_not_finite(corners) is some(i) { fail :corner_not_finite(i) }
 
   var largest = 0.0
   for corner in corners { largest = max(largest, corner.max_abs_component()) }

@@ -1,0 +1,84 @@
+import vectors { vec2 }
+import ./shapes { all_cells, points, random_polygon, square }
+
+// One point inside the square, one outside, one on an edge and one on a corner.
+fn sample() -> Binding {
+  Binding(Cage(square()), points([(2.0, 2.0), (9.0, 9.0), (4.0, 1.0), (4.0, 4.0)]))
+}
+
+// A grid of points over a random cage, in units that floats can't hold exactly.
+fn random_binding(seed: u32) -> Binding {
+  cage = Cage(random_polygon(seed).map(cell => cell.point() * 0.3))
+  Binding(cage, all_cells().map(cell => cell.point() * 0.3))
+}
+
+test "points outside are reported and get no weights" {
+  binding = sample()
+  expect binding.outside == [1]
+  expect binding.weights.map(row => row.size) == [4, 0, 2, 1]
+}
+
+test "dragging a corner pulls each point by its share, and leaves an unbound one" {
+  moved = sample().deform(points([(0.0, 0.0), (4.0, 0.0), (8.0, 12.0), (0.0, 4.0)]))
+  expect moved == points([(3.0, 4.0), (9.0, 9.0), (5.0, 3.0), (8.0, 12.0)])
+}
+
+test "a drawing may be empty" {
+  binding = Binding(Cage(square()), [])
+  expect binding.outside == [] and binding.deform(square()) == []
+}
+
+test "an unmoved cage gives back the very same points" (seed: u32) {
+  binding = random_binding(seed)
+  expect binding.deform(binding.corners) == binding.points
+}
+
+fn shear_and_shift(point: Point) -> Point {
+  vec2(0.6 * point.x - 1.7 * point.y + 5.0, 0.9 * point.x + 0.2 * point.y - 3.0)
+}
+
+test "turning, stretching or shifting the whole cage does the same to its contents" (seed: u32) {
+  binding = random_binding(seed)
+  for i, moved in binding.deform(binding.corners.map(shear_and_shift)) {
+    if binding.outside.has(i) {
+      expect moved == binding.points[i]
+    } else {
+      expect (moved - shear_and_shift(binding.points[i])).length() < 1e-12
+    }
+  }
+}
+
+test "a point on a corner lands exactly on the moved corner" (seed: u32) {
+  corners = random_binding(seed).corners
+  moved = corners.map(shear_and_shift)
+  expect Binding(Cage(corners), corners).deform(moved) == moved
+}
+
+test "numbers that aren't finite are refused" {
+  bad = vec2(1.0, each(F64.nan(), F64.infinity()))
+  expect Binding(Cage(square()), [vec2(1.0, 1.0), bad]) fails :point_not_finite(1)
+  expect sample().deform(square()[..3] + [bad]) fails :moved_corner_not_finite(3)
+}
+
+test "every corner has to be given a place" {
+  expect sample().deform(square()[..3]) fails :wrong_corner_count(Mismatch {
+    expected: 4,
+    given: 3,
+  })
+
+  expect sample().deform(square() + square()) fails :wrong_corner_count(_)
+}
+
+test "a move that overflows is refused" {
+  corners = square().map(corner => corner * 4e307)
+  binding = Binding(Cage(corners), [vec2(1e308, 1e308)])
+  expect binding.deform(corners.map(corner => -corner)) fails :point_overflows(0)
+}
+
+test "a refusal says what's wrong" {
+  count = Mismatch { expected: 4, given: 3 }
+  expect "{BindingError.point_not_finite(1)}" == "point 1 isn't finite"
+  expect "{BindingError.wrong_corner_count(count)}" == "the cage has 4 corners, not 3"
+  expect "{BindingError.moved_corner_not_finite(3)}" == "moved corner 3 isn't finite"
+  expect "{BindingError.point_overflows(0)}" == "moving point 0 overflows a float"
+}
