@@ -3,6 +3,7 @@
 ## Open questions
 - Is a point that misses an edge only by rounding outside? The midpoint of a slanted edge seldom lies exactly on it in floats. We take a point within 1e-14 times the cage's largest coordinate of an edge to be on that edge, from either side.
 - What should moving the cage do to a point that's unbound? We leave it where it was, so that the caller's indexes still hold. It gets no blended value.
+- Which weights should trimming keep? We keep the largest positive ones, and lower each by the largest that was dropped before rescaling them. Rescaling alone tore a bent drawing apart.
 
 ## Rules that must always hold
 1. If I don't move the cage, my drawing doesn't move.
@@ -15,3 +16,4 @@
 
 ## Other rules
 - A cage that comes within that same rounding distance of touching itself is refused, as one that touches is.
+- If a point's largest weights all tie, trimming shares it equally among the lowest-numbered of those corners.

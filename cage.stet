@@ -6,13 +6,14 @@ pub module
 import parallel
 import ./plane { first_not_finite }
 import ./polygon
-import ./weights
+import ./weights { trim }
 
 pub type Point = plane.Point
 pub type Cage = polygon.Cage
 pub type CageError = polygon.CageError
 pub type Location = polygon.Location
 pub type Weight = weights.Weight
+pub type WeightLimit = weights.WeightLimit
 
 // What's wrong with the input to a binding. A number on its own is an index in that input.
 pub type BindingError =
@@ -46,11 +47,16 @@ pub type Binding {
   pub readonly outside: List<Int>,
 } where weights.size == points.size
 
-// Binds points to a cage at rest.
-pub fn Binding.new(cage: Cage, points: [Point]) -> Binding fails BindingError {
+// Binds points to a cage at rest. A point that has more than max_weights weights keeps only its
+// largest, which saves time and memory but bends the points less evenly.
+pub fn Binding.new(
+  cage: Cage,
+  points: [Point],
+  max_weights: WeightLimit = Int.max_value(),
+) -> Binding fails BindingError {
   if first_not_finite(points) is some(i) { fail :point_not_finite(i) }
 
-  rows = parallel.map(points, point => cage.weights_at(point))
+  rows = parallel.map(points, point => trim(cage.weights_at(point), max_weights))
   var outside = List<Int>()
   for i, row in rows {
     if row.is_empty() { outside.push(i) }
@@ -65,8 +71,8 @@ pub fn Binding.deform(self, moved_corners: [Point]) -> List<Point> fails Binding
   @check_corner_count(moved_corners.size)
   if first_not_finite(moved_corners) is some(i) { fail :moved_corner_not_finite(i) }
 
-  // Mixing the corners' shifts comes to the same as mixing their new places, but adds no rounding
-  // where nothing has moved.
+  // With untrimmed weights, mixing the corners' shifts comes to the same as mixing their new
+  // places. With trimmed ones, mixing the places would distort the drawing even at rest.
   shifts = List.filled_by(@corners.size, i => moved_corners[i] - @corners[i])
   moved = parallel.filled_by(@points.size, i => {
     (point, row) = (@points[i], @weights[i][..])

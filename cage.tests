@@ -7,9 +7,9 @@ fn sample() -> Binding {
 }
 
 // A grid of points over a random cage, in units that floats can't hold exactly.
-fn random_binding(seed: u32) -> Binding {
+fn random_binding(seed: u32, max_weights: WeightLimit = Int.max_value()) -> Binding {
   cage = Cage(random_polygon(seed).map(cell => cell.point() * 0.3))
-  Binding(cage, all_cells().map(cell => cell.point() * 0.3))
+  Binding(cage, all_cells().map(cell => cell.point() * 0.3), max_weights)
 }
 
 test "points outside are reported and get no weights" {
@@ -52,6 +52,29 @@ test "a point on a corner lands exactly on the moved corner" (seed: u32) {
   corners = random_binding(seed).corners
   moved = corners.map(shear_and_shift)
   expect Binding(Cage(corners), corners).deform(moved) == moved
+}
+
+test "trimming limits each point's weights, and unbinds none" (seed: u32) {
+  whole = random_binding(seed)
+  for limit in 1..6 {
+    binding = random_binding(seed, limit)
+    expect binding.outside == whole.outside
+    for i, row in binding.weights {
+      expect row.size <= limit
+      if whole.weights[i].size <= limit { expect row == whole.weights[i] }
+    }
+  }
+}
+
+test "a trimmed drawing stays put at rest, and follows a cage that's shifted" (seed: u32) {
+  shift = vec2(7.0, -2.0)
+  for limit in 1..6 {
+    binding = random_binding(seed, limit)
+    expect binding.deform(binding.corners) == binding.points
+    for i, moved in binding.deform(binding.corners.map(corner => corner + shift)) {
+      expect binding.outside.has(i) or (moved - binding.points[i] - shift).length() < 1e-12
+    }
+  }
 }
 
 test "numbers that aren't finite are refused" {

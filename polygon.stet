@@ -1,7 +1,7 @@
 // The cage at rest: a simple polygon, where a point lies in it, and that point's weights.
 
 import ./plane { Point, first_not_finite, turn }
-import ./weights { Weight }
+import ./weights { Weight, normalize }
 
 // Edge i runs from corner i to the next, and the last edge runs back to corner 0.
 pub type CageError =
@@ -198,17 +198,15 @@ fn mean_value_weights(edges: [Edge], point: Point) -> List<Weight> {
 
   var current = spoke(point, edges[0].from)
   var before = half_angle_tangent(spoke(point, edges[edges.size - 1].from), current)
-  var found = List<Weight>(), total = 0.0
+  var found = List<Weight>()
   found.reserve(edges.size)
   for corner, edge in edges {
     next = spoke(point, edge.to)
     after = half_angle_tangent(current, next)
-    value = (before + after) / current.length
-    found.push(Weight { corner, value })
-    total += value
+    found.push(Weight { corner, value: (before + after) / current.length })
     (current, before) = (next, after)
   }
 
-  for edit weight in found { weight.value /= total }
+  normalize(edit found)
   found
 }

@@ -1,3 +1,52 @@
-// The shares that a cage's corners have in a point.
+// The shares that a cage's corners have in a point, and how to make do with fewer of them.
 
 pub data Weight { corner: Size, value: F64 }
+
+// The most weights that a point may have.
+pub type WeightLimit = Int where it >= 1
+
+// Cuts weights that add up to 1 down to the largest few, which are positive and still add up to 1.
+// A list that's within the limit is left as it is. The result is in order of corner.
+pub fn trim(take weights: List<Weight>, limit: WeightLimit) -> List<Weight> {
+  if weights.size <= limit { return weights }
+
+  var kept = largest(weights, limit + 1)
+  cutoff = max(kept[limit].value, 0.0)
+  kept.truncate(limit)
+
+  // Lowering each weight by the largest that was dropped makes it fade to 0 before another takes
+  // its place. Without that, a drawing tears along each line where the choice changes.
+  if kept[0].value > cutoff {
+    kept.retain(weight => weight.value > cutoff)
+    for edit weight in kept { weight.value -= cutoff }
+  }
+
+  normalize(edit kept)
+  kept.sort_by(weight => weight.corner)
+  kept
+}
+
+// Returns the largest weights, largest first. A tie goes to the one that's listed first.
+fn largest(weights: [Weight], count: Size) -> List<Weight> {
+  require 1 <= count <= weights.size
+
+  var best = List<Weight>()
+  best.reserve(count)
+  for weight in weights {
+    if best.size == count {
+      if weight.value <= best[count - 1].value { continue }
+      best.truncate(count - 1)
+    }
+
+    best.insert(best.partition_point(other => other.value >= weight.value), weight)
+  }
+
+  best
+}
+
+// Scales weights so that they add up to 1.
+pub fn normalize(edit weights: [Weight]) {
+  var total = 0.0
+  for weight in weights { total += weight.value }
+  for edit weight in weights { weight.value /= total }
+}

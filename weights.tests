@@ -1,0 +1,54 @@
+import math
+
+fn numbered(values: [F64]) -> List<Weight> {
+  List.filled_by(values.size, corner => Weight { corner, value: values[corner] })
+}
+
+fn trimmed(values: [F64], limit: WeightLimit) -> List<(Int, F64)> {
+  trim(numbered(values), limit).map(weight => (Int(weight.corner), weight.value))
+}
+
+test "the largest weights are kept, less the largest that's dropped" {
+  expect trimmed([0.125, 0.25, 0.125, 0.5], 2) == [(1, 0.25), (3, 0.75)]
+  expect trimmed([0.125, 0.25, 0.125, 0.5], 3) == [(1, 0.25), (3, 0.75)]
+  expect trimmed([0.125, 0.25, 0.125, 0.5], 1) == [(3, 1.0)]
+}
+
+test "weights that are within the limit are left alone" {
+  expect trimmed([1.5, -0.5], each(2, 3, Int.max_value())) == [(0, 1.5), (1, -0.5)]
+  expect trimmed([], 1) == []
+}
+
+test "negative weights are dropped, however large they are" {
+  expect trimmed([3.0, -2.5, 1.0, -0.5], 3) == [(0, 0.75), (2, 0.25)]
+}
+
+test "if the largest all tie, the first of them share equally" {
+  expect trimmed([0.25, 0.25, 0.25, 0.25], 2) == [(0, 0.5), (1, 0.5)]
+}
+
+test "nothing jumps when two weights change places" {
+  before = trimmed([0.5, 0.25 + 1e-9, 0.25 - 1e-9], 2)
+  after = trimmed([0.5, 0.25 - 1e-9, 0.25 + 1e-9], 2)
+  expect before[0].1.is_near(1.0, 1e-7) and after[0].1.is_near(1.0, 1e-7)
+}
+
+type Few = Int where 1 <= it <= 6
+
+test "trimmed weights are a positive mix of the largest" (sixteenths: List<i8>, limit: Few) {
+  var values = sixteenths.map(n => F64(n) / 16.0)
+  values.push(1.0 - math.sum(values))
+  if values.size <= limit { return }
+
+  kept = trim(numbered(values), limit)
+  expect 1 <= kept.size <= limit
+  expect math.sum_of(kept, weight => weight.value).is_near(1.0, 1e-15)
+  for i, weight in kept {
+    expect weight.value > 0.0 and (i == 0 or kept[i - 1].corner < weight.corner)
+    for corner, value in values {
+      if value > values[weight.corner] {
+        expect kept.any(other => other.corner == corner and other.value > weight.value)
+      }
+    }
+  }
+}
