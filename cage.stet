@@ -4,6 +4,7 @@
 pub module
 
 import parallel
+import ./blending { mix }
 import ./plane { first_not_finite }
 import ./polygon
 import ./weights { trim }
@@ -14,6 +15,7 @@ pub type CageError = polygon.CageError
 pub type Location = polygon.Location
 pub type Weight = weights.Weight
 pub type WeightLimit = weights.WeightLimit
+pub trait Blendable = blending.Blendable
 
 // What's wrong with the input to a binding. A number on its own is an index in that input.
 pub type BindingError =
@@ -80,13 +82,19 @@ pub fn Binding.deform(self, moved_corners: [Point]) -> List<Point> fails Binding
     // Adding a shift would leave a point on a corner a rounding error away from that corner.
     if row is [only] and point == @corners[only.corner] { return moved_corners[only.corner] }
 
-    var shift = Point.zero()
-    for weight in row { shift += shifts[weight.corner] * weight.value }
+    shift = mix(row, shifts) else return point
     point + shift
   })
 
   if first_not_finite(moved) is some(i) { fail :point_overflows(i) }
   moved
+}
+
+// Takes a value for each corner, and returns each point's mix of them, or none for an unbound
+// point.
+pub fn Binding.blend<T: Blendable>(self, corner_values: [T]) -> List<T?> fails BindingError {
+  @check_corner_count(corner_values.size)
+  parallel.map(@weights, row => mix(row, corner_values))
 }
 
 fn Binding.check_corner_count(self, given: Size) fails BindingError {

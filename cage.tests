@@ -1,4 +1,4 @@
-import vectors { vec2 }
+import vectors { vec2, vec3, vec4 }
 import ./shapes { all_cells, points, random_polygon, square }
 
 // One point inside the square, one outside, one on an edge and one on a corner.
@@ -77,13 +77,30 @@ test "a trimmed drawing stays put at rest, and follows a cage that's shifted" (s
   }
 }
 
+test "numbers and vectors are blended, and an unbound point gets nothing" {
+  heights = [0.0, 4.0, 8.0, 0.0]
+  expect sample().blend(heights) == [3.0, none, 5.0, 8.0]
+  expect sample().blend(heights.map(h => F32(h)))[2] == F32(5.0)
+  expect sample().blend(heights.map(h => vec3(h, 1.0, -h)))[2] == vec3(5.0, 1.0, -5.0)
+  expect sample().blend(heights.map(h => vec4(h, 1.0, -h, 0.0)))[2] == vec4(5.0, 1.0, -5.0, 0.0)
+}
+
+test "blending the corners themselves gives back the points" (seed: u32) {
+  binding = random_binding(seed)
+  for i, blended in binding.blend(binding.corners) {
+    expect (blended is none) == binding.outside.has(i)
+    if blended is some(point) { expect (point - binding.points[i]).length() < 1e-13 }
+  }
+}
+
 test "numbers that aren't finite are refused" {
   bad = vec2(1.0, each(F64.nan(), F64.infinity()))
   expect Binding(Cage(square()), [vec2(1.0, 1.0), bad]) fails :point_not_finite(1)
   expect sample().deform(square()[..3] + [bad]) fails :moved_corner_not_finite(3)
 }
 
-test "every corner has to be given a place" {
+test "every corner has to be given a place or a value" {
+  expect sample().blend([1.0]) fails :wrong_corner_count(Mismatch { expected: 4, given: 1 })
   expect sample().deform(square()[..3]) fails :wrong_corner_count(Mismatch {
     expected: 4,
     given: 3,

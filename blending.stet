@@ -1,0 +1,46 @@
+// The values that can be blended across a cage.
+
+import vectors { Vec2, Vec3, Vec4 }
+import ./weights { Weight }
+
+// A value that can be scaled and added, such as a number, a vector or a color.
+pub trait Blendable: Plain {
+  scaled_by(self, factor: F64) -> Self uses nothing
+  plus(self, other: Self) -> Self uses nothing
+}
+
+pub F64 is Blendable {
+  fn scaled_by(self, factor: F64) -> F64 { self * factor }
+  fn plus(self, other: F64) -> F64 { self + other }
+}
+
+pub F32 is Blendable {
+  fn scaled_by(self, factor: F64) -> F32 { self * F32(factor) }
+  fn plus(self, other: F32) -> F32 { self + other }
+}
+
+pub Vec2<T: Float + Blendable> is Blendable {
+  fn scaled_by(self, factor: F64) -> Self { @map(part => part.scaled_by(factor)) }
+  fn plus(self, other: Self) -> Self { self + other }
+}
+
+pub Vec3<T: Float + Blendable> is Blendable {
+  fn scaled_by(self, factor: F64) -> Self { @map(part => part.scaled_by(factor)) }
+  fn plus(self, other: Self) -> Self { self + other }
+}
+
+pub Vec4<T: Float + Blendable> is Blendable {
+  fn scaled_by(self, factor: F64) -> Self { @map(part => part.scaled_by(factor)) }
+  fn plus(self, other: Self) -> Self { self + other }
+}
+
+// Returns the weighted sum of the corners' values, or none if there are no weights.
+pub fn mix<T: Blendable>(weights: [Weight], values: [T]) -> T? {
+  first = try weights.first()
+  var sum = values[first.corner].scaled_by(first.value)
+  for weight in weights[1..] {
+    sum = sum.plus(values[weight.corner].scaled_by(weight.value))
+  }
+
+  sum
+}
