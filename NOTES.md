@@ -17,3 +17,4 @@
 ## Other rules
 - A cage that comes within that same rounding distance of touching itself is refused, as one that touches is.
 - If a point's largest weights all tie, trimming shares it equally among the lowest-numbered of those corners.
+- A triangle with an unbound point is judged as it's drawn, with that point unmoved.

@@ -5,7 +5,7 @@ pub module
 
 import parallel
 import ./blending { mix }
-import ./plane { first_not_finite }
+import ./plane { first_not_finite, turn }
 import ./polygon
 import ./weights { trim }
 
@@ -17,12 +17,17 @@ pub type Weight = weights.Weight
 pub type WeightLimit = weights.WeightLimit
 pub trait Blendable = blending.Blendable
 
+// The indexes of three of a binding's points, which may wind either way.
+pub type Triangle = [Int; 3]
+
 // What's wrong with the input to a binding. A number on its own is an index in that input.
 pub type BindingError =
   | point_not_finite(Int)
   | wrong_corner_count(Mismatch)
   | moved_corner_not_finite(Int)
   | point_overflows(Int)
+  | wrong_point_count(Mismatch)
+  | triangle_out_of_range(Int)
 
 pub data Mismatch { expected: Int, given: Int }
 
@@ -33,6 +38,8 @@ BindingError is Shown {
       :wrong_corner_count(count) => "the cage has {count.expected} corners, not {count.given}"
       :moved_corner_not_finite(i) => "moved corner {i} isn't finite"
       :point_overflows(i) => "moving point {i} overflows a float"
+      :wrong_point_count(count) => "the binding has {count.expected} points, not {count.given}"
+      :triangle_out_of_range(i) => "triangle {i} names a point that doesn't exist"
     }
   }
 }
@@ -95,6 +102,29 @@ pub fn Binding.deform(self, moved_corners: [Point]) -> List<Point> fails Binding
 pub fn Binding.blend<T: Blendable>(self, corner_values: [T]) -> List<T?> fails BindingError {
   @check_corner_count(corner_values.size)
   parallel.map(@weights, row => mix(row, corner_values))
+}
+
+// Takes the points that deform returned, and returns the indexes of the triangles that now wind the
+// other way, in order. One that has no area, at rest or now, hasn't flipped.
+pub fn Binding.flipped(self, triangles: [Triangle], moved: [Point]) -> List<Int>
+    fails BindingError {
+  if moved.size != @points.size {
+    fail :wrong_point_count(Mismatch { expected: @points.size, given: moved.size })
+  }
+
+  if first_not_finite(moved) is some(i) { fail :point_not_finite(i) }
+
+  var found = List<Int>()
+  for i, triangle in triangles {
+    if not triangle.all(index => 0 <= index < moved.size) { fail :triangle_out_of_range(i) }
+    if winding(triangle, @points).is_opposite(winding(triangle, moved)) { found.push(i) }
+  }
+
+  found
+}
+
+fn winding(triangle: Triangle, points: [Point]) -> plane.Turn {
+  turn(points[triangle[0]], points[triangle[1]], points[triangle[2]])
 }
 
 fn Binding.check_corner_count(self, given: Size) fails BindingError {

@@ -1,5 +1,7 @@
+import arrays
+import random
 import vectors { vec2, vec3, vec4 }
-import ./shapes { all_cells, points, random_polygon, square }
+import ./shapes { all_cells, area, points, random_cells, random_polygon, square }
 
 // One point inside the square, one outside, one on an edge and one on a corner.
 fn sample() -> Binding {
@@ -93,10 +95,62 @@ test "blending the corners themselves gives back the points" (seed: u32) {
   }
 }
 
+// Four triangles around the square's center, which is point 4. The last winds the other way.
+const fan: List<Triangle> = [[0, 1, 4], [1, 2, 4], [2, 3, 4], [0, 3, 4]]
+
+fn fan_flips(moved_corners: [Point]) -> List<Int> {
+  binding = Binding(Cage(square()), square() + [vec2(2.0, 2.0)])
+  binding.flipped(fan, binding.deform(moved_corners))
+}
+
+test "dragging a corner through the drawing flips the triangles that it passes" {
+  expect fan_flips(points([(0.0, 0.0), (4.0, 0.0), (3.0, 3.0), (0.0, 4.0)])) == []
+  expect fan_flips(points([(0.0, 0.0), (4.0, 0.0), (1.0, 1.0), (0.0, 4.0)])) == [1, 2]
+}
+
+test "a mirror flips every triangle, and a half turn or a flattening flips none" {
+  expect fan_flips(square().map(corner => vec2(-corner.x, corner.y))) == [0, 1, 2, 3]
+  expect fan_flips(square().map(corner => -corner)) == []
+  expect fan_flips(square().map(corner => vec2(corner.x, 0.0))) == []
+}
+
+type Pick = Int where 0 <= it < 8
+
+test "flips are those of a model in whole numbers" (seed: u32, picks: List<[Pick; 3]>) {
+  var rng = random.new(seed)
+  (before, after) = (random_cells(edit rng, 8), random_cells(edit rng, 8))
+  triangles = picks.map(pick => arrays.map(pick, index => Int(index)))
+  var expected = List<Int>()
+  for i, [a, b, c] in triangles {
+    if area(before[a], before[b], before[c]) * area(after[a], after[b], after[c]) < 0 {
+      expected.push(i)
+    }
+  }
+
+  binding = Binding(Cage(square()), before.map(cell => cell.point()))
+  expect binding.flipped(triangles, after.map(cell => cell.point())) == expected
+}
+
+test "an unmoved cage flips nothing, not even a sliver" (seed: u32) {
+  slivers: List<Triangle> = List.filled_by(61, i => [i, i + 10, i + 20])
+  for limit in [2, Int.max_value()] {
+    binding = random_binding(seed, limit)
+    expect binding.flipped(slivers, binding.deform(binding.corners)) == []
+  }
+}
+
+test "triangles and moved points have to fit the binding" {
+  binding = sample()
+  triangles: List<Triangle> = [[0, 1, 2], [0, each(-1, 4), 2]]
+  expect binding.flipped(triangles, binding.points) fails :triangle_out_of_range(1)
+  expect binding.flipped([], []) fails :wrong_point_count(Mismatch { expected: 4, given: 0 })
+}
+
 test "numbers that aren't finite are refused" {
   bad = vec2(1.0, each(F64.nan(), F64.infinity()))
   expect Binding(Cage(square()), [vec2(1.0, 1.0), bad]) fails :point_not_finite(1)
   expect sample().deform(square()[..3] + [bad]) fails :moved_corner_not_finite(3)
+  expect sample().flipped([], square()[..3] + [bad]) fails :point_not_finite(3)
 }
 
 test "every corner has to be given a place or a value" {
@@ -121,4 +175,6 @@ test "a refusal says what's wrong" {
   expect "{BindingError.wrong_corner_count(count)}" == "the cage has 4 corners, not 3"
   expect "{BindingError.moved_corner_not_finite(3)}" == "moved corner 3 isn't finite"
   expect "{BindingError.point_overflows(0)}" == "moving point 0 overflows a float"
+  expect "{BindingError.wrong_point_count(count)}" == "the binding has 4 points, not 3"
+  expect "{BindingError.triangle_out_of_range(2)}" == "triangle 2 names a point that doesn't exist"
 }

@@ -18,7 +18,9 @@ pub fn random_cells(edit rng: random.Rng, count: Size) -> List<Cell> {
   List.filled_by(count, _ => Cell { x: rng.below(9), y: rng.below(9) })
 }
 
-fn area(a: Cell, b: Cell, c: Cell) -> Int { (b.x - a.x) * (c.y - a.y) - (b.y - a.y) * (c.x - a.x) }
+pub fn area(a: Cell, b: Cell, c: Cell) -> Int {
+  (b.x - a.x) * (c.y - a.y) - (b.y - a.y) * (c.x - a.x)
+}
 
 pub fn is_between(a: Cell, b: Cell, cell: Cell) -> Bool {
   area(a, b, cell) == 0 and (a.x - cell.x) * (b.x - cell.x) + (a.y - cell.y) * (b.y - cell.y) <= 0
