@@ -1,0 +1,70 @@
+// Takes a drawing of a million points through every call, checks the answers and prints the times.
+
+import cage { Binding, Cage, Point, Triangle }
+import math { tau }
+import vectors { vec2 }
+
+const side = 1000
+
+fn star(count: Size) -> List<Point> {
+  List.filled_by(count, i => {
+    angle = tau * F64(i) / F64(count)
+    vec2(angle.cos(), angle.sin()) * if i % 2 == 0 { 1.0 } else { 0.8 }
+  })
+}
+
+// The grid fits inside a star, with room to spare.
+fn grid() -> List<Point> {
+  List.filled_by(side * side, i => vec2(F64(i % side), F64(i / side)) / F64(side) - 0.5)
+}
+
+fn grid_triangles() -> List<Triangle> {
+  var triangles = List<Triangle>()
+  for row in 1..side {
+    for at in row * side + 1..(row + 1) * side {
+      triangles.extend([[at - side - 1, at - side, at], [at - side - 1, at, at - 1]])
+    }
+  }
+
+  triangles
+}
+
+fn timed<T, E>(what: Str, work: fn() -> T fails E) -> T fails E {
+  start = Clock.monotonic()
+  answer = work()
+  Console.print("{what}: {(Clock.monotonic() - start).ms()} ms")
+  answer
+}
+
+fn check(is_right: Bool, rule: Str) {
+  if not is_right { panic("it should hold that {rule}") }
+}
+
+fn mirror(point: Point) -> Point { vec2(-point.x, point.y) }
+
+fn are_near(a: [Point], b: [Point]) -> Bool {
+  a.size == b.size and List.filled_by(a.size, i => (a[i] - b[i]).length()).all(gap => gap < 1e-12)
+}
+
+fn main() {
+  (points, triangles) = (grid(), grid_triangles())
+  rest = Cage(star(32))
+
+  binding = timed("bind to 32 corners", () => Binding(rest, points))
+  check(binding.outside.is_empty(), "every point is bound")
+  moved = timed("deform", () => binding.deform(rest.corners.map(mirror)))
+  check(are_near(moved, points.map(mirror)), "a mirrored cage mirrors the points")
+  flipped = timed("find flips", () => binding.flipped(triangles, moved))
+  check(flipped.size == triangles.size, "a mirror flips every triangle")
+  blended = timed("blend", () => binding.blend(rest.corners))
+  check(are_near(blended.filter_map(point => point), points), "the corners blend into the points")
+
+  trimmed = timed("bind with 6 weights", () => Binding(rest, points, max_weights: 6))
+  check(trimmed.weights.all(row => 1 <= row.size <= 6), "each point has 1 to 6 weights")
+  still = timed("deform with 6 weights", () => trimmed.deform(rest.corners))
+  check(still == points, "an unmoved cage moves nothing")
+
+  spiky = timed("make a cage of 10,000 corners", () => Cage(star(10_000)))
+  few = timed("bind 1,000 points to it", () => Binding(spiky, points[..side]))
+  check(are_near(few.deform(spiky.corners.map(mirror)), few.points.map(mirror)), "it mirrors too")
+}
