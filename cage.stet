@@ -63,6 +63,33 @@ pub fn Binding.new(
   points: [Point],
   max_weights: WeightLimit = Int.max_value(),
 ) -> Binding fails BindingError {
+  claim fails == points.any(point => not point.is_finite())
+  claim if succeeds {
+    identical(result.points, points) and identical(result.corners, cage.corners)
+  }
+
+  // A point is reported, and has no weights, exactly when it's outside.
+  claim if succeeds {
+    every i, point in points {
+      result.outside.has(i) == (cage.locate(point) is :outside)
+        and result.weights[i].is_empty() == result.outside.has(i)
+    }
+  }
+
+  claim if succeeds {
+    every i in result.outside { 0 <= i < points.size }
+  }
+
+  claim if succeeds {
+    every i, row in result.weights {
+      row.size <= max_weights
+        and (if cage.corners.has(points[i]) {
+          row.size == 1 and row[0].value == 1.0 and cage.corners[row[0].corner] == points[i]
+        })
+        and (if cage.locate(points[i]) is :on_edge(_, _) { row.size <= 2 })
+    }
+  }
+
   if first_not_finite(points) is some(i) { fail :point_not_finite(i) }
 
   rows = parallel.map(points, point => trim(cage.weights_at(point), max_weights))
@@ -77,6 +104,17 @@ pub fn Binding.new(
 // Returns where the points go when the cage's corners are moved to new places, which needn't make a
 // simple polygon. An unbound point stays where it was.
 pub fn Binding.deform(self, moved_corners: [Point]) -> List<Point> fails BindingError {
+  claim if moved_corners.size != @corners.size { fails }
+  claim if succeeds {
+    result.size == @points.size and result.all(point => point.is_finite())
+  }
+
+  claim if succeeds {
+    every i, row in @weights {
+      if row.is_empty() { identical(result[i], @points[i]) }
+    }
+  }
+
   @check_corner_count(moved_corners.size)
   if first_not_finite(moved_corners) is some(i) { fail :moved_corner_not_finite(i) }
 
@@ -100,6 +138,12 @@ pub fn Binding.deform(self, moved_corners: [Point]) -> List<Point> fails Binding
 // Takes a value for each corner, and returns each point's mix of them, or none for an unbound
 // point.
 pub fn Binding.blend<T: Blendable>(self, corner_values: [T]) -> List<T?> fails BindingError {
+  claim fails == (corner_values.size != @corners.size)
+  claim if succeeds {
+    result.size == @points.size
+      and every i, row in @weights { (result[i] is none) == row.is_empty() }
+  }
+
   @check_corner_count(corner_values.size)
   parallel.map(@weights, row => mix(row, corner_values))
 }
@@ -108,6 +152,30 @@ pub fn Binding.blend<T: Blendable>(self, corner_values: [T]) -> List<T?> fails B
 // other way, in order. One that has no area, at rest or now, hasn't flipped.
 pub fn Binding.flipped(self, triangles: [Triangle], moved: [Point]) -> List<Int>
     fails BindingError {
+  claim succeeds
+    == (moved.size == @points.size
+      and moved.all(point => point.is_finite())
+      and every triangle in triangles {
+        every index in triangle { 0 <= index < @points.size }
+      })
+
+  claim if succeeds {
+    every i in result { 0 <= i < triangles.size }
+  }
+
+  claim if succeeds {
+    every k in 1..result.size { result[k - 1] < result[k] }
+  }
+
+  claim if succeeds {
+    every i, triangle in triangles {
+      result.has(i) == match (winding(triangle, @points), winding(triangle, moved)) {
+        (:left, :right) | (:right, :left) => true
+        else => false
+      }
+    }
+  }
+
   if moved.size != @points.size {
     fail :wrong_point_count(Mismatch { expected: @points.size, given: moved.size })
   }

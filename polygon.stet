@@ -163,6 +163,17 @@ fn Cage.encloses(self, at: Point) -> Bool {
 // isn't listed has no weight, so the list is empty for a point that's outside. Where the cage is
 // concave, some weights are negative.
 pub fn Cage.weights_at(self, point: Point) -> List<Weight> {
+  claim if @corners.has(point) {
+    result.size == 1 and result[0].value == 1.0 and @corners[result[0].corner] == point
+  }
+
+  claim match @locate(point) {
+    :outside => result.size == 0
+    :on_corner(_) => result.size == 1
+    :on_edge(_, _) => result.size == 2
+    :inside => result.size == @corners.size
+  }
+
   match @locate(point) {
     :outside => []
     :on_corner(corner) => [Weight { corner, value: 1.0 }]

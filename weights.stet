@@ -8,6 +8,10 @@ pub type WeightLimit = Int where it >= 1
 // Cuts weights that add up to 1 down to the largest few, which are positive and still add up to 1.
 // A list that's within the limit is left as it is. The result is in order of corner.
 pub fn trim(take weights: List<Weight>, limit: WeightLimit) -> List<Weight> {
+  claim result.size <= limit
+  claim result.is_empty() == (old weights).is_empty()
+  claim if (old weights).size <= limit { identical(result, old weights) }
+
   if weights.size <= limit { return weights }
 
   var kept = largest(weights, limit + 1)
@@ -30,9 +34,13 @@ pub fn trim(take weights: List<Weight>, limit: WeightLimit) -> List<Weight> {
 fn largest(weights: [Weight], count: Size) -> List<Weight> {
   require 1 <= count <= weights.size
 
+  claim result.size == count
+
   var best = List<Weight>()
   best.reserve(count)
-  for weight in weights {
+  for seen, weight in weights {
+    invariant best.size == min(seen, count)
+
     if best.size == count {
       if weight.value <= best[count - 1].value { continue }
       best.truncate(count - 1)
