@@ -115,24 +115,46 @@ pub fn Binding.deform(self, moved_corners: [Point]) -> List<Point> fails Binding
     }
   }
 
+  // An unmoved cage moves nothing.
+  claim if succeeds and moved_corners == @corners { result == @points }
+
   @check_corner_count(moved_corners.size)
   if first_not_finite(moved_corners) is some(i) { fail :moved_corner_not_finite(i) }
 
   // With untrimmed weights, mixing the corners' shifts comes to the same as mixing their new
   // places. With trimmed ones, mixing the places would distort the drawing even at rest.
   shifts = List.filled_by(@corners.size, i => moved_corners[i] - @corners[i])
+  prove if moved_corners == @corners { shifts.all(shift => shift.x == 0.0 and shift.y == 0.0) }
+
   moved = parallel.filled_by(@points.size, i => {
     (point, row) = (@points[i], @weights[i][..])
+    if row.is_empty() { return point }
 
     // Adding a shift would leave a point on a corner a rounding error away from that corner.
     if row is [only] and point == @corners[only.corner] { return moved_corners[only.corner] }
 
-    shift = mix(row, shifts) else return point
-    point + shift
+    shifted(point, row, shifts)
   })
 
   if first_not_finite(moved) is some(i) { fail :point_overflows(i) }
   moved
+}
+
+fn shifted(point: Point, row: [Weight], shifts: [Point]) -> Point {
+  spec is_still = shifts.all(shift => shift.x == 0.0 and shift.y == 0.0)
+
+  claim if is_still and result.is_finite() { result == point }
+
+  var shift = Point.zero()
+  for weight in row {
+    invariant if is_still {
+      (shift.x == 0.0 or shift.x.is_nan()) and (shift.y == 0.0 or shift.y.is_nan())
+    }
+
+    shift += shifts[weight.corner] * weight.value
+  }
+
+  point + shift
 }
 
 // Takes a value for each corner, and returns each point's mix of them, or none for an unbound
