@@ -1,7 +1,7 @@
 // The values that can be blended across a cage.
 
 import vectors { Vec2, Vec3, Vec4 }
-import ./weights { Weight }
+import ./weights { Weight, names_corners }
 
 // A value that can be scaled and added, such as a number, a vector or a color.
 pub trait Blendable: Plain {
@@ -36,6 +36,8 @@ pub Vec4<T: Float + Blendable> is Blendable {
 
 // Returns the weighted sum of the corners' values, or none if there are no weights.
 pub fn mix<T: Blendable>(weights: [Weight], values: [T]) -> T? {
+  proved require names_corners(weights, values.size)
+
   first = try weights.first()
   var sum = values[first.corner].scaled_by(first.value)
   for weight in weights[1..] {

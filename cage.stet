@@ -3,11 +3,13 @@
 
 pub module
 
+must only panic explicitly
+
 import parallel
 import ./blending { mix }
 import ./plane { first_not_finite, turn }
 import ./polygon
-import ./weights { trim }
+import ./weights { names_corners, trim }
 
 pub type Point = plane.Point
 pub type Cage = polygon.Cage
@@ -55,6 +57,7 @@ pub type Binding {
   // The indexes of the points that are outside the cage, and so weren't bound.
   pub readonly outside: List<Int>,
 } where weights.size == points.size
+  claim every row in @weights { names_corners(row, @corners.size) }
 
 // Binds points to a cage at rest. A point that has more than max_weights weights keeps only its
 // largest, which saves time and memory but bends the points less evenly.
@@ -141,6 +144,8 @@ pub fn Binding.deform(self, moved_corners: [Point]) -> List<Point> fails Binding
 }
 
 fn shifted(point: Point, row: [Weight], shifts: [Point]) -> Point {
+  proved require names_corners(row, shifts.size)
+
   spec is_still = shifts.all(shift => shift.x == 0.0 and shift.y == 0.0)
 
   claim if is_still and result.is_finite() { result == point }
@@ -214,6 +219,8 @@ pub fn Binding.flipped(self, triangles: [Triangle], moved: [Point]) -> List<Int>
 }
 
 fn winding(triangle: Triangle, points: [Point]) -> plane.Turn {
+  require triangle.all(index => 0 <= index < points.size)
+
   turn(points[triangle[0]], points[triangle[1]], points[triangle[2]])
 }
 

@@ -32,7 +32,9 @@ pub fn turn(a: Point, b: Point, c: Point) -> Turn {
 }
 
 // The number digits * 2^exponent.
-data Term { digits: i128, exponent: Int }
+data Term { digits: Digits, exponent: Exponent }
+type Digits = i128 where -(1 << 106) <= it <= 1 << 106
+type Exponent = Int where -2400 <= it <= 2400
 
 fn product(x: F64, y: F64) -> Term {
   (x_digits, x_exponent) = split(x)
@@ -66,11 +68,13 @@ fn exact_turn(a: Point, b: Point, c: Point) -> Turn {
   var sum = terms[0].digits
   for i in 1..terms.size {
     if sum != 0 {
-      shift = terms[i - 1].exponent - terms[i].exponent
+      shift = Size.of(terms[i - 1].exponent - terms[i].exponent) else panic("the terms are sorted")
 
-      // The terms that are left are too small to change the sign.
-      if shift >= sum_bits or sum.abs() >= i128(1) << (sum_bits - shift) { break }
-      sum *= i128(1) << shift
+      // If the sum outgrows the terms that are left, they can't change its sign.
+      if shift >= sum_bits { break }
+      aligned = sum.checked_mul(i128(1) << shift) else break
+      if not (-(1 << sum_bits) < aligned < 1 << sum_bits) { break }
+      sum = aligned
     }
 
     sum += terms[i].digits

@@ -1,7 +1,7 @@
 // The cage at rest: a simple polygon, where a point lies in it, and that point's weights.
 
 import ./plane { Point, first_not_finite, turn }
-import ./weights { Weight, normalize }
+import ./weights { Weight, names_corners, normalize }
 
 // Edge i runs from corner i to the next, and the last edge runs back to corner 0.
 pub type CageError =
@@ -43,6 +43,9 @@ data Edge { from: Point, to: Point, length: F64 }
 // A polygon that misses itself only by rounding is refused too, since the weights beside such a gap
 // would be noise.
 pub fn Cage.new(corners: [Point]) -> Cage fails CageError {
+  claim if corners.size < 3 or corners.any(corner => not corner.is_finite()) { fails }
+  claim if succeeds { identical(result.corners, corners) }
+
   if corners.size < 3 { fail :too_few_corners(corners.size) }
   if first_not_finite(corners) is some(i) { fail :corner_not_finite(i) }
 
@@ -130,6 +133,8 @@ pub fn Cage.locate(self, point: Point) -> Location {
 }
 
 fn Cage.corner_after(self, corner: Size) -> Size {
+  require corner < @corners.size
+
   if corner + 1 == @corners.size { 0 } else { corner + 1 }
 }
 
@@ -163,6 +168,7 @@ fn Cage.encloses(self, at: Point) -> Bool {
 // isn't listed has no weight, so the list is empty for a point that's outside. Where the cage is
 // concave, some weights are negative.
 pub fn Cage.weights_at(self, point: Point) -> List<Weight> {
+  claim names_corners(result, @corners.size)
   claim if @corners.has(point) {
     result.size == 1 and result[0].value == 1.0 and @corners[result[0].corner] == point
   }

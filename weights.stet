@@ -2,6 +2,11 @@
 
 pub data Weight { corner: Size, value: F64 }
 
+// Whether each weight is for one of that many corners.
+pub spec fn names_corners(weights: [Weight], count: Int) -> Bool {
+  every weight in weights { weight.corner < count }
+}
+
 // The most weights that a point may have.
 pub type WeightLimit = Int where it >= 1
 
@@ -9,6 +14,10 @@ pub type WeightLimit = Int where it >= 1
 // A list that's within the limit is left as it is. The result is in order of corner.
 pub fn trim(take weights: List<Weight>, limit: WeightLimit) -> List<Weight> {
   claim result.size <= limit
+  claim every weight in result {
+    any other in old weights { other.corner == weight.corner }
+  }
+
   claim result.is_empty() == (old weights).is_empty()
   claim if (old weights).size <= limit { identical(result, old weights) }
 
@@ -35,6 +44,9 @@ fn largest(weights: [Weight], count: Size) -> List<Weight> {
   require 1 <= count <= weights.size
 
   claim result.size == count
+  claim every weight in result {
+    any other in weights { other.corner == weight.corner }
+  }
 
   var best = List<Weight>()
   best.reserve(count)
