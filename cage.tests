@@ -1,4 +1,3 @@
-import arrays
 import random
 import vectors { vec2, vec3, vec4 }
 import ./shapes { all_cells, area, points, random_cells, random_polygon, square }
@@ -119,7 +118,7 @@ type Pick = Int where 0 <= it < 8
 test "flips are those of a model in whole numbers" (seed: u32, picks: List<[Pick; 3]>) {
   var rng = random.new(seed)
   (before, after) = (random_cells(edit rng, 8), random_cells(edit rng, 8))
-  triangles = picks.map(pick => arrays.map(pick, index => Int(index)))
+  triangles = picks.map(pick => [Int(pick[0]), Int(pick[1]), Int(pick[2])])
   var expected = List<Int>()
   for i, [a, b, c] in triangles {
     if area(before[a], before[b], before[c]) * area(after[a], after[b], after[c]) < 0 {

@@ -212,3 +212,21 @@ test "weights don't jump as a point comes off an edge" {
     expect found[corner].is_near(value, 1e-9)
   }
 }
+
+// Nudging a polygon that touches itself leaves gaps and spikes that are barely wide enough.
+test "weights give the point back in cages that barely miss themselves" (seed: u32) {
+  var rng = random.new(seed)
+  for _ in 0..40 {
+    corners = List.filled_by(3 + rng.below(4), _ => nudged_grid_point(edit rng))
+    cage = Cage.new(corners) catch _ { continue }
+    for _ in 0..100 {
+      point = nudged_grid_point(edit rng)
+      expect cage.locate(point) is :outside or gives_back(cage, point)
+    }
+  }
+}
+
+fn nudged_grid_point(edit rng: random.Rng) -> Point {
+  nudge = vec2(rng.float() - 0.5, rng.float() - 0.5) * 10.0.powi(-11 - rng.below(4))
+  vec2(F64(rng.below(3)), F64(rng.below(3))) + nudge
+}
