@@ -1,4 +1,4 @@
-// Polygons for the tests, and a model of their geometry in whole numbers, where nothing is rounded.
+// Polygons for the tests, and a plain model of their geometry on a grid of whole numbers.
 
 import random
 import vectors { vec2 }
