@@ -2,7 +2,7 @@ import math
 import random
 import vectors { vec2 }
 import ./shapes {
-  all_cells, is_between, is_simple, points, random_cells, random_polygon, slit, square,
+  all_cells, is_between, is_simple, points, random_cells, random_polygon, ring, slit, square,
   winds_around,
 }
 
@@ -52,6 +52,45 @@ test "a polygon is accepted exactly when it's simple, in any units" (seed: u32) 
       }
     }
   }
+}
+
+// Moves one corner of a ring to an edge that isn't its own, which spoils the ring only there.
+fn expect_edge_stops_corner(count: Size, edge: Size, corner: Size) {
+  var corners = ring(count)
+  (from, to) = (corners[edge], corners[(edge + 1) % count])
+  middle = (from + to) / 2.0
+
+  corners[corner] = from
+  expect Cage.new(corners) fails :repeated_corner(i, j)
+    and (i, j) == (min(edge, corner), max(edge, corner))
+
+  // The corner stops just short of the edge, comes within rounding of it, and then pokes through.
+  corners[corner] = middle * (1.0 - 1e-12)
+  expect Cage.new(corners) succeeds
+
+  corners[corner] = middle * (1.0 - 2e-15)
+  expect Cage.new(corners) fails :edges_meet(i, j)
+    and (i, j) == (min(edge, corner), max(edge, corner))
+
+  corners[corner] = middle * (1.0 + 1e-12)
+  own_edges = [(corner + count - 1) % count, corner]
+  expect Cage.new(corners) fails :edges_meet(i, j)
+    and own_edges.any(own => (i, j) == (min(edge, own), max(edge, own)))
+}
+
+test "every corner of a large cage is stopped by every other edge" {
+  count = 48
+  edge = each(0..count)
+  for steps in 2..count {
+    expect_edge_stops_corner(count, edge, (edge + steps) % count)
+  }
+}
+
+test "a cage of hundreds of corners is refused for one flaw, wherever it is" (seed: u32) {
+  var rng = random.new(seed)
+  count = 50 + rng.below(250)
+  edge = rng.below(count)
+  expect_edge_stops_corner(count, edge, (edge + 2 + rng.below(count - 2)) % count)
 }
 
 test "a refusal says what's wrong" {

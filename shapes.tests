@@ -1,5 +1,6 @@
 // Polygons for the tests, and a plain model of their geometry on a grid of whole numbers.
 
+import math { tau }
 import random
 import vectors { vec2 }
 import ./plane { Point }
@@ -78,4 +79,12 @@ pub fn slit(width: F64) -> List<Point> {
     (2.0, 4.0),
     (0.0, 4.0),
   ])
+}
+
+// A regular polygon around the origin, with its corners at a distance of 1.
+pub fn ring(count: Size) -> List<Point> {
+  List.filled_by(count, i => {
+    angle = tau * F64(i) / F64(count)
+    vec2(angle.cos(), angle.sin())
+  })
 }

@@ -46,6 +46,11 @@ fn are_near(a: [Point], b: [Point]) -> Bool {
   a.size == b.size and List.filled_by(a.size, i => (a[i] - b[i]).length()).all(gap => gap < 1e-12)
 }
 
+fn is_refused(corners: [Point]) -> Bool {
+  _ = Cage(corners) catch :edges_meet(_, _) { return true }
+  false
+}
+
 fn main() {
   (points, triangles) = (grid(), grid_triangles())
   rest = Cage(star(32))
@@ -67,4 +72,8 @@ fn main() {
   spiky = timed("make a cage of 10,000 corners", () => Cage(star(10_000)))
   few = timed("bind 1,000 points to it", () => Binding(spiky, points[..side]))
   check(are_near(few.deform(spiky.corners.map(mirror)), few.points.map(mirror)), "it mirrors too")
+
+  var poked = star(10_000)
+  poked[7_500] = (poked[2_500] + poked[2_501]) / 2.0 * 1.001
+  check(is_refused(poked), "a corner can't poke through the far side of a cage")
 }
