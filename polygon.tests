@@ -2,8 +2,8 @@ import math
 import random
 import vectors { vec2 }
 import ./shapes {
-  all_cells, is_between, is_simple, points, random_cells, random_polygon, ring, slit, square,
-  winds_around,
+  Cell, all_cells, cave_width, is_between, is_simple, points, random_cave, random_cells,
+  random_polygon, ring, slit, square, winds_around,
 }
 
 test "a cage keeps its corners as they were given" {
@@ -118,28 +118,44 @@ test "only rounding is forgiven beside an edge or a corner" {
   expect cage.locate(vec2(-1e-15, 4.0 + 1e-15)) == :on_corner(3)
 }
 
+// A side just under a power of 2 is scaled to just under 1, so the margin reaches past 1.
+test "an edge's margin is 1e-14 times the largest coordinate, on either side" {
+  side = each(1.0, 1.0 - F64.epsilon(), 3.0, -700.0, 1e-200)
+  cage = Cage.new(square().map(corner => corner / 4.0 * side))
+  expect cage.locate(vec2(1.0 + each(-0.9e-14, 0.9e-14), 0.5) * side) is :on_edge(1, _)
+  expect cage.locate(vec2(1.0 - 1.1e-14, 0.5) * side) == :inside
+  expect cage.locate(vec2(1.0 + 1.1e-14, 0.5) * side) == :outside
+}
+
 test "a point that touches two edges is on the nearer" {
   cage = Cage.new(square())
   expect cage.locate(vec2(2e-14, 1e-14)) is :on_edge(0, _)
   expect cage.locate(vec2(1e-14, 2e-14)) is :on_edge(3, _)
 }
 
-test "every grid point is located as the model says, in any units" (seed: u32) {
-  cells = random_polygon(seed)
-  for unit in [1.0, 0.1, 1e-300, 1e300] {
-    cage = Cage.new(cells.map(cell => cell.point() * unit))
-    for cell in all_cells() {
-      location = cage.locate(cell.point() * unit)
-      edges = List.filled_by(cells.size, i => (cells[i], cells[(i + 1) % cells.size]))
-      if cells.find(cell) is some(corner) {
-        expect location == :on_corner(corner)
-      } else if edges.find_where(((a, b)) => is_between(a, b, cell)) is some(edge) {
-        expect location is :on_edge(found, _) and found == edge
-      } else {
-        expect location == if winds_around(cells, cell) { :inside } else { :outside }
-      }
+fn expect_model_locations(cells: [Cell], grid: [Cell], unit: F64) {
+  cage = Cage.new(cells.map(cell => cell.point() * unit))
+  edges = List.filled_by(cells.size, i => (cells[i], cells[(i + 1) % cells.size]))
+  for cell in grid {
+    location = cage.locate(cell.point() * unit)
+    if cells.find(cell) is some(corner) {
+      expect location == :on_corner(corner)
+    } else if edges.find_where(((a, b)) => is_between(a, b, cell)) is some(edge) {
+      expect location is :on_edge(found, _) and found == edge
+    } else {
+      expect location == if winds_around(cells, cell) { :inside } else { :outside }
     }
   }
+}
+
+test "every grid point is located as the model says, in any units" (seed: u32) {
+  for unit in [1.0, 0.1, 1e-300, 1e300] {
+    expect_model_locations(random_polygon(seed), all_cells(), unit)
+  }
+}
+
+test "every grid point is located as the model says in a large cage" (seed: u32) {
+  expect_model_locations(random_cave(seed), all_cells(cave_width), 0.1)
 }
 
 test "a point that's computed along an edge is on it, however it was rounded" (
@@ -187,19 +203,38 @@ fn plain_weights(corners: [Point], point: Point) -> List<F64> {
   raw.map(value => value / total)
 }
 
+fn expect_textbook_weights(cells: [Cell], grid: [Cell], unit: F64) {
+  cage = Cage.new(cells.map(cell => cell.point() * unit))
+  for cell in grid {
+    if cage.locate(cell.point() * unit) is not :inside { continue }
+    found = cage.weights_at(cell.point() * unit)
+    expect found.size == cells.size
+    for corner, value in plain_weights(cells.map(each => each.point()), cell.point()) {
+      expect found[corner].corner == corner and found[corner].value.is_near(value, 1e-12)
+    }
+  }
+}
+
 test "weights inside are the textbook's, in any units and either winding" (seed: u32) {
   cells = random_polygon(seed)
   for outline in [cells, cells.reversed()] {
-    for unit in [1.0, 1e-300, 1e300] {
-      cage = Cage.new(outline.map(cell => cell.point() * unit))
-      for cell in all_cells() {
-        if cage.locate(cell.point() * unit) is not :inside { continue }
-        found = cage.weights_at(cell.point() * unit)
-        expect found.size == outline.size
-        for corner, value in plain_weights(outline.map(each => each.point()), cell.point()) {
-          expect found[corner].corner == corner and found[corner].value.is_near(value, 1e-12)
-        }
-      }
+    for unit in [1.0, 1e-300, 1e300] { expect_textbook_weights(outline, all_cells(), unit) }
+  }
+}
+
+test "weights inside a large cage are the textbook's" (seed: u32) {
+  expect_textbook_weights(random_cave(seed), all_cells(cave_width), 0.1)
+}
+
+test "a point on any edge of a large cage is shared by that edge's ends, in order" {
+  corners = ring(100)
+  cage = Cage.new(corners)
+  for from in 0..100 {
+    to = (from + 1) % 100
+    found = cage.weights_at(corners[from] * 0.75 + corners[to] * 0.25)
+    expect found.map(weight => Int(weight.corner)) == [min(from, to), max(from, to)]
+    for weight in found {
+      expect weight.value.is_near(if weight.corner == from { 0.75 } else { 0.25 }, 1e-13)
     }
   }
 }

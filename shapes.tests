@@ -9,12 +9,12 @@ pub fn points(pairs: [(F64, F64)]) -> List<Point> { pairs.map(((x, y)) => vec2(x
 
 pub fn square() -> List<Point> { points([(0.0, 0.0), (4.0, 0.0), (4.0, 4.0), (0.0, 4.0)]) }
 
-// The grid is small so that corners often line up, repeat or land on an edge.
-pub type Coordinate = Int where 0 <= it <= 8
+pub type Coordinate = Int where 0 <= it <= 100
 pub data Cell { x: Coordinate, y: Coordinate }
 
 pub fn Cell.point(self) -> Point { vec2(F64(@x), F64(@y)) }
 
+// The grid is small so that corners often line up, repeat or land on an edge.
 pub fn random_cells(edit rng: random.Rng, count: Size) -> List<Cell> {
   List.filled_by(count, _ => Cell { x: rng.below(9), y: rng.below(9) })
 }
@@ -54,7 +54,20 @@ pub fn random_polygon(seed: u32) -> List<Cell> {
   cells
 }
 
-pub fn all_cells() -> List<Cell> { List.filled_by(81, i => Cell { x: i % 9, y: i / 9 }) }
+pub const cave_width = 41
+
+// Returns a simple polygon of 42 corners: a jagged floor, and a jagged roof above it. They're at
+// every other column, so that some cells lie halfway along an edge.
+pub fn random_cave(seed: u32) -> List<Cell> {
+  var rng = random.new(seed)
+  floor = List.filled_by(cave_width / 2 + 1, i => Cell { x: 2 * i, y: rng.below(8) })
+  roof = floor.map(below => Cell { x: below.x, y: 8 - rng.below(8 - below.y) })
+  floor + roof.reversed()
+}
+
+pub fn all_cells(width: Size = 9) -> List<Cell> {
+  List.filled_by(9 * width, i => Cell { x: i % width, y: i / width })
+}
 
 // Whether the outline winds around a cell that isn't on it. It adds up angles, and casts no ray.
 pub fn winds_around(cells: [Cell], cell: Cell) -> Bool {
