@@ -1,6 +1,9 @@
 import random
 import vectors { vec2, vec3, vec4 }
-import ./shapes { all_cells, area, points, random_cells, random_polygon, square }
+import ./shapes {
+  all_cells, area, cave_width, points, random_cave, random_cells, random_polygon, ring, square,
+}
+import ./trimming { expect_same_weights, plain_trim }
 
 // One point inside the square, one outside, one on an edge and one on a corner.
 fn sample() -> Binding {
@@ -13,10 +16,23 @@ fn random_binding(seed: u32, max_weights: WeightLimit = Int.max_value()) -> Bind
   Binding(cage, all_cells().map(cell => cell.point() * 0.3), max_weights)
 }
 
+// The same for a cage of 42 corners.
+fn large_binding(seed: u32, max_weights: WeightLimit) -> Binding {
+  cage = Cage(random_cave(seed).map(cell => cell.point() * 0.3))
+  Binding(cage, all_cells(cave_width).map(cell => cell.point() * 0.3), max_weights)
+}
+
 test "points outside are reported and get no weights" {
   binding = sample()
   expect binding.outside == [1]
   expect binding.weights.map(row => row.size) == [4, 0, 2, 1]
+}
+
+test "the outside points are listed once each, in order" (seed: u32) {
+  binding = large_binding(seed, Int.max_value())
+  cage = Cage(binding.corners)
+  indexes = List.filled_by(binding.points.size, i => Int(i))
+  expect binding.outside == indexes.filter(i => cage.locate(binding.points[i]) is :outside)
 }
 
 test "dragging a corner pulls each point by its share, and leaves an unbound one" {
@@ -65,6 +81,42 @@ test "trimming limits each point's weights, and unbinds none" (seed: u32) {
       if whole.weights[i].size <= limit { expect row == whole.weights[i] }
     }
   }
+}
+
+// The point's untrimmed weights are 0.5, 0.125 and 0.375.
+fn in_triangle(max_weights: WeightLimit) -> Binding {
+  Binding(Cage(points([(0.0, 0.0), (8.0, 0.0), (0.0, 8.0)])), [vec2(1.0, 3.0)], max_weights)
+}
+
+test "a trimmed binding holds the largest weights, less the largest that's dropped" {
+  expect in_triangle(1).weights[0] == [Weight { corner: 0, value: 1.0 }]
+  expect_same_weights(in_triangle(2).weights[0], [
+    Weight { corner: 0, value: 0.6 },
+    Weight { corner: 2, value: 0.4 },
+  ])
+}
+
+test "a point gets all the weights that it's allowed, unless some tie or are negative" {
+  cage = Cage(ring(40))
+  for limit in 1..=40 {
+    expect Binding(cage, [vec2(0.5, 0.2)], limit).weights[0].size == limit
+  }
+}
+
+fn expect_model_trimming(binding: Binding, limit: WeightLimit) {
+  cage = Cage(binding.corners)
+  for i, point in binding.points {
+    expect_same_weights(binding.weights[i], plain_trim(cage.weights_at(point), limit))
+  }
+}
+
+test "a binding holds each point's weights, trimmed as the model trims them" (seed: u32) {
+  for limit in [1, 2, 3, 4, 6, Int.max_value()] {
+    expect_model_trimming(random_binding(seed, limit), limit)
+  }
+
+  limit = 1 + Int(seed) % 42
+  expect_model_trimming(large_binding(seed, limit), limit)
 }
 
 test "a trimmed drawing stays put at rest, and follows a cage that's shifted" (seed: u32) {

@@ -1,4 +1,5 @@
 import math
+import ./trimming { expect_same_weights, plain_trim }
 
 fn numbered(values: [F64]) -> List<Weight> {
   List.filled_by(values.size, corner => Weight { corner, value: values[corner] })
@@ -25,6 +26,7 @@ test "negative weights are dropped, however large they are" {
 
 test "if the largest all tie, the first of them share equally" {
   expect trimmed([0.25, 0.25, 0.25, 0.25], 2) == [(0, 0.5), (1, 0.5)]
+  expect trimmed([0.0, 0.25, 0.25, 0.25, 0.25], 1) == [(1, 1.0)]
 }
 
 test "nothing jumps when two weights change places" {
@@ -50,5 +52,16 @@ test "trimmed weights are a positive mix of the largest" (sixteenths: List<i8>, 
         expect kept.any(other => other.corner == corner and other.value > weight.value)
       }
     }
+  }
+}
+
+// With so few values, most lists have ties.
+type Quarters = Int where -2 <= it <= 4
+
+test "trimming agrees with a plain model at every limit" (quarters: List<Quarters>) {
+  var values = quarters.map(n => F64(n) / 4.0)
+  values.push(1.0 - math.sum(values))
+  for limit in 1..=values.size {
+    expect_same_weights(trim(numbered(values), limit), plain_trim(numbered(values), limit))
   }
 }
