@@ -1,3 +1,4 @@
+import math
 import random
 import vectors { vec2, vec3, vec4 }
 import ./shapes {
@@ -128,6 +129,59 @@ test "a trimmed drawing stays put at rest, and follows a cage that's shifted" (s
       expect binding.outside.has(i) or (moved - binding.points[i] - shift).length() < 1e-12
     }
   }
+}
+
+test "dragging a corner pulls a trimmed point by its trimmed share" {
+  dragged = points([(0.0, 0.0), (50.0, 50.0), (10.0, 28.0)])
+  expect (in_triangle(2).deform(dragged)[0] - vec2(5.0, 11.0)).length() < 1e-14
+  expect in_triangle(1).deform(dragged) == [vec2(1.0, 3.0)]
+}
+
+// Gives each corner a shift of its own, so that a wrong weight or a wrong corner shows.
+fn expect_weighted_sums(binding: Binding, edit rng: random.Rng) {
+  shifts = List.filled_by(binding.corners.size, _ => vec2(rng.float(), rng.float()) - 0.5)
+  moved = binding.deform(List.filled_by(shifts.size, i => binding.corners[i] + shifts[i]))
+  blended = binding.blend(shifts)
+  for i, row in binding.weights {
+    x = math.sum_of(row, weight => weight.value * shifts[weight.corner].x)
+    y = math.sum_of(row, weight => weight.value * shifts[weight.corner].y)
+    expect (moved[i] - binding.points[i] - vec2(x, y)).length() < 1e-13
+    if row.is_empty() {
+      expect blended[i] is none
+    } else {
+      expect blended[i] is some(shift) and (shift - vec2(x, y)).length() < 1e-13
+    }
+  }
+}
+
+test "points move and blend by their weights, trimmed or not" (seed: u32) {
+  var rng = random.new(seed)
+  for limit in [1, 2, 3, 4, 6, Int.max_value()] {
+    expect_weighted_sums(random_binding(seed, limit), edit rng)
+  }
+
+  expect_weighted_sums(large_binding(seed, 1 + rng.below(42)), edit rng)
+}
+
+// Drags a corner, and measures a circle of points that crosses each line where the kept corners
+// change.
+fn widest_gap(count: Size, limit: WeightLimit) -> F64 {
+  circle = ring(count).map(point => point * 0.6)
+  var dragged = ring(12)
+  dragged[0] += vec2(1.0, 1.0)
+  moved = Binding(Cage(ring(12)), circle, limit).deform(dragged)
+  var widest = 0.0
+  for i, point in moved {
+    widest = max(widest, (point - moved[(i + 1) % count]).length())
+  }
+
+  widest
+}
+
+// Ten times the points make a stretch's gaps a tenth as wide, but leave a tear as it was.
+test "dragging a corner doesn't tear a trimmed drawing" {
+  limit = each(2..=12)
+  expect widest_gap(4000, limit) < 0.12 * widest_gap(400, limit)
 }
 
 test "numbers and vectors are blended, and an unbound point gets nothing" {
