@@ -1,4 +1,6 @@
+import big { Integer }
 import math
+import random
 import vectors { vec2 }
 
 fn turn_of_sign(sign: F64) -> Turn {
@@ -47,4 +49,49 @@ test "three points that are nearly in line agree with an exact sum" (
   b = vec2(F64(to.0) / 3.0, F64(to.1) / 11.0) * 1.0.ldexp(exponent)
   c = a + (b - a) * (F64(along) / 1000.0)
   expect turn(a, b, c) == plain_turn(a, b, c)
+}
+
+// Returns a float times 2^1200, which is always a whole number.
+fn whole(x: F64) -> Integer {
+  (fraction, exponent) = x.frexp()
+  digits = Integer.from_float(fraction.ldexp(53)) else panic("it's finite")
+  digits.shl(exponent - 53 + 1200)
+}
+
+// This is right for any finite coordinates.
+fn whole_number_turn(a: Point, b: Point, c: Point) -> Turn {
+  first = whole(b.x).sub(whole(a.x)).mul(whole(c.y).sub(whole(a.y)))
+  second = whole(b.y).sub(whole(a.y)).mul(whole(c.x).sub(whole(a.x)))
+  turn_of_sign(F64(first.compare(second)))
+}
+
+// Each coordinate is up to 2^spread times smaller than 2^exponent.
+fn random_point(edit rng: random.Rng, exponent: Int, spread: Size) -> Point {
+  vec2(0.0, 0.0).map(_ => (rng.float() - 0.5).ldexp(exponent - rng.below(spread + 1)))
+}
+
+// Around 2^-513, the products of differences begin to underflow.
+test "slivers of any size, and of mixed sizes, agree with whole numbers" (seed: u32) {
+  var rng = random.new(seed)
+  for exponent in [-1030, -513, 0, 513, 1023] {
+    for spread in [0, 4, 60, 120, 2000] {
+      for _ in 0..10 {
+        (a, b) =
+          (random_point(edit rng, exponent, spread), random_point(edit rng, exponent, spread))
+        c = a + (b - a) * rng.float().ldexp(-rng.below(spread + 1))
+        expected = whole_number_turn(a, b, c)
+        expect turn(a, b, c) == expected and turn(b, c, a) == expected and turn(c, a, b) == expected
+      }
+    }
+  }
+}
+
+// The line from a to b misses the origin by about 2^-105, since two products cancel to one bit.
+test "a tiny coordinate decides the turn when the large ones cancel" {
+  bit = F64.epsilon()
+  (a, b) = (vec2(1.0 + bit, 1.0 + 2.0 * bit), vec2(-1.0, -1.0 - bit))
+  for exponent in -200..0 {
+    expect turn(a, b, vec2(1.0.ldexp(exponent), 0.0))
+      == if exponent >= -105 { :left } else { :right }
+  }
 }
