@@ -35,6 +35,7 @@ pub type Cage {
   edges: List<Edge>,
   tolerance: F64,
 } where corners.size >= 3, edges.size == corners.size
+  claim @corners.all(corner => corner.is_finite())
 
 data Edge { from: Point, to: Point, length: F64 }
 
@@ -43,38 +44,113 @@ data Edge { from: Point, to: Point, length: F64 }
 // A polygon that misses itself only by rounding is refused too, since the weights beside such a gap
 // would be noise.
 pub fn Cage.new(corners: [Point]) -> Cage fails CageError {
-  claim if corners.size < 3 or corners.any(corner => not corner.is_finite()) { fails }
+  claim succeeds
+    == (corners.size >= 3
+      and corners.all(corner => corner.is_finite())
+      and is_flawless(scaled_edges(corners), scaled_tolerance(corners)))
+
   claim if succeeds { identical(result.corners, corners) }
+
+  // The reason for a refusal is true.
+  claim if fails :too_few_corners(count) { count == corners.size < 3 }
+  claim if fails :corner_not_finite(i) { 0 <= i < corners.size and not corners[i].is_finite() }
+  claim if fails :repeated_corner(i, j) {
+    corners_coincide(scaled_edges(corners), i, j, scaled_tolerance(corners))
+  }
+
+  claim if fails :edges_meet(i, j) {
+    edges_meet(scaled_edges(corners), i, j, scaled_tolerance(corners))
+  }
 
   if corners.size < 3 { fail :too_few_corners(corners.size) }
   if first_not_finite(corners) is some(i) { fail :corner_not_finite(i) }
 
+  (edges, tolerance) = (scaled_edges(corners), scaled_tolerance(corners))
+  check_simple(edges, tolerance)
+  Cage { corners, exponent: scale_exponent(corners), edges, tolerance }
+}
+
+fn largest_coordinate(corners: [Point]) -> F64 {
   var largest = 0.0
   for corner in corners { largest = max(largest, corner.max_abs_component()) }
-  exponent = -largest.frexp().1
-  tolerance = relative_tolerance * largest.ldexp(exponent)
-  edges = List.filled_by(corners.size, i => {
+  largest
+}
+
+fn scale_exponent(corners: [Point]) -> Int { -largest_coordinate(corners).frexp().1 }
+
+fn scaled(point: Point, exponent: Int) -> Point { point.map(x => x.ldexp(exponent)) }
+
+fn scaled_tolerance(corners: [Point]) -> F64 {
+  relative_tolerance * largest_coordinate(corners).ldexp(scale_exponent(corners))
+}
+
+fn scaled_edges(corners: [Point]) -> List<Edge> {
+  claim result.size == corners.size
+
+  exponent = scale_exponent(corners)
+  List.filled_by(corners.size, i => {
     from = scaled(corners[i], exponent)
     to = scaled(corners[(i + 1) % corners.size], exponent)
     Edge { from, to, length: (to - from).length() }
   })
-
-  check_simple(edges, tolerance)
-  Cage { corners, exponent, edges, tolerance }
 }
 
-fn scaled(point: Point, exponent: Int) -> Point { point.map(x => x.ldexp(exponent)) }
+// Whether no two corners are in the same place, and no two edges meet.
+spec fn is_flawless(edges: [Edge], tolerance: F64) -> Bool {
+  (every j in 0..edges.size {
+    every i in 0..j { not corners_coincide(edges, i, j, tolerance) }
+  })
+    and every j in 0..edges.size {
+      every i in 0..j { not edges_meet(edges, i, j, tolerance) }
+    }
+}
+
+spec fn corners_coincide(edges: [Edge], i: Int, j: Int, tolerance: F64) -> Bool {
+  0 <= i < j < edges.size and edges[j].starts_near(edges[i], tolerance)
+}
+
+// Whether two edges cross, or one touches the other's start, apart from a corner that they share.
+spec fn edges_meet(edges: [Edge], i: Int, j: Int, tolerance: F64) -> Bool {
+  if not (0 <= i < j < edges.size) { return false }
+
+  (i_leads, j_leads) = (follows(j, i, edges.size), follows(i, j, edges.size))
+  (not i_leads and edges[i].touched_by(edges[j].from, tolerance))
+    or (not j_leads and edges[j].touched_by(edges[i].from, tolerance))
+    or (not i_leads and not j_leads and edges[i].crosses(edges[j]))
+}
+
+// Whether one corner or edge comes straight after another, on the way around that many.
+pub spec fn follows(next: Int, previous: Int, count: Int) -> Bool {
+  next == if previous == count - 1 { 0 } else { previous + 1 }
+}
 
 fn check_simple(edges: [Edge], tolerance: F64) fails CageError {
+  claim succeeds == is_flawless(edges, tolerance)
+  claim if fails { fails :repeated_corner(_, _) | :edges_meet(_, _) }
+  claim if fails :repeated_corner(i, j) { corners_coincide(edges, i, j, tolerance) }
+  claim if fails :edges_meet(i, j) { edges_meet(edges, i, j, tolerance) }
+
   // This comes first, because a distance can't be measured from an edge that has no length.
   for j, later in edges {
+    invariant every b in 0..j {
+      every a in 0..b { not corners_coincide(edges, a, b, tolerance) }
+    }
+
     for i, earlier in edges[..j] {
-      if (later.from - earlier.from).length() <= tolerance { fail :repeated_corner(i, j) }
+      invariant every a in 0..i { not corners_coincide(edges, a, j, tolerance) }
+
+      if later.starts_near(earlier, tolerance) { fail :repeated_corner(i, j) }
     }
   }
 
   for j, later in edges {
+    invariant every b in 0..j {
+      every a in 0..b { not edges_meet(edges, a, b, tolerance) }
+    }
+
     for i, earlier in edges[..j] {
+      invariant every a in 0..i { not edges_meet(edges, a, j, tolerance) }
+
       // Neighbors share a corner, which doesn't count as touching.
       is_next = j == i + 1
       is_previous = i == 0 and j == edges.size - 1
@@ -85,6 +161,10 @@ fn check_simple(edges: [Edge], tolerance: F64) fails CageError {
       }
     }
   }
+}
+
+fn Edge.starts_near(self, other: Edge, tolerance: F64) -> Bool {
+  (@from - other.from).length() <= tolerance
 }
 
 // The point of an edge that's nearest to some other, as a fraction of the way along the edge.
