@@ -36,8 +36,17 @@ pub type Cage {
   tolerance: F64,
 } where corners.size >= 3, edges.size == corners.size
   claim @corners.all(corner => corner.is_finite())
+  claim joins_corners(@edges, @corners, @exponent)
 
 data Edge { from: Point, to: Point, length: F64 }
+
+// Whether edge i runs from corner i to the next.
+spec fn joins_corners(edges: [Edge], corners: [Point], exponent: Int) -> Bool {
+  edges.size == corners.size and every i, edge in edges {
+    identical(edge.from, scaled(corners[i], exponent))
+      and identical(edge.to, scaled(corners[(i + 1) % corners.size], exponent))
+  }
+}
 
 // Makes a cage from its corners, in order. Don't repeat the first corner at the end.
 //
@@ -85,7 +94,7 @@ fn scaled_tolerance(corners: [Point]) -> F64 {
 }
 
 fn scaled_edges(corners: [Point]) -> List<Edge> {
-  claim result.size == corners.size
+  claim result.size == corners.size and joins_corners(result, corners, scale_exponent(corners))
 
   exponent = scale_exponent(corners)
   List.filled_by(corners.size, i => {
@@ -172,6 +181,8 @@ data Contact { along: F64, distance: F64 }
 
 // Returns none if the point is further from the edge than the tolerance.
 fn Edge.contact(self, point: Point, tolerance: F64) -> Contact? {
+  claim if result is some(contact) { 0.0 <= contact.along <= 1.0 }
+
   direction = @to - @from
   offset = point - @from
 
@@ -200,16 +211,36 @@ pub type Location = outside | on_corner(Size) | on_edge(Size, F64) | inside
 // Says where a point lies. One that misses an edge only by rounding is on it, and one that isn't
 // finite is outside.
 pub fn Cage.locate(self, point: Point) -> Location {
+  spec scaled_point = scaled(point, @exponent)
+  spec is_near = scaled_point.x.abs() < 2.0 and scaled_point.y.abs() < 2.0
+  spec is_on_outline = @corners.has(point) or (is_near and @is_touched_by(scaled_point))
+
+  // No edge is overlooked.
+  claim (result is :on_corner(_) | :on_edge(_, _)) == is_on_outline
+  claim if not is_on_outline {
+    (result is :inside)
+      == (is_near and @edges.count(edge => edge.is_right_of(scaled_point)) % 2 == 1)
+  }
+
+  claim if result is :on_corner(corner) { corner < @corners.size }
+  claim if result is :on_edge(edge, along) {
+    edge < @edges.size and 0.0 < along < 1.0 and @edges[edge].touched_by(scaled_point, @tolerance)
+  }
+
   if @corners.find(point) is some(corner) { return :on_corner(corner) }
 
   // The scaled cage is within 1 of the origin, and a point far beyond that could overflow.
   at = scaled(point, @exponent)
   if not (at.x.abs() < 2.0 and at.y.abs() < 2.0) { return :outside }
 
-  (edge, along) = @nearest_contact(at) else return if @encloses(at) { :inside } else { :outside }
-  if along == 0.0 { return :on_corner(edge) }
-  if along == 1.0 { return :on_corner(@corner_after(edge)) }
-  :on_edge(edge, along)
+  (edge, contact) = @nearest_contact(at) else return if @encloses(at) { :inside } else { :outside }
+  if contact.along == 0.0 { return :on_corner(edge) }
+  if contact.along == 1.0 { return :on_corner(@corner_after(edge)) }
+  :on_edge(edge, contact.along)
+}
+
+spec fn Cage.is_touched_by(self, at: Point) -> Bool {
+  any edge in @edges { edge.touched_by(at, @tolerance) }
 }
 
 fn Cage.corner_after(self, corner: Size) -> Size {
@@ -218,14 +249,20 @@ fn Cage.corner_after(self, corner: Size) -> Size {
   if corner + 1 == @corners.size { 0 } else { corner + 1 }
 }
 
-// Returns the nearest edge that a scaled point touches, and how far along it the point is.
-fn Cage.nearest_contact(self, at: Point) -> (Size, F64)? {
-  var nearest: (Size, F64)? = none, least = F64.infinity()
+// Returns the nearest edge that a scaled point touches, and where it touches.
+fn Cage.nearest_contact(self, at: Point) -> (Size, Contact)? {
+  claim (result is not none) == @is_touched_by(at)
+  claim if result is some((edge, contact)) {
+    edge < @edges.size and 0.0 <= contact.along <= 1.0 and @edges[edge].touched_by(at, @tolerance)
+  }
+
+  var nearest: (Size, Contact)? = none
   for i, edge in @edges {
-    if edge.contact(at, @tolerance) is some(contact) and contact.distance < least {
-      nearest = (i, contact.along)
-      least = contact.distance
-    }
+    invariant (nearest is not none) == any each in @edges[..i] { each.touched_by(at, @tolerance) }
+
+    contact = edge.contact(at, @tolerance) else continue
+    if nearest is some((_, best)) and best.distance <= contact.distance { continue }
+    nearest = (i, contact)
   }
 
   nearest
@@ -233,15 +270,22 @@ fn Cage.nearest_contact(self, at: Point) -> (Size, F64)? {
 
 // Whether a ray to the right from a scaled point crosses an odd number of edges.
 fn Cage.encloses(self, at: Point) -> Bool {
+  claim result == (@edges.count(edge => edge.is_right_of(at)) % 2 == 1)
+
   var is_odd = false
-  for edge in @edges {
-    rises = edge.to.y > at.y
-    if rises != (edge.from.y > at.y) and rises == (turn(edge.from, edge.to, at) is :left) {
-      is_odd = not is_odd
-    }
+  for i, edge in @edges {
+    invariant is_odd == (@edges[..i].count(each => each.is_right_of(at)) % 2 == 1)
+
+    if edge.is_right_of(at) { is_odd = not is_odd }
   }
 
   is_odd
+}
+
+// Whether a ray to the right from a scaled point crosses the edge.
+fn Edge.is_right_of(self, at: Point) -> Bool {
+  rises = @to.y > at.y
+  rises != (@from.y > at.y) and rises == (turn(@from, @to, at) is :left)
 }
 
 // Returns a point's mean value coordinates, which add up to 1, in order of corner. A corner that
