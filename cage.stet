@@ -8,8 +8,8 @@ must only panic explicitly
 import parallel
 import ./blending { mix }
 import ./plane { first_not_finite, turn }
-import ./polygon
-import ./weights { names_corners, trim }
+import ./polygon { follows, is_shared_by_ends }
+import ./weights { is_in_order, names_corners, trim }
 
 pub type Point = plane.Point
 pub type Cage = polygon.Cage
@@ -57,7 +57,13 @@ pub type Binding {
   // The indexes of the points that are outside the cage, and so weren't bound.
   pub readonly outside: List<Int>,
 } where weights.size == points.size
-  claim every row in @weights { names_corners(row, @corners.size) }
+  claim every row in @weights { names_corners(row, @corners.size) and is_in_order(row) }
+  claim is_ascending(@outside)
+
+// Whether the indexes are in order, with none repeated.
+spec fn is_ascending(indexes: [Int]) -> Bool {
+  every k in 1..indexes.size { indexes[k - 1] < indexes[k] }
+}
 
 // Binds points to a cage at rest. A point that has more than max_weights weights keeps only its
 // largest, which saves time and memory but bends the points less evenly.
@@ -90,6 +96,16 @@ pub fn Binding.new(
           row.size == 1 and row[0].value == 1.0 and cage.corners[row[0].corner] == points[i]
         })
         and (if cage.locate(points[i]) is :on_edge(_, _) { row.size <= 2 })
+    }
+  }
+
+  // A point on an edge depends only on that edge's ends, even if it's trimmed to one of them.
+  claim if succeeds {
+    every i, row in result.weights {
+      if cage.locate(points[i]) is :on_edge(edge, along) {
+        row.all(weight => weight.corner == edge or follows(weight.corner, edge, cage.corners.size))
+          and (max_weights == 1 or is_shared_by_ends(row, edge, along, cage.corners.size))
+      }
     }
   }
 
@@ -190,9 +206,7 @@ pub fn Binding.flipped(self, triangles: [Triangle], moved: [Point]) -> List<Int>
     every i in result { 0 <= i < triangles.size }
   }
 
-  claim if succeeds {
-    every k in 1..result.size { result[k - 1] < result[k] }
-  }
+  claim if succeeds { is_ascending(result) }
 
   claim if succeeds {
     every i, triangle in triangles {

@@ -1,7 +1,7 @@
 // The cage at rest: a simple polygon, where a point lies in it, and that point's weights.
 
 import ./plane { Point, first_not_finite, turn }
-import ./weights { Weight, names_corners, normalize }
+import ./weights { Weight, is_in_order, names_corners, normalize }
 
 // Edge i runs from corner i to the next, and the last edge runs back to corner 0.
 pub type CageError =
@@ -292,16 +292,16 @@ fn Edge.is_right_of(self, at: Point) -> Bool {
 // isn't listed has no weight, so the list is empty for a point that's outside. Where the cage is
 // concave, some weights are negative.
 pub fn Cage.weights_at(self, point: Point) -> List<Weight> {
-  claim names_corners(result, @corners.size)
+  claim names_corners(result, @corners.size) and is_in_order(result)
   claim if @corners.has(point) {
     result.size == 1 and result[0].value == 1.0 and @corners[result[0].corner] == point
   }
 
   claim match @locate(point) {
     :outside => result.size == 0
-    :on_corner(_) => result.size == 1
-    :on_edge(_, _) => result.size == 2
-    :inside => result.size == @corners.size
+    :on_corner(corner) => result is [only] and only.corner == corner and only.value == 1.0
+    :on_edge(edge, along) => is_shared_by_ends(result, edge, along, @corners.size)
+    :inside => result.size == @corners.size and every i, weight in result { weight.corner == i }
   }
 
   match @locate(point) {
@@ -314,6 +314,19 @@ pub fn Cage.weights_at(self, point: Point) -> List<Weight> {
     }
     :inside => mean_value_weights(@edges, scaled(point, @exponent))
   }
+}
+
+// Whether the weights are just those of an edge's two ends, for a point that far along it.
+pub spec fn is_shared_by_ends(weights: [Weight], edge: Int, along: F64, corner_count: Int) -> Bool {
+  [first, second] = weights else return false
+  (from, to) = if first.corner == edge { (first, second) } else { (second, first) }
+  from.corner == edge
+    and follows(to.corner, edge, corner_count)
+    and from.value == 1.0 - along
+    and to.value == along
+    and from.value > 0.0
+    and to.value > 0.0
+    and (from.value + to.value - 1.0).abs() <= 1e-15
 }
 
 // The line from a point to a corner.

@@ -7,13 +7,28 @@ pub spec fn names_corners(weights: [Weight], count: Int) -> Bool {
   every weight in weights { weight.corner < count }
 }
 
+// Whether the weights are in order of corner, with no corner repeated.
+pub spec fn is_in_order(weights: [Weight]) -> Bool {
+  every j in 0..weights.size {
+    every i in 0..j { weights[i].corner < weights[j].corner }
+  }
+}
+
+spec fn has_no_repeats(weights: [Weight]) -> Bool {
+  every j in 0..weights.size {
+    every i in 0..j { weights[i].corner != weights[j].corner }
+  }
+}
+
 // The most weights that a point may have.
 pub type WeightLimit = Int where it >= 1
 
 // Cuts weights that add up to 1 down to the largest few, which are positive and still add up to 1.
 // A list that's within the limit is left as it is. The result is in order of corner.
 pub fn trim(take weights: List<Weight>, limit: WeightLimit) -> List<Weight> {
-  claim result.size <= limit
+  proved require is_in_order(weights)
+
+  claim result.size <= limit and is_in_order(result)
   claim every weight in result {
     any other in old weights { other.corner == weight.corner }
   }
@@ -43,7 +58,9 @@ pub fn trim(take weights: List<Weight>, limit: WeightLimit) -> List<Weight> {
 fn largest(weights: [Weight], count: Size) -> List<Weight> {
   require 1 <= count <= weights.size
 
-  claim result.size == count
+  proved require is_in_order(weights)
+
+  claim result.size == count and has_no_repeats(result)
   claim every weight in result {
     any other in weights { other.corner == weight.corner }
   }
@@ -51,7 +68,10 @@ fn largest(weights: [Weight], count: Size) -> List<Weight> {
   var best = List<Weight>()
   best.reserve(count)
   for seen, weight in weights {
-    invariant best.size == min(seen, count)
+    invariant best.size == min(seen, count) and has_no_repeats(best)
+    invariant every kept in best {
+      any other in weights[..seen] { other.corner == kept.corner }
+    }
 
     if best.size == count {
       if weight.value <= best[count - 1].value { continue }
@@ -66,6 +86,8 @@ fn largest(weights: [Weight], count: Size) -> List<Weight> {
 
 // Scales weights so that they add up to 1.
 pub fn normalize(edit weights: [Weight]) {
+  claim every i, weight in weights { weight.corner == (old weights)[i].corner }
+
   var total = 0.0
   for weight in weights { total += weight.value }
   for edit weight in weights { weight.value /= total }
