@@ -9,7 +9,7 @@ import parallel
 import ./blending { mix }
 import ./plane { first_not_finite, turn }
 import ./polygon { follows, is_shared_by_ends }
-import ./weights { is_in_order, names_corners, trim }
+import ./weights { are_finite, is_in_order, names_corners, trim }
 
 pub type Point = plane.Point
 pub type Cage = polygon.Cage
@@ -59,6 +59,8 @@ pub type Binding {
 } where weights.size == points.size
   claim every row in @weights { names_corners(row, @corners.size) and is_in_order(row) }
   claim is_ascending(@outside)
+  claim @corners.all(corner => corner.is_finite()) and @points.all(point => point.is_finite())
+  claim every row in @weights { are_finite(row) }
 
 // Whether the indexes are in order, with none repeated.
 spec fn is_ascending(indexes: [Int]) -> Bool {
@@ -135,7 +137,7 @@ pub fn Binding.deform(self, moved_corners: [Point]) -> List<Point> fails Binding
   }
 
   // An unmoved cage moves nothing.
-  claim if succeeds and moved_corners == @corners { result == @points }
+  claim if moved_corners == @corners { succeeds and result == @points }
 
   @check_corner_count(moved_corners.size)
   if first_not_finite(moved_corners) is some(i) { fail :moved_corner_not_finite(i) }
@@ -160,17 +162,15 @@ pub fn Binding.deform(self, moved_corners: [Point]) -> List<Point> fails Binding
 }
 
 fn shifted(point: Point, row: [Weight], shifts: [Point]) -> Point {
-  proved require names_corners(row, shifts.size)
+  proved require names_corners(row, shifts.size), are_finite(row)
 
   spec is_still = shifts.all(shift => shift.x == 0.0 and shift.y == 0.0)
 
-  claim if is_still and result.is_finite() { result == point }
+  claim if is_still and point.is_finite() { result == point }
 
   var shift = Point.zero()
   for weight in row {
-    invariant if is_still {
-      (shift.x == 0.0 or shift.x.is_nan()) and (shift.y == 0.0 or shift.y.is_nan())
-    }
+    invariant if is_still { shift.x == 0.0 and shift.y == 0.0 }
 
     shift += shifts[weight.corner] * weight.value
   }

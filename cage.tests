@@ -2,7 +2,8 @@ import math
 import random
 import vectors { vec2, vec3, vec4 }
 import ./shapes {
-  all_cells, area, cave_width, points, random_cave, random_cells, random_polygon, ring, square,
+  all_cells, area, cave_width, nudged_grid_point, points, random_cave, random_cells, random_polygon,
+  ring, square,
 }
 import ./trimming { expect_same_weights, plain_trim }
 
@@ -49,6 +50,24 @@ test "a drawing may be empty" {
 test "an unmoved cage gives back the very same points" (seed: u32) {
   binding = random_binding(seed)
   expect binding.deform(binding.corners) == binding.points
+}
+
+// These are the likeliest to make a weight that isn't finite, which would panic.
+test "cages that barely miss themselves can be bound and trimmed, in any units" (seed: u32) {
+  var rng = random.new(seed)
+  for unit in [1.0, 1e-310, 8e307] {
+    for _ in 0..20 {
+      corners = List.filled_by(3 + rng.below(4), _ => nudged_grid_point(edit rng) * unit)
+      cage = Cage(corners) catch _ { continue }
+      drawing = List.filled_by(50, _ => nudged_grid_point(edit rng) * unit)
+      binding = Binding(cage, drawing, 1 + rng.below(corners.size))
+      expect binding.deform(corners) == drawing
+      for row in binding.weights.filter(each => not each.is_empty()) {
+        magnitude = math.sum_of(row, weight => weight.value.abs())
+        expect math.sum_of(row, weight => weight.value).is_near(1.0, 1e-14 * magnitude)
+      }
+    }
+  }
 }
 
 fn shear_and_shift(point: Point) -> Point {

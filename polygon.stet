@@ -1,7 +1,7 @@
 // The cage at rest: a simple polygon, where a point lies in it, and that point's weights.
 
 import ./plane { Point, first_not_finite, turn }
-import ./weights { Weight, is_in_order, names_corners, normalize }
+import ./weights { Weight, are_finite, is_in_order, names_corners, normalize }
 
 // Edge i runs from corner i to the next, and the last edge runs back to corner 0.
 pub type CageError =
@@ -292,7 +292,7 @@ fn Edge.is_right_of(self, at: Point) -> Bool {
 // isn't listed has no weight, so the list is empty for a point that's outside. Where the cage is
 // concave, some weights are negative.
 pub fn Cage.weights_at(self, point: Point) -> List<Weight> {
-  claim names_corners(result, @corners.size) and is_in_order(result)
+  claim names_corners(result, @corners.size) and is_in_order(result) and are_finite(result)
   claim if @corners.has(point) {
     result.size == 1 and result[0].value == 1.0 and @corners[result[0].corner] == point
   }

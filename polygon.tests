@@ -2,8 +2,8 @@ import math
 import random
 import vectors { vec2 }
 import ./shapes {
-  Cell, all_cells, cave_width, is_between, is_simple, points, random_cave, random_cells,
-  random_polygon, ring, slit, square, winds_around,
+  Cell, all_cells, cave_width, is_between, is_simple, nudged_grid_point, points, random_cave,
+  random_cells, random_polygon, ring, slit, square, winds_around,
 }
 
 test "a cage keeps its corners as they were given" {
@@ -298,9 +298,4 @@ test "weights give the point back in cages that barely miss themselves" (seed: u
       expect cage.locate(point) is :outside or gives_back(cage, point)
     }
   }
-}
-
-fn nudged_grid_point(edit rng: random.Rng) -> Point {
-  nudge = vec2(rng.float() - 0.5, rng.float() - 0.5) * 10.0.powi(-11 - rng.below(4))
-  vec2(F64(rng.below(3)), F64(rng.below(3))) + nudge
 }

@@ -101,3 +101,9 @@ pub fn ring(count: Size) -> List<Point> {
     vec2(angle.cos(), angle.sin())
   })
 }
+
+// A point of a 3 by 3 grid, moved by about as much as a cage's tolerance.
+pub fn nudged_grid_point(edit rng: random.Rng) -> Point {
+  nudge = vec2(rng.float() - 0.5, rng.float() - 0.5) * 10.0.powi(-11 - rng.below(4))
+  vec2(F64(rng.below(3)), F64(rng.below(3))) + nudge
+}

@@ -20,15 +20,19 @@ spec fn has_no_repeats(weights: [Weight]) -> Bool {
   }
 }
 
+pub spec fn are_finite(weights: [Weight]) -> Bool {
+  every weight in weights { weight.value.is_finite() }
+}
+
 // The most weights that a point may have.
 pub type WeightLimit = Int where it >= 1
 
 // Cuts weights that add up to 1 down to the largest few, which are positive and still add up to 1.
 // A list that's within the limit is left as it is. The result is in order of corner.
 pub fn trim(take weights: List<Weight>, limit: WeightLimit) -> List<Weight> {
-  proved require is_in_order(weights)
+  proved require is_in_order(weights), are_finite(weights)
 
-  claim result.size <= limit and is_in_order(result)
+  claim result.size <= limit and is_in_order(result) and are_finite(result)
   claim every weight in result {
     any other in old weights { other.corner == weight.corner }
   }
@@ -87,8 +91,12 @@ fn largest(weights: [Weight], count: Size) -> List<Weight> {
 // Scales weights so that they add up to 1.
 pub fn normalize(edit weights: [Weight]) {
   claim every i, weight in weights { weight.corner == (old weights)[i].corner }
+  claim are_finite(weights)
 
   var total = 0.0
   for weight in weights { total += weight.value }
   for edit weight in weights { weight.value /= total }
+
+  // A cage's tolerance keeps the total well away from 0, but that isn't proved.
+  if not weights.all(weight => weight.value.is_finite()) { panic("a weight isn't finite") }
 }
