@@ -34,13 +34,30 @@ pub Vec4<T: Float + Blendable> is Blendable {
   fn plus(self, other: Self) -> Self { self + other }
 }
 
+// The sum of each corner's value times its weight, added up in the order of the weights.
+pub spec fn weighted_mix<T: Blendable>(weights: [Weight], values: [T]) -> T? {
+  require names_corners(weights, values.size)
+
+  last = weights.last() else return none
+  share = values[last.corner].scaled_by(last.value)
+  if weighted_mix(weights[..weights.size - 1], values) is some(rest) {
+    rest.plus(share)
+  } else {
+    share
+  }
+}
+
 // Returns the weighted sum of the corners' values, or none if there are no weights.
 pub fn mix<T: Blendable>(weights: [Weight], values: [T]) -> T? {
   proved require names_corners(weights, values.size)
 
+  claim identical(result, weighted_mix(weights, values))
+
   first = try weights.first()
   var sum = values[first.corner].scaled_by(first.value)
-  for weight in weights[1..] {
+  for at, weight in weights[1..] {
+    invariant weighted_mix(weights[..at + 1], values) is some(done) and identical(sum, done)
+
     sum = sum.plus(values[weight.corner].scaled_by(weight.value))
   }
 

@@ -6,7 +6,7 @@ pub module
 must only panic explicitly
 
 import parallel
-import ./blending { mix }
+import ./blending { mix, weighted_mix }
 import ./plane { first_not_finite, turn }
 import ./polygon { follows, is_shared_by_ends }
 import ./weights { are_finite, is_in_order, names_corners, trim }
@@ -125,7 +125,15 @@ pub fn Binding.new(
 // Returns where the points go when the cage's corners are moved to new places, which needn't make a
 // simple polygon. An unbound point stays where it was.
 pub fn Binding.deform(self, moved_corners: [Point]) -> List<Point> fails BindingError {
-  claim if moved_corners.size != @corners.size { fails }
+  claim succeeds
+    == (moved_corners.size == @corners.size
+      and moved_corners.all(corner => corner.is_finite())
+      and every i in 0..@points.size { @destination(i, moved_corners).is_finite() })
+
+  claim if succeeds {
+    every i in 0..@points.size { identical(result[i], @destination(i, moved_corners)) }
+  }
+
   claim if succeeds {
     result.size == @points.size and result.all(point => point.is_finite())
   }
@@ -161,15 +169,34 @@ pub fn Binding.deform(self, moved_corners: [Point]) -> List<Point> fails Binding
   moved
 }
 
+// Where point i should go: by the weighted sum of its corners' shifts, or along with its corner.
+spec fn Binding.destination(self, i: Int, moved_corners: [Point]) -> Point {
+  require 0 <= i < @points.size, moved_corners.size == @corners.size
+
+  (point, row) = (@points[i], @weights[i])
+  if row.is_empty() { return point }
+  if row is [only] and point == @corners[only.corner] { return moved_corners[only.corner] }
+  point + weighted_sum(row, range_list(0, @corners.size).map(k => moved_corners[k] - @corners[k]))
+}
+
+spec fn weighted_sum(row: [Weight], shifts: [Point]) -> Point {
+  require names_corners(row, shifts.size)
+
+  last = row.last() else return Point.zero()
+  weighted_sum(row[..row.size - 1], shifts) + shifts[last.corner] * last.value
+}
+
 fn shifted(point: Point, row: [Weight], shifts: [Point]) -> Point {
   proved require names_corners(row, shifts.size), are_finite(row)
 
   spec is_still = shifts.all(shift => shift.x == 0.0 and shift.y == 0.0)
 
+  claim identical(result, point + weighted_sum(row, shifts))
   claim if is_still and point.is_finite() { result == point }
 
   var shift = Point.zero()
-  for weight in row {
+  for at, weight in row {
+    invariant identical(shift, weighted_sum(row[..at], shifts))
     invariant if is_still { shift.x == 0.0 and shift.y == 0.0 }
 
     shift += shifts[weight.corner] * weight.value
@@ -185,6 +212,10 @@ pub fn Binding.blend<T: Blendable>(self, corner_values: [T]) -> List<T?> fails B
   claim if succeeds {
     result.size == @points.size
       and every i, row in @weights { (result[i] is none) == row.is_empty() }
+  }
+
+  claim if succeeds {
+    every i, row in @weights { identical(result[i], weighted_mix(row, corner_values)) }
   }
 
   @check_corner_count(corner_values.size)
