@@ -9,7 +9,7 @@ import parallel
 import ./blending { mix, weighted_mix }
 import ./plane { first_not_finite, turn }
 import ./polygon { follows, is_shared_by_ends }
-import ./weights { are_finite, is_in_order, names_corners, trim }
+import ./weights { are_finite, is_in_order, keeps_largest, names_corners, trim }
 
 pub type Point = plane.Point
 pub type Cage = polygon.Cage
@@ -99,6 +99,11 @@ pub fn Binding.new(
         })
         and (if cage.locate(points[i]) is :on_edge(_, _) { row.size <= 2 })
     }
+  }
+
+  // A point has all its weights if they're within the limit, and otherwise the largest.
+  claim if succeeds {
+    every i, row in result.weights { keeps_largest(row, cage.weights_at(points[i]), max_weights) }
   }
 
   // A point on an edge depends only on that edge's ends, even if it's trimmed to one of them.

@@ -27,6 +27,43 @@ pub spec fn are_finite(weights: [Weight]) -> Bool {
 // The most weights that a point may have.
 pub type WeightLimit = Int where it >= 1
 
+spec fn has_corner(weights: [Weight], corner: Int) -> Bool {
+  any weight in weights { weight.corner == corner }
+}
+
+spec fn count_at_least(weights: [Weight], value: F64) -> Int {
+  weights.count(weight => weight.value >= value)
+}
+
+// Whether a weight is positive, and is among the largest few however ties are broken.
+spec fn makes_the_cut(weight: Weight, whole: [Weight], limit: Int) -> Bool {
+  weight.value > 0.0 and count_at_least(whole, weight.value) <= limit
+}
+
+// Whether just the weights that make the cut were kept. If none does, as when the largest all tie,
+// the limit is filled anyway. In neither case was a weight dropped for a smaller one.
+pub spec fn keeps_largest(kept: [Weight], whole: [Weight], limit: Int) -> Bool {
+  if whole.size <= limit { return identical(kept, whole) }
+
+  is_right_cut = if any weight in whole { makes_the_cut(weight, whole, limit) } {
+    every weight in whole {
+      has_corner(kept, weight.corner) == makes_the_cut(weight, whole, limit)
+    }
+  } else {
+    kept.size == limit
+  }
+
+  is_right_cut and drops_no_larger(kept, whole)
+}
+
+spec fn drops_no_larger(kept: [Weight], whole: [Weight]) -> Bool {
+  every a in whole {
+    every b in whole {
+      if has_corner(kept, a.corner) and not has_corner(kept, b.corner) { a.value >= b.value }
+    }
+  }
+}
+
 // Cuts weights that add up to 1 down to the largest few, which are positive and still add up to 1.
 // A list that's within the limit is left as it is. The result is in order of corner.
 pub fn trim(take weights: List<Weight>, limit: WeightLimit) -> List<Weight> {
@@ -38,12 +75,36 @@ pub fn trim(take weights: List<Weight>, limit: WeightLimit) -> List<Weight> {
   }
 
   claim result.is_empty() == (old weights).is_empty()
-  claim if (old weights).size <= limit { identical(result, old weights) }
+  claim keeps_largest(result, old weights, limit)
 
   if weights.size <= limit { return weights }
 
   var kept = largest(weights, limit + 1)
   cutoff = max(kept[limit].value, 0.0)
+  prove every weight in weights {
+    makes_the_cut(weight, weights, limit) == (weight.value > cutoff)
+  }
+
+  prove every weight in weights {
+    if weight.value > cutoff { has_corner(kept[..limit], weight.corner) }
+  }
+
+  prove every weight in weights {
+    if not has_corner(kept[..limit], weight.corner) { weight.value <= kept[limit].value }
+  }
+
+  prove every weight in weights {
+    every k in 0..limit {
+      if kept[k].corner == weight.corner {
+        identical(kept[k], weight)
+          and weight.value >= kept[limit].value
+          and weight.value <= kept[0].value
+      }
+    }
+  }
+
+  spec is_cut = kept[0].value > cutoff
+  prove is_cut == any weight in weights { makes_the_cut(weight, weights, limit) }
   kept.truncate(limit)
 
   // Lowering each weight by the largest that was dropped makes it fade to 0 before another takes
@@ -53,28 +114,66 @@ pub fn trim(take weights: List<Weight>, limit: WeightLimit) -> List<Weight> {
     for edit weight in kept { weight.value -= cutoff }
   }
 
+  prove if is_cut {
+    every weight in weights { has_corner(kept, weight.corner) == (weight.value > cutoff) }
+  }
+
+  prove drops_no_larger(kept, weights)
+  spec chosen = kept
   normalize(edit kept)
+  prove every weight in weights {
+    has_corner(kept, weight.corner) == has_corner(chosen, weight.corner)
+  }
+
   kept.sort_by(weight => weight.corner)
+  prove every weight in weights {
+    has_corner(kept, weight.corner) == has_corner(chosen, weight.corner)
+  }
+
   kept
+}
+
+spec fn is_largest_first(weights: [Weight]) -> Bool {
+  every j in 0..weights.size {
+    every i in 0..j { weights[i].value >= weights[j].value }
+  }
 }
 
 // Returns the largest weights, largest first. A tie goes to the one that's listed first.
 fn largest(weights: [Weight], count: Size) -> List<Weight> {
   require 1 <= count <= weights.size
 
-  proved require is_in_order(weights)
+  proved require is_in_order(weights), are_finite(weights)
 
-  claim result.size == count and has_no_repeats(result)
-  claim every weight in result {
-    any other in weights { other.corner == weight.corner }
+  claim result.size == count and has_no_repeats(result) and is_largest_first(result)
+  claim every kept in result {
+    any other in weights { identical(other, kept) }
+  }
+
+  claim every other in weights {
+    has_corner(result, other.corner) or other.value <= result[count - 1].value
+  }
+
+  claim every value: F64 {
+    count_at_least(result, value) == min(count, count_at_least(weights, value))
   }
 
   var best = List<Weight>()
   best.reserve(count)
   for seen, weight in weights {
     invariant best.size == min(seen, count) and has_no_repeats(best)
+    invariant is_largest_first(best)
     invariant every kept in best {
-      any other in weights[..seen] { other.corner == kept.corner }
+      any other in weights[..seen] { identical(other, kept) }
+    }
+
+    invariant every other in weights[..seen] {
+      has_corner(best, other.corner)
+        or (best.size == count and other.value <= best[count - 1].value)
+    }
+
+    invariant every value: F64 {
+      count_at_least(best, value) == min(count, count_at_least(weights[..seen], value))
     }
 
     if best.size == count {
