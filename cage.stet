@@ -7,7 +7,7 @@ must only panic explicitly
 
 import parallel
 import ./blending { mix, weighted_mix }
-import ./plane { first_not_finite, turn }
+import ./plane { first_not_finite, is_not_finite_at, turn }
 import ./polygon { follows, is_shared_by_ends }
 import ./weights { are_finite, is_in_order, keeps_largest, names_corners, trim }
 
@@ -32,6 +32,10 @@ pub type BindingError =
   | triangle_out_of_range(Int)
 
 pub data Mismatch { expected: Int, given: Int }
+
+spec fn Mismatch.tells(self, expected: Int, given: Int) -> Bool {
+  @expected == expected and @given == given and expected != given
+}
 
 BindingError is Shown {
   fn text(self) -> Text {
@@ -75,6 +79,7 @@ pub fn Binding.new(
   max_weights: WeightLimit = Int.max_value(),
 ) -> Binding fails BindingError {
   claim fails == points.any(point => not point.is_finite())
+  claim if fails { fails :point_not_finite(i) and is_not_finite_at(points, i) }
   claim if succeeds {
     identical(result.points, points) and identical(result.corners, cage.corners)
   }
@@ -149,6 +154,17 @@ pub fn Binding.deform(self, moved_corners: [Point]) -> List<Point> fails Binding
     }
   }
 
+  // The reason for a refusal is true.
+  claim if fails {
+    (fails :wrong_corner_count(count) and count.tells(@corners.size, moved_corners.size))
+      or (fails :moved_corner_not_finite(k) and is_not_finite_at(moved_corners, k))
+      or (fails :point_overflows(i)
+        and moved_corners.size == @corners.size
+        and moved_corners.all(corner => corner.is_finite())
+        and 0 <= i < @points.size
+        and not @destination(i, moved_corners).is_finite())
+  }
+
   // An unmoved cage moves nothing.
   claim if moved_corners == @corners { succeeds and result == @points }
 
@@ -169,6 +185,9 @@ pub fn Binding.deform(self, moved_corners: [Point]) -> List<Point> fails Binding
 
     shifted(point, row, shifts)
   })
+
+  // Three claims need this, and are much slower to prove if each has to find it.
+  prove every i, point in moved { identical(point, @destination(i, moved_corners)) }
 
   if first_not_finite(moved) is some(i) { fail :point_overflows(i) }
   moved
@@ -214,6 +233,10 @@ fn shifted(point: Point, row: [Weight], shifts: [Point]) -> Point {
 // point.
 pub fn Binding.blend<T: Blendable>(self, corner_values: [T]) -> List<T?> fails BindingError {
   claim fails == (corner_values.size != @corners.size)
+  claim if fails {
+    fails :wrong_corner_count(count) and count.tells(@corners.size, corner_values.size)
+  }
+
   claim if succeeds {
     result.size == @points.size
       and every i, row in @weights { (result[i] is none) == row.is_empty() }
@@ -238,6 +261,15 @@ pub fn Binding.flipped(self, triangles: [Triangle], moved: [Point]) -> List<Int>
         every index in triangle { 0 <= index < @points.size }
       })
 
+  // The reason for a refusal is true.
+  claim if fails {
+    (fails :wrong_point_count(count) and count.tells(@points.size, moved.size))
+      or (fails :point_not_finite(k) and is_not_finite_at(moved, k))
+      or (fails :triangle_out_of_range(i)
+        and 0 <= i < triangles.size
+        and any index in triangles[i] { index < 0 or index >= @points.size })
+  }
+
   claim if succeeds {
     every i in result { 0 <= i < triangles.size }
   }
@@ -246,7 +278,9 @@ pub fn Binding.flipped(self, triangles: [Triangle], moved: [Point]) -> List<Int>
 
   claim if succeeds {
     every i, triangle in triangles {
-      result.has(i) == match (winding(triangle, @points), winding(triangle, moved)) {
+      [a, b, c] = triangle
+      before = turn(@points[a], @points[b], @points[c])
+      result.has(i) == match (before, turn(moved[a], moved[b], moved[c])) {
         (:left, :right) | (:right, :left) => true
         else => false
       }

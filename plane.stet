@@ -8,6 +8,10 @@ pub fn first_not_finite(points: [Point]) -> Size? {
   points.find_where(point => not point.is_finite())
 }
 
+pub spec fn is_not_finite_at(points: [Point], index: Int) -> Bool {
+  0 <= index < points.size and not points[index].is_finite()
+}
+
 // The names suit a y axis that points up.
 pub type Turn = left | right | straight
 

@@ -1,6 +1,6 @@
 // The cage at rest: a simple polygon, where a point lies in it, and that point's weights.
 
-import ./plane { Point, first_not_finite, turn }
+import ./plane { Point, first_not_finite, is_not_finite_at, turn }
 import ./weights { Weight, are_finite, is_in_order, names_corners, normalize }
 
 // Edge i runs from corner i to the next, and the last edge runs back to corner 0.
@@ -62,7 +62,7 @@ pub fn Cage.new(corners: [Point]) -> Cage fails CageError {
 
   // The reason for a refusal is true.
   claim if fails :too_few_corners(count) { count == corners.size < 3 }
-  claim if fails :corner_not_finite(i) { 0 <= i < corners.size and not corners[i].is_finite() }
+  claim if fails :corner_not_finite(i) { is_not_finite_at(corners, i) }
   claim if fails :repeated_corner(i, j) {
     corners_coincide(scaled_edges(corners), i, j, scaled_tolerance(corners))
   }
