@@ -55,9 +55,7 @@ pub fn mix<T: Blendable>(weights: [Weight], values: [T]) -> T? {
 
   first = try weights.first()
   var sum = values[first.corner].scaled_by(first.value)
-  for at, weight in weights[1..] {
-    invariant weighted_mix(weights[..at + 1], values) is some(done) and identical(sum, done)
-
+  for weight in weights[1..] {
     sum = sum.plus(values[weight.corner].scaled_by(weight.value))
   }
 

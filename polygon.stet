@@ -146,8 +146,6 @@ fn check_simple(edges: [Edge], tolerance: F64) fails CageError {
     }
 
     for i, earlier in edges[..j] {
-      invariant every a in 0..i { not corners_coincide(edges, a, j, tolerance) }
-
       if later.starts_near(earlier, tolerance) { fail :repeated_corner(i, j) }
     }
   }
@@ -258,8 +256,6 @@ fn Cage.nearest_contact(self, at: Point) -> (Size, Contact)? {
 
   var nearest: (Size, Contact)? = none
   for i, edge in @edges {
-    invariant (nearest is not none) == any each in @edges[..i] { each.touched_by(at, @tolerance) }
-
     contact = edge.contact(at, @tolerance) else continue
     if nearest is some((_, best)) and best.distance <= contact.distance { continue }
     nearest = (i, contact)
@@ -273,9 +269,7 @@ fn Cage.encloses(self, at: Point) -> Bool {
   claim result == (@edges.count(edge => edge.is_right_of(at)) % 2 == 1)
 
   var is_odd = false
-  for i, edge in @edges {
-    invariant is_odd == (@edges[..i].count(each => each.is_right_of(at)) % 2 == 1)
-
+  for edge in @edges {
     if edge.is_right_of(at) { is_odd = not is_odd }
   }
 

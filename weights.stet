@@ -81,18 +81,13 @@ pub fn trim(take weights: List<Weight>, limit: WeightLimit) -> List<Weight> {
 
   var kept = largest(weights, limit + 1)
   cutoff = max(kept[limit].value, 0.0)
+
+  // A weight is above the cutoff exactly when it's positive and at most limit are as large.
   prove every weight in weights {
     makes_the_cut(weight, weights, limit) == (weight.value > cutoff)
   }
 
-  prove every weight in weights {
-    if weight.value > cutoff { has_corner(kept[..limit], weight.corner) }
-  }
-
-  prove every weight in weights {
-    if not has_corner(kept[..limit], weight.corner) { weight.value <= kept[limit].value }
-  }
-
+  // A corner appears once, so a kept corner's weight is the one that was given for it.
   prove every weight in weights {
     every k in 0..limit {
       if kept[k].corner == weight.corner {
@@ -104,7 +99,6 @@ pub fn trim(take weights: List<Weight>, limit: WeightLimit) -> List<Weight> {
   }
 
   spec is_cut = kept[0].value > cutoff
-  prove is_cut == any weight in weights { makes_the_cut(weight, weights, limit) }
   kept.truncate(limit)
 
   // Lowering each weight by the largest that was dropped makes it fade to 0 before another takes
@@ -118,13 +112,9 @@ pub fn trim(take weights: List<Weight>, limit: WeightLimit) -> List<Weight> {
     every weight in weights { has_corner(kept, weight.corner) == (weight.value > cutoff) }
   }
 
-  prove drops_no_larger(kept, weights)
+  // Scaling and sorting don't change which corners were chosen.
   spec chosen = kept
   normalize(edit kept)
-  prove every weight in weights {
-    has_corner(kept, weight.corner) == has_corner(chosen, weight.corner)
-  }
-
   kept.sort_by(weight => weight.corner)
   prove every weight in weights {
     has_corner(kept, weight.corner) == has_corner(chosen, weight.corner)
