@@ -40,21 +40,40 @@ A binding fails with a `BindingError` on a list of the wrong length, an index th
 
 - **Edges.** A point that misses an edge only by rounding (1e-14 times the cage's largest coordinate) is on it.
 - **Concave cages** give some negative weights, so a blended value can overshoot the corners' values. Beside a very narrow gap the weights are large, and rounding errors grow with them.
-- **Trimming** keeps a point's largest positive weights, and fades each one out before another replaces it. A trimmed drawing is still exact at rest, and follows a shift of the whole cage. But it distorts when the cage turns or stretches, most of all far from the edges, and it can split where more than `max_weights` corners tie, as at the center of a round cage. If you mix trimmed weights yourself, mix the corners' *shifts* and add that to the point, as `deform` does.
+- **Trimming** keeps a point's largest positive weights, and fades each one out before another replaces it. So a weight that ties with a dropped one is dropped too, and a point may get fewer than `max_weights`. A trimmed drawing is still exact at rest, and follows a shift of the whole cage. But it distorts when the cage turns or stretches, most of all far from the edges, and it can split where more than `max_weights` corners tie, as at the center of a round cage. If you mix trimmed weights yourself, mix the corners' *shifts* and add that to the point, as `deform` does.
 - **Speed.** On four cores, a million points bind to 32 corners in about 0.2 s, and deform in 45 ms, or 15 ms with 6 weights. Each weight takes 16 bytes. Making a cage compares every pair of edges, which takes 0.7 s for 10,000 corners.
 
 ## What's proved
-- Any points that `deform` returns for an unmoved cage are exactly the originals, trimmed or not. That it does return them, and doesn't report an overflow, is only tested.
+Each of these holds for cages and drawings of any size, in every call that returns.
+
+**Cages**
+- `Cage` accepts a polygon exactly when it has three or more corners, all finite, and no two corners are found to coincide and no two edges to meet. No pair is skipped. Judging one pair is only tested.
+- A point is on the outline exactly when it's a corner, or is near the cage and is found to touch an edge. Any other point near the cage is inside exactly when a ray from it is found to cross an odd number of edges, and the rest are outside. No edge is skipped. Judging one edge, choosing the nearest, and what counts as near are only tested.
+
+**Weights**
+- A point's weights are for the cage's corners, in order of corner and without repeats.
 - A point on a corner has exactly one weight, which is 1, for that corner.
-- A point that's found to be on an edge has at most two weights. The points that are found to be outside, and no others, are reported and have no weights. They never move, and get no blended value. Finding where a point lies is only tested.
-- No point has more than `max_weights` weights, and trimming never takes a point's last one.
+- A point that's found to be on an edge has weights only for that edge's two ends. Unless it's trimmed to one, it has both, and they're positive and add up to 1 within 1e-15.
+- The points that are found to be outside, and no others, have no weights and are reported, once each and in order. They never move, and get no blended value.
+- No point has more than `max_weights` weights, and trimming never takes a point's last one. A point that's within the limit has exactly the weights that `weights_at` gives it.
+- A point that's over the limit keeps exactly the corners whose weights are positive, and among the largest `max_weights` however ties are broken. If there are none, as when the largest all tie, it keeps `max_weights` corners. No weight is dropped for a smaller one. The kept weights' values are only tested.
+
+**Moving and blending**
+- For an unmoved cage, `deform` always succeeds, and returns exactly the original points, trimmed or not. That's because it mixes the corners' shifts, so it doesn't show that the weights are right. It relies on their being finite, which is checked at run time.
+- `deform` moves each bound point by the sum of its weights times their corners' shifts, and puts a point that's exactly on a corner on the moved corner. `blend` returns the sum of the weights times their corners' values. Both sums are in floats, with no proved limit on rounding, and scaling and adding a `Blendable` are only tested.
 - `flipped` lists each triangle whose winding is found to have reversed, once and in order, and no other. Finding a triangle's winding is only tested.
-- `Binding` fails exactly when a point isn't finite, and `blend` exactly when it isn't given one value for each corner. `flipped` fails exactly when the moved points are the wrong number or not finite, or a triangle names a point that doesn't exist.
+
+**Refusals**
+- `Binding` fails exactly when a point isn't finite, and `blend` exactly when it isn't given one value for each corner. `deform` fails exactly when the moved corners are the wrong number or not finite, or working out a point's new place overflows. `flipped` fails exactly when the moved points are the wrong number or not finite, or a triangle names a point that doesn't exist.
+- An error's counts are right, and the corner, pair, point or triangle that it names is one that's found to be at fault.
 - No index or integer sum in the package goes out of range.
 
 ## What's only tested
-- The weights' values: against the textbook formula, and that they add up to 1 and give the point back, even beside edges and hairline gaps.
-- Which polygons are simple, where points lie and how triangles wind, against plain models, in units from 1e-300 to 1e300.
-- Which weights trimming keeps, and the values that `deform` and `blend` return for bound points.
+- The weights' values: against the textbook formula, and that they add up to 1 and give the point back, even beside edges and hairline gaps. So it's also only tested that, untrimmed, turning or stretching the cage does the same to its contents.
+- Whether two corners coincide, whether two edges meet, and where a point lies, against plain models in units from 1e-300 to 1e300. A single flaw is refused in cages of hundreds of corners, and in one of 10,000.
+- How three points wind, against arithmetic on whole numbers, from the smallest floats to the largest.
+- The values of trimmed weights and which corners win a tie, against a plain model, and that dragging a corner of a round cage doesn't tear a ring of points that's trimmed to two or more weights.
+- The errors' messages.
 
-At run time, `max_weights` is checked to be at least 1, and the exact winding test checks two of its own assumptions.
+## What's checked at run time
+Each of these would panic. `max_weights` has to be at least 1. Weights are checked to be finite whenever they're trimmed, or made for a point inside the cage, and the exact winding test checks two of its own assumptions. No input is known to fail those three checks.
