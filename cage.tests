@@ -238,6 +238,24 @@ test "a mirror flips every triangle, and a half turn or a flattening flips none"
   expect fan_flips(square().map(corner => vec2(corner.x, 0.0))) == []
 }
 
+// A square's corners and center move exactly, but these points are rounded.
+test "squashing a detailed drawing to a line or a point flips nothing" {
+  grid = List.filled_by(100, i => vec2(F64(i % 10), F64(i / 10)) * 0.3 + 0.5)
+  triangles: List<Triangle> = List.filled_by(9, i => [11 * i, 11 * i + 1, 11 * i + 10])
+  binding = Binding(Cage(square()), grid)
+  width = each(1.0, 0.0)
+  moved = binding.deform(square().map(corner => vec2(corner.x * width, 0.0)))
+  expect binding.flipped(triangles, moved) == []
+}
+
+test "shifting the cage doesn't flip a triangle that lies along one of its edges" {
+  corners = points([(0.0, 0.0), (10.0, 3.0), (2.0, 9.0)])
+  binding = Binding(Cage(corners), List.filled_by(101, i => corners[1] * (F64(i) / 100.0)))
+  slivers: List<Triangle> = List.filled_by(99, i => [i, i + 1, i + 2])
+  moved = binding.deform(corners.map(corner => corner + vec2(1.0, 0.0)))
+  expect binding.flipped(slivers, moved) == []
+}
+
 type Pick = Int where 0 <= it < 8
 
 test "flips are those of a model in whole numbers" (seed: u32, picks: List<[Pick; 3]>) {
