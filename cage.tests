@@ -3,7 +3,7 @@ import random
 import vectors { vec2, vec3, vec4 }
 import ./shapes {
   all_cells, area, cave_width, nudged_grid_point, points, random_cave, random_cells, random_polygon,
-  ring, square,
+  ring, slit, square,
 }
 import ./trimming { expect_same_weights, plain_trim }
 
@@ -271,6 +271,86 @@ test "flips are those of a model in whole numbers" (seed: u32, picks: List<[Pick
 
   binding = Binding(Cage(square()), before.map(cell => cell.point()))
   expect binding.flipped(triangles, after.map(cell => cell.point())) == expected
+}
+
+// Takes the whole cage through a random linear map and a shift, and expects a triangle to flip
+// exactly when the map mirrors and the triangle has an area, both worked out in whole numbers.
+// About 40% of the maps flatten the cage, and many of the triangles are flat to begin with.
+fn expect_flips_only_if_mirrored(
+  corners: [Point],
+  place: fn(Point) -> Point,
+  edit rng: random.Rng,
+) {
+  cells = all_cells()
+  binding = Binding(Cage(corners.map(place)), cells.map(cell => place(cell.point())))
+  bound = List.filled_by(cells.size, i => Int(i)).filter(i => not binding.outside.has(i))
+  triangles: List<Triangle> = List.filled_by(100, _ => {
+    [bound[rng.below(bound.size)], bound[rng.below(bound.size)], bound[rng.below(bound.size)]]
+  })
+
+  for _ in 0..6 {
+    [xx, xy, yx, yy] = List.filled_by(4, _ => rng.below(3) - 1) else panic("there are four")
+    size = 0.7 * 1000.0.powi(rng.below(3) - 1)
+    shift = vec2(rng.float(), rng.float()) * 1000.0.powi(rng.below(3) - 1)
+    moved = binding.deform(corners.map(corner => {
+      mapped = vec2(corner.dot(vec2(F64(xx), F64(xy))), corner.dot(vec2(F64(yx), F64(yy))))
+      place(mapped * size + shift)
+    }))
+
+    var expected = List<Int>()
+    for i, [a, b, c] in triangles {
+      if xx * yy < xy * yx and area(cells[a], cells[b], cells[c]) != 0 { expected.push(i) }
+    }
+
+    expect binding.flipped(triangles, moved) == expected
+  }
+}
+
+fn tilted(point: Point) -> Point { point.rotate(vec2(0.8, 0.6)) }
+
+test "moving the whole cage flips triangles only if it's mirrored, in any units" (seed: u32) {
+  var rng = random.new(seed)
+  corners = random_polygon(seed).map(cell => cell.point())
+  for unit in [0.3, 1e-300, 1e300] {
+    expect_flips_only_if_mirrored(corners, point => tilted(point) * unit, edit rng)
+  }
+
+  expect_flips_only_if_mirrored(corners, point => tilted(point) + 5e6, edit rng)
+}
+
+// A longer sum is rounded more.
+test "moving a cage of thousands of corners flips triangles only if it's mirrored" {
+  var rng = random.new(each(0..10))
+  round = ring(2000).map(corner => corner * 6.0 + 4.0)
+  expect_flips_only_if_mirrored(round, tilted, edit rng)
+}
+
+// So is a sum of large weights that cancel. The strip runs from far off the slit to right beside
+// it.
+test "triangles beside a hairline slit flip when they're mirrored, and not when they're squashed" {
+  corners = slit(each(1e-3, 1e-6, 1e-9))
+  strip = List.filled_by(40, i => vec2(2.0 - 0.5.powi(i / 2), 2.7 + 0.4 * F64(i % 2)))
+  triangles: List<Triangle> = List.filled_by(38, i => [i, i + 1, i + 2])
+  binding = Binding(Cage(corners), strip)
+  squashed = binding.deform(corners.map(corner => tilted(vec2(corner.y, 0.0))))
+  expect binding.flipped(triangles, squashed) == []
+  mirrored = binding.deform(corners.map(corner => tilted(vec2(corner.y, corner.x))))
+  expect binding.flipped(triangles, mirrored).size == 38
+}
+
+test "a triangle that's thin or tiny, but not by rounding, can flip" {
+  unit = each(1.0, 1e-300, 4e307)
+  drawing = points([(1.0, 1.0), (each(3.0, 1.0 + 1e-12), 1.0), (1.0, 1.0 + 1e-12)])
+  binding = Binding(Cage(square().map(p => p * unit)), drawing.map(p => p * unit))
+  moved = binding.deform(binding.corners.map(corner => vec2(corner.y, corner.x)))
+  expect binding.flipped([[0, 1, 2], [1, 2, 0], [2, 1, 0]], moved) == [0, 1, 2]
+}
+
+test "an unbound point that's far away hides no flip" {
+  far = vec2(each(9.0, 1e20, F64.max_value()), 0.0)
+  binding = Binding(Cage(square()), points([(1.0, 1.0), (1.0, 3.0), (3.0, 1.0)]) + [far])
+  moved = binding.deform(square().map(corner => vec2(corner.x, 4.0 - corner.y)))
+  expect binding.flipped([[0, 1, 2], [0, 1, 3], [3, 0, 1]], moved) == [0, 1, 2]
 }
 
 test "an unmoved cage flips nothing, not even a sliver" (seed: u32) {
