@@ -11,7 +11,7 @@
 3. A point on a corner has exactly one weight, and one on an edge has at most two.
 4. Every point outside the cage is reported and left alone, and every other point is bound.
 5. Trimming leaves no point with more weights than I asked for, and none with no weights.
-6. I'm told of every triangle that flipped over, and of no other.
+6. I'm told of every triangle that flipped over, and of no other. One that's flat up to rounding, before or after, hasn't flipped.
 7. A cage that isn't a simple polygon, or input that doesn't fit the binding, is refused with the reason.
 
 ## Other rules

@@ -33,12 +33,13 @@ demo/main.stet bends and colors a fish. `stet run demo/main.stet > fish.svg` dra
 | `binding.weights[i]` | Point i's weights, each a `corner` and a `value`. They add up to 1. An unbound point has none. |
 | `binding.deform(corners)` | Returns the moved points. Unbound ones stay where they were. |
 | `binding.blend(values)` | Takes a value for each corner, and returns one for each point, or none if it's unbound. It takes floats, `Vec2`, `Vec3`, `Vec4` and any type of yours that is `Blendable` (see tests/user.tests). |
-| `binding.flipped(triangles, moved)` | Returns the indexes of the triangles that now wind the other way. A triangle is three indexes of points. One with no area, before or after, hasn't flipped. |
+| `binding.flipped(triangles, moved)` | Returns the indexes of the triangles that now wind the other way. A triangle is three indexes of points. One that's flat, before or after, hasn't flipped. |
 | `cage.locate(point)`, `cage.weights_at(point)` | Say where one point lies, and what its weights are. |
 
 A binding fails with a `BindingError` on a list of the wrong length, an index that's out of range, a coordinate that isn't finite, or a move that overflows.
 
 - **Edges.** A point that misses an edge only by rounding (1e-14 times the cage's largest coordinate) is on it.
+- **Flat triangles.** A triangle is flat if it's so thin that rounding could have given it its area. That's about 4e-14 times the largest coordinate of the cage or the moved drawing, and more in a cage with many corners or beside a narrow gap. So squashing a drawing to a line flips nothing. But `flipped` doesn't see the moved corners, so it can still report false flips if they're hundreds of times further from the origin than both the cage at rest and the squashed drawing.
 - **Concave cages** give some negative weights, so a blended value can overshoot the corners' values. Beside a very narrow gap the weights are large, and rounding errors grow with them.
 - **Trimming** keeps a point's largest positive weights, and fades each one out before another replaces it. So a weight that ties with a dropped one is dropped too, and a point may get fewer than `max_weights`. A trimmed drawing is still exact at rest, and follows a shift of the whole cage. But it distorts when the cage turns or stretches, most of all far from the edges, and it can split where more than `max_weights` corners tie, as at the center of a round cage. If you mix trimmed weights yourself, mix the corners' *shifts* and add that to the point, as `deform` does.
 - **Speed.** On four cores, a million points bind to 32 corners in about 0.2 s, and deform in 45 ms, or 15 ms with 6 weights. Each weight takes 16 bytes. Making a cage compares every pair of edges, which takes 0.7 s for 10,000 corners.
@@ -61,7 +62,7 @@ Each of these holds for cages and drawings of any size, in every call that retur
 **Moving and blending**
 - For an unmoved cage, `deform` always succeeds, and returns exactly the original points, trimmed or not. That's because it mixes the corners' shifts, so it doesn't show that the weights are right. It relies on their being finite, which is checked at run time.
 - `deform` moves each bound point by the sum of its weights times their corners' shifts, and puts a point that's exactly on a corner on the moved corner. `blend` returns the sum of the weights times their corners' values. Both sums are in floats, with no proved limit on rounding, and scaling and adding a `Blendable` are only tested.
-- `flipped` lists each triangle whose winding is found to have reversed, once and in order, and no other. Finding a triangle's winding is only tested.
+- `flipped` lists each triangle that's found to have reversed its winding and not to be flat, once and in order, and no other. Finding a triangle's winding, and whether it's flat, are only tested.
 
 **Refusals**
 - `Binding` fails exactly when a point isn't finite, and `blend` exactly when it isn't given one value for each corner. `deform` fails exactly when the moved corners are the wrong number or not finite, or working out a point's new place overflows. `flipped` fails exactly when the moved points are the wrong number or not finite, or a triangle names a point that doesn't exist.
@@ -72,6 +73,7 @@ Each of these holds for cages and drawings of any size, in every call that retur
 - The weights' values: against the textbook formula, and that they add up to 1 and give the point back, even beside edges and hairline gaps. So it's also only tested that, untrimmed, turning or stretching the cage does the same to its contents.
 - Whether two corners coincide, whether two edges meet, and where a point lies, against plain models in units from 1e-300 to 1e300. A single flaw is refused in cages of hundreds of corners, and in one of 10,000.
 - How three points wind, against arithmetic on whole numbers, from the smallest floats to the largest.
+- That shifting, turning, stretching or squashing a whole untrimmed cage flips no triangle, and that mirroring it flips all that have an area.
 - The values of trimmed weights and which corners win a tie, against a plain model, and that dragging a corner of a round cage doesn't tear a ring of points that's trimmed to two or more weights.
 - The errors' messages.
 

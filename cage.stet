@@ -7,8 +7,8 @@ must only panic explicitly
 
 import parallel
 import ./blending { mix, weighted_mix }
-import ./plane { first_not_finite, is_not_finite_at, turn }
-import ./polygon { follows, is_shared_by_ends }
+import ./plane { first_not_finite, is_not_finite_at, thickness, turn }
+import ./polygon { follows, is_shared_by_ends, largest_coordinate, relative_tolerance }
 import ./weights { are_finite, is_in_order, keeps_largest, names_corners, trim }
 
 pub type Point = plane.Point
@@ -251,7 +251,7 @@ pub fn Binding.blend<T: Blendable>(self, corner_values: [T]) -> List<T?> fails B
 }
 
 // Takes the points that deform returned, and returns the indexes of the triangles that now wind the
-// other way, in order. One that has no area, at rest or now, hasn't flipped.
+// other way, in order. One that's flat up to rounding, at rest or now, hasn't flipped.
 pub fn Binding.flipped(self, triangles: [Triangle], moved: [Point]) -> List<Int>
     fails BindingError {
   claim succeeds
@@ -281,7 +281,7 @@ pub fn Binding.flipped(self, triangles: [Triangle], moved: [Point]) -> List<Int>
       [a, b, c] = triangle
       before = turn(@points[a], @points[b], @points[c])
       result.has(i) == match (before, turn(moved[a], moved[b], moved[c])) {
-        (:left, :right) | (:right, :left) => true
+        (:left, :right) | (:right, :left) => not @is_flat(triangle, moved, @scales(moved))
         else => false
       }
     }
@@ -293,19 +293,69 @@ pub fn Binding.flipped(self, triangles: [Triangle], moved: [Point]) -> List<Int>
 
   if first_not_finite(moved) is some(i) { fail :point_not_finite(i) }
 
-  var found = List<Int>()
   for i, triangle in triangles {
     if not triangle.all(index => 0 <= index < moved.size) { fail :triangle_out_of_range(i) }
-    if winding(triangle, @points).is_opposite(winding(triangle, moved)) { found.push(i) }
+  }
+
+  scales = @scales(moved)
+  indexes_where(parallel.map(triangles, triangle => {
+    winding(triangle, @points).is_opposite(winding(triangle, moved))
+      and not @is_flat(triangle, moved, scales)
+  }))
+}
+
+fn indexes_where(flags: [Bool]) -> List<Int> {
+  claim is_ascending(result) and every i in result { 0 <= i < flags.size }
+  claim every i, flag in flags { result.has(i) == flag }
+
+  var found = List<Int>()
+  for i, flag in flags {
+    if flag { found.push(i) }
   }
 
   found
 }
 
 fn winding(triangle: Triangle, points: [Point]) -> plane.Turn {
-  require triangle.all(index => 0 <= index < points.size)
+  proved require triangle.all(index => 0 <= index < points.size)
 
   turn(points[triangle[0]], points[triangle[1]], points[triangle[2]])
+}
+
+// The largest coordinates that went into the bound points, which their rounding is relative to.
+data Scales { rest: F64, moved: F64 }
+
+fn Binding.scales(self, moved: [Point]) -> Scales {
+  require moved.size == @points.size
+
+  // Below the smallest normal float, rounding gets no finer.
+  rest = max(largest_coordinate(@corners), F64.smallest_normal())
+
+  // A moved point is its old place plus a shift, so it's rounded at least as much as at rest.
+  var largest = rest
+  for i, row in @weights {
+    if not row.is_empty() { largest = max(largest, moved[i].max_abs_component()) }
+  }
+
+  Scales { rest, moved: largest }
+}
+
+// Whether rounding alone could have given a triangle its area, at rest or now.
+fn Binding.is_flat(self, triangle: Triangle, moved: [Point], scales: Scales) -> Bool {
+  proved require moved.size == @points.size, triangle.all(index => 0 <= index < moved.size)
+
+  [a, b, c] = triangle
+  error = rounding(@weights[a]) + rounding(@weights[b]) + rounding(@weights[c])
+  thickness(@points[a], @points[b], @points[c]) <= error * scales.rest
+    or thickness(moved[a], moved[b], moved[c]) <= error * scales.moved
+}
+
+// How far a point may be from where its weights put it, as a fraction of the largest coordinate. It
+// may miss an edge by the cage's tolerance, and each term of its sum is rounded.
+fn rounding(row: [Weight]) -> F64 {
+  var magnitude = 0.0
+  for weight in row { magnitude += weight.value.abs() }
+  (relative_tolerance + F64(row.size) * F64.epsilon()) * magnitude
 }
 
 fn Binding.check_corner_count(self, given: Size) fails BindingError {

@@ -346,6 +346,28 @@ test "a triangle that's thin or tiny, but not by rounding, can flip" {
   expect binding.flipped([[0, 1, 2], [1, 2, 0], [2, 1, 0]], moved) == [0, 1, 2]
 }
 
+test "enlarging the cage doesn't hide a thin triangle's flip" {
+  binding = Binding(Cage(square()), points([(1.0, 1.0), (3.0, 1.0), (1.0, 1.0 + 1e-12)]))
+  moved = binding.deform(square().map(corner => vec2(corner.y, corner.x) * 1e6))
+  expect binding.flipped([[0, 1, 2]], moved) == [0]
+}
+
+test "a triangle whose points are all on one edge is flat, though they miss it on either side" {
+  drawing = points([(1.0, 3.9e-14), (2.0, -3.9e-14), (3.0, 3.9e-14)])
+  binding = Binding(Cage(square()), drawing)
+  expect binding.weights.all(row => row.size == 2)
+  expect binding.flipped([[0, 1, 2]], binding.deform(square().map(corner => -corner))) == []
+}
+
+test "squashing a drawing flips nothing, even in the smallest floats" {
+  unit = 1e-318
+  corners = square().map(corner => corner * unit)
+  binding = Binding(Cage(corners), ring(50).map(point => (point + 2.0) * unit))
+  triangles: List<Triangle> = List.filled_by(30, i => [i, i + 10, i + 20])
+  moved = binding.deform(corners.map(corner => tilted(vec2(corner.x, 0.0))))
+  expect binding.flipped(triangles, moved) == []
+}
+
 test "an unbound point that's far away hides no flip" {
   far = vec2(each(9.0, 1e20, F64.max_value()), 0.0)
   binding = Binding(Cage(square()), points([(1.0, 1.0), (1.0, 3.0), (3.0, 1.0)]) + [far])

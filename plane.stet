@@ -12,6 +12,16 @@ pub spec fn is_not_finite_at(points: [Point], index: Int) -> Bool {
   0 <= index < points.size and not points[index].is_finite()
 }
 
+// Returns a triangle's height over its longest side, in any units.
+pub fn thickness(a: Point, b: Point, c: Point) -> F64 {
+  // The sides are halved, and no two lengths are multiplied, so that nothing overflows.
+  var sides = [b / 2.0 - a / 2.0, c / 2.0 - b / 2.0, a / 2.0 - c / 2.0]
+  sides.sort_by(side => side.max_abs_component())
+  [shortest, _, longest] = sides
+  direction = (longest / longest.max_abs_component()).normalize() else return 0.0
+  2.0 * direction.cross(shortest).abs()
+}
+
 // The names suit a y axis that points up.
 pub type Turn = left | right | straight
 

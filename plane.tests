@@ -12,6 +12,16 @@ fn plain_turn(a: Point, b: Point, c: Point) -> Turn {
   turn_of_sign(math.exact_dot([a.x, b.x, c.x, -a.y, -b.y, -c.y], [b.y, c.y, a.y, b.x, c.x, a.x]))
 }
 
+test "a triangle's thickness is its least height, from any corner and in any units" {
+  unit = each(1.0, 1e-300, 4e307)
+  (a, b, c) = (vec2(-3.0, -4.0) * unit, vec2(3.0, 4.0) * unit, vec2(0.8, -0.6) * unit)
+  for found in [thickness(a, b, c), thickness(b, c, a), thickness(c, b, a)] {
+    expect (found / unit).is_near(1.0, 1e-14)
+  }
+
+  expect thickness(a, a, b) == 0.0 and thickness(a, a, a) == 0.0
+}
+
 test "every turn on a small grid is right, from the smallest floats to the largest" {
   unit = 1.0.ldexp(each(-1074, -540, 0, 520, 1023))
   grid = List.filled_by(9, i => vec2(F64(i % 3 - 1), F64(i / 3 - 1)))

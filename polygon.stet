@@ -23,7 +23,7 @@ CageError is Shown {
 
 // Two things touch if they're no further apart than this times the cage's largest coordinate. It's
 // several times the rounding error in making a point on an edge and measuring its distance.
-const relative_tolerance = 1e-14
+pub const relative_tolerance = 1e-14
 
 // A simple polygon, which may be concave and may wind either way.
 pub type Cage {
@@ -79,7 +79,7 @@ pub fn Cage.new(corners: [Point]) -> Cage fails CageError {
   Cage { corners, exponent: scale_exponent(corners), edges, tolerance }
 }
 
-fn largest_coordinate(corners: [Point]) -> F64 {
+pub fn largest_coordinate(corners: [Point]) -> F64 {
   var largest = 0.0
   for corner in corners { largest = max(largest, corner.max_abs_component()) }
   largest
