@@ -36,13 +36,14 @@ demo/main.stet bends and colors a fish. `stet run demo/main.stet > fish.svg` dra
 | `binding.flipped(triangles, moved)` | Returns the indexes of the triangles that now wind the other way. A triangle is three indexes of points. One that's flat, before or after, hasn't flipped. |
 | `cage.locate(point)`, `cage.weights_at(point)` | Say where one point lies, and what its weights are. |
 
-A binding fails with a `BindingError` on a list of the wrong length, an index that's out of range, a coordinate that isn't finite, or a move that overflows.
+A binding fails with a `BindingError` on a list of the wrong length, an index that's out of range, a coordinate that isn't finite, or a move that overflows. `blend` doesn't check its values, so a NaN at a corner spreads to every point that has a weight for it.
 
 - **Edges.** A point that misses an edge only by rounding (1e-14 times the cage's largest coordinate) is on it.
 - **Flat triangles.** A triangle is flat if it's so thin that rounding could have given it its area. That's about 4e-14 times the largest coordinate of the cage or the moved drawing, and more in a cage with many corners or beside a narrow gap. So squashing a drawing to a line flips nothing. But `flipped` doesn't see the moved corners, so it can still report false flips if they're hundreds of times further from the origin than both the cage at rest and the squashed drawing.
 - **Concave cages** give some negative weights, so a blended value can overshoot the corners' values. Beside a very narrow gap the weights are large, and rounding errors grow with them.
-- **Trimming** keeps a point's largest positive weights, and fades each one out before another replaces it. So a weight that ties with a dropped one is dropped too, and a point may get fewer than `max_weights`. A trimmed drawing is still exact at rest, and follows a shift of the whole cage. But it distorts when the cage turns or stretches, most of all far from the edges, and it can split where more than `max_weights` corners tie, as at the center of a round cage. If you mix trimmed weights yourself, mix the corners' *shifts* and add that to the point, as `deform` does.
-- **Speed.** On four cores, a million points bind to 32 corners in about 0.2 s, and deform in 45 ms, or 15 ms with 6 weights. Each weight takes 16 bytes. Making a cage compares every pair of edges, which takes 0.7 s for 10,000 corners.
+- **Trimming** keeps a point's largest positive weights, and fades each one out before another replaces it. So a weight that ties with a dropped one is dropped too, and a point may get fewer than `max_weights`. A trimmed drawing is still exact at rest, and follows a shift of the whole cage. If you mix trimmed weights yourself, mix the corners' *shifts* and add that to the point, as `deform` does.
+- **Trim only for small moves.** A trimmed drawing doesn't follow a cage that turns or changes size, least of all far from the edges. In a round cage of 12 corners with 6 weights, a quarter turn flips about 70% of the triangles in the middle, and shrinking by a tenth flips 2%. The drawing can also split where more than `max_weights` corners tie: at the center of a square or round cage, or along whole lines if `max_weights` is 1.
+- **Speed.** On four cores, a million points bind to 32 corners in about 0.2 s, and deform in 45 ms, or 15 ms with 6 weights. Each weight takes 16 bytes. Making a cage compares every pair of edges, which takes 0.7 s for 10,000 corners, or 3.5 s if thousands of them are exactly in line.
 
 ## What's proved
 Each of these holds for cages and drawings of any size, in every call that returns.
@@ -53,7 +54,7 @@ Each of these holds for cages and drawings of any size, in every call that retur
 
 **Weights**
 - A point's weights are for the cage's corners, in order of corner and without repeats.
-- A point on a corner has exactly one weight, which is 1, for that corner.
+- A point that's exactly on a corner has one weight, which is 1, for that corner.
 - A point that's found to be on an edge has weights only for that edge's two ends. Unless it's trimmed to one, it has both, and they're positive and add up to 1 within 1e-15.
 - The points that are found to be outside, and no others, have no weights and are reported, once each and in order. They never move, and get no blended value.
 - No point has more than `max_weights` weights, and trimming never takes a point's last one. A point that's within the limit has exactly the weights that `weights_at` gives it.
