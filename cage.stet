@@ -7,8 +7,9 @@ must only panic explicitly
 
 import parallel
 import ./blending { mix, weighted_mix }
-import ./plane { first_not_finite, is_not_finite_at, thickness, turn }
-import ./polygon { follows, is_shared_by_ends, largest_coordinate, relative_tolerance }
+import ./fitting { Frame }
+import ./plane { first_not_finite, is_not_finite_at, largest_coordinate, thickness, turn }
+import ./polygon { follows, is_shared_by_ends, relative_tolerance }
 import ./weights { are_finite, is_in_order, keeps_largest, names_corners, trim }
 
 pub type Point = plane.Point
@@ -17,6 +18,7 @@ pub type CageError = polygon.CageError
 pub type Location = polygon.Location
 pub type Weight = weights.Weight
 pub type WeightLimit = weights.WeightLimit
+pub type Fit = fitting.Fit
 pub trait Blendable = blending.Blendable
 
 // The indexes of three of a binding's points, which may wind either way.
@@ -28,6 +30,7 @@ pub type BindingError =
   | wrong_corner_count(Mismatch)
   | moved_corner_not_finite(Int)
   | point_overflows(Int)
+  | fit_overflows
   | wrong_point_count(Mismatch)
   | triangle_out_of_range(Int)
 
@@ -44,6 +47,7 @@ BindingError is Shown {
       :wrong_corner_count(count) => "the cage has {count.expected} corners, not {count.given}"
       :moved_corner_not_finite(i) => "moved corner {i} isn't finite"
       :point_overflows(i) => "moving point {i} overflows a float"
+      :fit_overflows => "fitting the moved corners overflows a float"
       :wrong_point_count(count) => "the binding has {count.expected} points, not {count.given}"
       :triangle_out_of_range(i) => "triangle {i} names a point that doesn't exist"
     }
@@ -132,6 +136,38 @@ pub fn Binding.new(
   Binding { corners: cage.corners, points, weights: rows, outside }
 }
 
+// Returns the affine map that takes the corners nearest to their moved places, by least squares.
+pub fn Binding.fit(self, moved_corners: [Point]) -> Fit fails BindingError {
+  claim succeeds
+    == (moved_corners.size == @corners.size
+      and moved_corners.all(corner => corner.is_finite())
+      and Frame(@corners).fit(@shifts(moved_corners)).is_finite())
+
+  claim if succeeds {
+    identical(result, Frame(@corners).fit(@shifts(moved_corners)))
+  }
+
+  // The reason for a refusal is true.
+  claim if fails {
+    (fails :wrong_corner_count(count) and count.tells(@corners.size, moved_corners.size))
+      or (fails :moved_corner_not_finite(k) and is_not_finite_at(moved_corners, k))
+      or (fails :fit_overflows
+        and moved_corners.size == @corners.size
+        and moved_corners.all(corner => corner.is_finite()))
+  }
+
+  @check_moved_corners(moved_corners)
+  fit = Frame(@corners).fit(@shifts(moved_corners))
+  if not fit.is_finite() { fail :fit_overflows }
+  fit
+}
+
+fn Binding.shifts(self, moved_corners: [Point]) -> List<Point> {
+  require moved_corners.size == @corners.size
+
+  List.filled_by(@corners.size, i => moved_corners[i] - @corners[i])
+}
+
 // Returns where the points go when the cage's corners are moved to new places, which needn't make a
 // simple polygon. An unbound point stays where it was.
 pub fn Binding.deform(self, moved_corners: [Point]) -> List<Point> fails BindingError {
@@ -168,12 +204,11 @@ pub fn Binding.deform(self, moved_corners: [Point]) -> List<Point> fails Binding
   // An unmoved cage moves nothing.
   claim if moved_corners == @corners { succeeds and result == @points }
 
-  @check_corner_count(moved_corners.size)
-  if first_not_finite(moved_corners) is some(i) { fail :moved_corner_not_finite(i) }
+  @check_moved_corners(moved_corners)
 
   // With untrimmed weights, mixing the corners' shifts comes to the same as mixing their new
   // places. With trimmed ones, mixing the places would distort the drawing even at rest.
-  shifts = List.filled_by(@corners.size, i => moved_corners[i] - @corners[i])
+  shifts = @shifts(moved_corners)
   prove if moved_corners == @corners { shifts.all(shift => shift.x == 0.0 and shift.y == 0.0) }
 
   moved = parallel.filled_by(@points.size, i => {
@@ -356,6 +391,11 @@ fn rounding(row: [Weight]) -> F64 {
   var magnitude = 0.0
   for weight in row { magnitude += weight.value.abs() }
   (relative_tolerance + F64(row.size) * F64.epsilon()) * magnitude
+}
+
+fn Binding.check_moved_corners(self, moved_corners: [Point]) fails BindingError {
+  @check_corner_count(moved_corners.size)
+  if first_not_finite(moved_corners) is some(i) { fail :moved_corner_not_finite(i) }
 }
 
 fn Binding.check_corner_count(self, given: Size) fails BindingError {

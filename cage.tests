@@ -91,6 +91,13 @@ test "a point on a corner lands exactly on the moved corner" (seed: u32) {
   expect Binding(Cage(corners), corners).deform(moved) == moved
 }
 
+test "the fit of a dragged square is the nearest that an affine map can come" {
+  fit = sample().fit(points([(0.0, 0.0), (4.0, 0.0), (8.0, 8.0), (0.0, 4.0)]))
+  for i, place in points([(-1.0, -1.0), (5.0, 1.0), (7.0, 7.0), (1.0, 5.0)]) {
+    expect (fit.apply(square()[i]) - place).length() < 1e-14
+  }
+}
+
 test "trimming limits each point's weights, and unbinds none" (seed: u32) {
   whole = random_binding(seed)
   for limit in 1..6 {
@@ -394,6 +401,7 @@ test "numbers that aren't finite are refused" {
   bad = vec2(1.0, each(F64.nan(), F64.infinity()))
   expect Binding(Cage(square()), [vec2(1.0, 1.0), bad]) fails :point_not_finite(1)
   expect sample().deform(square()[..3] + [bad]) fails :moved_corner_not_finite(3)
+  expect sample().fit(square()[..3] + [bad]) fails :moved_corner_not_finite(3)
   expect sample().flipped([], square()[..3] + [bad]) fails :point_not_finite(3)
 }
 
@@ -405,12 +413,14 @@ test "every corner has to be given a place or a value" {
   })
 
   expect sample().deform(square() + square()) fails :wrong_corner_count(_)
+  expect sample().fit([]) fails :wrong_corner_count(Mismatch { expected: 4, given: 0 })
 }
 
 test "a move that overflows is refused" {
   corners = square().map(corner => corner * 4e307)
   binding = Binding(Cage(corners), [vec2(1e308, 1e308)])
   expect binding.deform(corners.map(corner => -corner)) fails :point_overflows(0)
+  expect binding.fit(corners.map(corner => -corner)) fails :fit_overflows
 }
 
 test "a refusal says what's wrong" {
@@ -419,6 +429,7 @@ test "a refusal says what's wrong" {
   expect "{BindingError.wrong_corner_count(count)}" == "the cage has 4 corners, not 3"
   expect "{BindingError.moved_corner_not_finite(3)}" == "moved corner 3 isn't finite"
   expect "{BindingError.point_overflows(0)}" == "moving point 0 overflows a float"
+  expect "{BindingError.fit_overflows}" == "fitting the moved corners overflows a float"
   expect "{BindingError.wrong_point_count(count)}" == "the binding has 4 points, not 3"
   expect "{BindingError.triangle_out_of_range(2)}" == "triangle 2 names a point that doesn't exist"
 }

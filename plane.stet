@@ -12,6 +12,17 @@ pub spec fn is_not_finite_at(points: [Point], index: Int) -> Bool {
   0 <= index < points.size and not points[index].is_finite()
 }
 
+pub fn largest_coordinate(points: [Point]) -> F64 {
+  var largest = 0.0
+  for point in points { largest = max(largest, point.max_abs_component()) }
+  largest
+}
+
+// Returns the power of 2 that brings the largest coordinate to just below 1.
+pub fn scale_exponent(points: [Point]) -> Int { -largest_coordinate(points).frexp().1 }
+
+pub fn scaled(point: Point, exponent: Int) -> Point { point.map(x => x.ldexp(exponent)) }
+
 // Returns a triangle's height over its longest side, in any units.
 pub fn thickness(a: Point, b: Point, c: Point) -> F64 {
   // The sides are halved, and no two lengths are multiplied, so that nothing overflows.

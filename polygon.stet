@@ -1,6 +1,8 @@
 // The cage at rest: a simple polygon, where a point lies in it, and that point's weights.
 
-import ./plane { Point, first_not_finite, is_not_finite_at, turn }
+import ./plane {
+  Point, first_not_finite, is_not_finite_at, largest_coordinate, scale_exponent, scaled, turn,
+}
 import ./weights { Weight, are_finite, is_in_order, names_corners, normalize }
 
 // Edge i runs from corner i to the next, and the last edge runs back to corner 0.
@@ -78,16 +80,6 @@ pub fn Cage.new(corners: [Point]) -> Cage fails CageError {
   check_simple(edges, tolerance)
   Cage { corners, exponent: scale_exponent(corners), edges, tolerance }
 }
-
-pub fn largest_coordinate(corners: [Point]) -> F64 {
-  var largest = 0.0
-  for corner in corners { largest = max(largest, corner.max_abs_component()) }
-  largest
-}
-
-fn scale_exponent(corners: [Point]) -> Int { -largest_coordinate(corners).frexp().1 }
-
-fn scaled(point: Point, exponent: Int) -> Point { point.map(x => x.ldexp(exponent)) }
 
 fn scaled_tolerance(corners: [Point]) -> F64 {
   relative_tolerance * largest_coordinate(corners).ldexp(scale_exponent(corners))

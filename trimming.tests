@@ -1,6 +1,8 @@
-// A plain model of trimming, for the tests. It shares no code with weights.stet.
+// A plain model of trimming and of the fit, for the tests. It shares no code with the package.
 
 import math
+import vectors { Vec3, vec2, vec3 }
+import ./plane { Point }
 import ./weights { Weight, WeightLimit }
 
 pub fn plain_trim(weights: [Weight], limit: WeightLimit) -> List<Weight> {
@@ -21,4 +23,19 @@ pub fn plain_trim(weights: [Weight], limit: WeightLimit) -> List<Weight> {
 pub fn expect_same_weights(found: [Weight], expected: [Weight]) {
   expect found.map(weight => weight.corner) == expected.map(weight => weight.corner)
   for i, weight in found { expect weight.value.is_near(expected[i].value, 1e-15) }
+}
+
+// Where the least squares fit takes a point, by the normal equations and Cramer's rule. For small
+// whole numbers, only the last division is rounded.
+pub fn plain_fit(corners: [Point], moved: [Point], point: Point) -> Point {
+  var xs = Vec3<F64>.zero(), ys = Vec3<F64>.zero(), ones = Vec3<F64>.zero()
+  for corner in corners {
+    row = vec3(corner.x, corner.y, 1.0)
+    (xs, ys, ones) = (xs + row * corner.x, ys + row * corner.y, ones + row)
+  }
+
+  shares = ys.cross(ones) * point.x + ones.cross(xs) * point.y + xs.cross(ys)
+  var sum = vec2(0.0, 0.0)
+  for i, corner in corners { sum += moved[i] * shares.dot(vec3(corner.x, corner.y, 1.0)) }
+  sum / xs.dot(ys.cross(ones))
 }

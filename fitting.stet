@@ -1,0 +1,107 @@
+// The affine map that comes nearest to a move of the cage's corners, by least squares.
+
+import math
+import vectors { vec2 }
+import ./plane { Point, scale_exponent, scaled }
+
+// An affine map, which takes p to
+// `p + shift + per_x * (p.x - anchor.x) + per_y * (p.y - anchor.y)`. Unlike a plain matrix, this
+// form is as accurate far from the origin as near it.
+pub data Fit { anchor: Point, shift: Point, per_x: Point, per_y: Point }
+
+// Returns where the map takes a point.
+pub fn Fit.apply(self, point: Point) -> Point { point + shift_at(self, point) }
+
+pub fn Fit.is_finite(self) -> Bool {
+  @anchor.is_finite() and @shift.is_finite() and @per_x.is_finite() and @per_y.is_finite()
+}
+
+// Returns how far a fit moves a point.
+pub fn shift_at(fit: Fit, point: Point) -> Point {
+  // Two points can be further apart than the largest float, but their halves can't.
+  half = point * 0.5 - fit.anchor * 0.5
+  (fit.shift * 0.5 + fit.per_x * half.x + fit.per_y * half.y) * 2.0
+}
+
+// The corners' coordinates, made independent of each other by modified Gram-Schmidt. Solving the
+// normal equations instead would lose every digit in a thin, slanted cage.
+pub type Frame {
+  // The other fields are measured from the anchor, and scaled by 2^exponent.
+  anchor: Point,
+  exponent: Int,
+
+  // The corners' mean, and the slope of the line through it that fits them best.
+  center: Point,
+  slope: F64,
+
+  // How far each corner is to the right of the center, and how far it's above that line.
+  runs: List<F64>,
+  rises: List<F64>,
+} where runs.size == rises.size
+
+// The corners mustn't all be in line, which a cage's never are.
+pub fn Frame.new(corners: [Point]) -> Frame {
+  require corners.size > 0
+
+  (anchor, exponent) = (corners[0], scale_exponent(corners))
+  offsets = corners.map(corner => scaled(corner, exponent) - scaled(anchor, exponent))
+  var runs = offsets.map(offset => offset.x), rises = offsets.map(offset => offset.y)
+  center = vec2(remove_mean(edit runs), remove_mean(edit rises))
+  slope = remove_multiple(edit rises, runs)
+  Frame { anchor, exponent, center, slope, runs, rises }
+}
+
+// Returns the map that comes nearest to shifting each corner as given. It isn't finite if working
+// it out overflows.
+pub fn Frame.fit(self, shifts: [Point]) -> Fit {
+  require shifts.size == @runs.size
+
+  x = @trend(shifts.map(shift => shift.x))
+  y = @trend(shifts.map(shift => shift.y))
+  Fit {
+    anchor: @anchor,
+    shift: vec2(x.at_anchor, y.at_anchor),
+    per_x: vec2(x.gradient.x, y.gradient.x),
+    per_y: vec2(x.gradient.y, y.gradient.y),
+  }
+}
+
+// A number that changes evenly across the plane, in the caller's units.
+data Trend { at_anchor: F64, gradient: Point }
+
+// Returns the trend that comes nearest to a value at each corner.
+fn Frame.trend(self, values: [F64]) -> Trend {
+  require values.size == @runs.size
+
+  var largest = 0.0
+  for value in values { largest = max(largest, value.abs()) }
+  if largest == 0.0 { return Trend { at_anchor: 0.0, gradient: Point.zero() } }
+
+  // The values are scaled as the corners are, so that no sum overflows or underflows.
+  exponent = largest.frexp().1
+  var left = values.map(value => value.ldexp(-exponent))
+  mean = remove_mean(edit left)
+  per_run = remove_multiple(edit left, @runs)
+  per_rise = remove_multiple(edit left, @rises)
+  gradient = vec2(per_run - per_rise * @slope, per_rise)
+  Trend {
+    at_anchor: (mean - gradient.dot(@center)).ldexp(exponent),
+    gradient: scaled(gradient, exponent + @exponent),
+  }
+}
+
+// Subtracts the values' mean from each, and returns it.
+fn remove_mean(edit values: [F64]) -> F64 {
+  mean = math.sum(values) / F64(values.size)
+  for edit value in values { value -= mean }
+  mean
+}
+
+// Subtracts the multiple of a pattern that leaves the values smallest, and returns that multiple.
+fn remove_multiple(edit values: [F64], pattern: [F64]) -> F64 {
+  require values.size == pattern.size
+
+  multiple = math.dot(values, pattern) / math.dot(pattern, pattern)
+  for i, part in pattern { values[i] -= multiple * part }
+  multiple
+}
