@@ -62,13 +62,18 @@ pub type Binding {
   // Each point's weights, in order of corner. A point that's outside has none.
   pub readonly weights: List<List<Weight>>,
 
+  // How much of its weights' mix of the leftovers each point takes, from 0 to 1. It's 1 for a point
+  // that wasn't trimmed.
+  pub readonly strengths: List<F64>,
+
   // The indexes of the points that are outside the cage, and so weren't bound.
   pub readonly outside: List<Int>,
-} where weights.size == points.size
+} where weights.size == points.size, strengths.size == points.size
   claim every row in @weights { names_corners(row, @corners.size) and is_in_order(row) }
   claim is_ascending(@outside)
   claim @corners.all(corner => corner.is_finite()) and @points.all(point => point.is_finite())
   claim every row in @weights { are_finite(row) }
+  claim every strength in @strengths { 0.0 <= strength <= 1.0 }
 
 // Whether the indexes are in order, with none repeated.
 spec fn is_ascending(indexes: [Int]) -> Bool {
@@ -127,13 +132,14 @@ pub fn Binding.new(
 
   if first_not_finite(points) is some(i) { fail :point_not_finite(i) }
 
-  rows = parallel.map(points, point => trim(cage.weights_at(point), max_weights))
-  var outside = List<Int>()
-  for i, row in rows {
-    if row.is_empty() { outside.push(i) }
-  }
+  found = parallel.map(points, point => trim(cage.weights_at(point), max_weights))
+  strengths = found.map(each => each.strength)
+  var rows = List<List<Weight>>()
+  rows.reserve(points.size)
+  for each in take found { rows.push(each.weights) }
 
-  Binding { corners: cage.corners, points, weights: rows, outside }
+  outside = indexes_where(rows.map(row => row.is_empty()))
+  Binding { corners: cage.corners, points, weights: rows, strengths, outside }
 }
 
 // Returns the affine map that takes the corners nearest to their moved places, by least squares.

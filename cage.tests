@@ -5,7 +5,7 @@ import ./shapes {
   all_cells, area, cave_width, nudged_grid_point, points, random_cave, random_cells, random_polygon,
   ring, slit, square,
 }
-import ./trimming { expect_same_weights, plain_trim }
+import ./trimming { expect_same_weights, plain_strength, plain_trim }
 
 // One point inside the square, one outside, one on an edge and one on a corner.
 fn sample() -> Binding {
@@ -134,10 +134,11 @@ fn expect_model_trimming(binding: Binding, limit: WeightLimit) {
   cage = Cage(binding.corners)
   for i, point in binding.points {
     expect_same_weights(binding.weights[i], plain_trim(cage.weights_at(point), limit))
+    expect binding.strengths[i].is_near(plain_strength(cage.weights_at(point), limit), 1e-15)
   }
 }
 
-test "a binding holds each point's weights, trimmed as the model trims them" (seed: u32) {
+test "a binding holds each point's weights and strength, as the model trims them" (seed: u32) {
   for limit in [1, 2, 3, 4, 6, Int.max_value()] {
     expect_model_trimming(random_binding(seed, limit), limit)
   }

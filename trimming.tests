@@ -20,6 +20,14 @@ pub fn plain_trim(weights: [Weight], limit: WeightLimit) -> List<Weight> {
   above.map(weight => Weight { ..weight, value: weight.value / total })
 }
 
+pub fn plain_strength(weights: [Weight], limit: WeightLimit) -> F64 {
+  if weights.size <= limit { return 1.0 }
+
+  values = weights.map(weight => weight.value).sorted().reversed()
+  cutoff = max(values[limit], 0.0)
+  min(math.sum_of(values[..limit], value => max(value - cutoff, 0.0)), 1.0)
+}
+
 pub fn expect_same_weights(found: [Weight], expected: [Weight]) {
   expect found.map(weight => weight.corner) == expected.map(weight => weight.corner)
   for i, weight in found { expect weight.value.is_near(expected[i].value, 1e-15) }

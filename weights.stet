@@ -64,20 +64,26 @@ spec fn drops_no_larger(kept: [Weight], whole: [Weight]) -> Bool {
   }
 }
 
+// The strength is what the kept weights added up to before they were rescaled, up to 1.
+// So it fades to 0 as the largest weights come to tie. It's 1 if nothing was trimmed.
+pub data Trimmed { weights: List<Weight>, strength: F64 }
+
 // Cuts weights that add up to 1 down to the largest few, which are positive and still add up to 1.
 // A list that's within the limit is left as it is. The result is in order of corner.
-pub fn trim(take weights: List<Weight>, limit: WeightLimit) -> List<Weight> {
+pub fn trim(take weights: List<Weight>, limit: WeightLimit) -> Trimmed {
   proved require is_in_order(weights), are_finite(weights)
 
-  claim result.size <= limit and is_in_order(result) and are_finite(result)
-  claim every weight in result {
+  claim result.weights.size <= limit and is_in_order(result.weights) and are_finite(result.weights)
+  claim every weight in result.weights {
     any other in old weights { other.corner == weight.corner }
   }
 
-  claim result.is_empty() == (old weights).is_empty()
-  claim keeps_largest(result, old weights, limit)
+  claim result.weights.is_empty() == (old weights).is_empty()
+  claim keeps_largest(result.weights, old weights, limit)
+  claim 0.0 <= result.strength <= 1.0
+  claim if (old weights).size <= limit { result.strength == 1.0 }
 
-  if weights.size <= limit { return weights }
+  if weights.size <= limit { return Trimmed { weights, strength: 1.0 } }
 
   var kept = largest(weights, limit + 1)
   cutoff = max(kept[limit].value, 0.0)
@@ -103,9 +109,11 @@ pub fn trim(take weights: List<Weight>, limit: WeightLimit) -> List<Weight> {
 
   // Lowering each weight by the largest that was dropped makes it fade to 0 before another takes
   // its place. Without that, a drawing tears along each line where the choice changes.
+  var lowered_total = 0.0
   if kept[0].value > cutoff {
     kept.retain(weight => weight.value > cutoff)
     for edit weight in kept { weight.value -= cutoff }
+    for weight in kept { lowered_total += weight.value }
   }
 
   prove if is_cut {
@@ -120,7 +128,7 @@ pub fn trim(take weights: List<Weight>, limit: WeightLimit) -> List<Weight> {
     has_corner(kept, weight.corner) == has_corner(chosen, weight.corner)
   }
 
-  kept
+  Trimmed { weights: kept, strength: min(lowered_total, 1.0) }
 }
 
 spec fn is_largest_first(weights: [Weight]) -> Bool {

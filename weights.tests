@@ -1,12 +1,12 @@
 import math
-import ./trimming { expect_same_weights, plain_trim }
+import ./trimming { expect_same_weights, plain_strength, plain_trim }
 
 fn numbered(values: [F64]) -> List<Weight> {
   List.filled_by(values.size, corner => Weight { corner, value: values[corner] })
 }
 
 fn trimmed(values: [F64], limit: WeightLimit) -> List<(Int, F64)> {
-  trim(numbered(values), limit).map(weight => (Int(weight.corner), weight.value))
+  trim(numbered(values), limit).weights.map(weight => (Int(weight.corner), weight.value))
 }
 
 test "the largest weights are kept, less the largest that's dropped" {
@@ -29,6 +29,13 @@ test "if the largest all tie, the first of them share equally" {
   expect trimmed([0.0, 0.25, 0.25, 0.25, 0.25], 1) == [(1, 1.0)]
 }
 
+test "the strength is the sum of the lowered weights, up to 1, and is 0 if the largest all tie" {
+  expect trim(numbered([0.125, 0.25, 0.125, 0.5]), 2).strength == 0.5
+  expect trim(numbered([3.0, -2.5, 1.0, -0.5]), 3).strength == 1.0
+  expect trim(numbered([0.25, 0.25, 0.25, 0.25]), each(1, 2, 3)).strength == 0.0
+  expect trim(numbered([0.25, 0.25, 0.25, 0.25]), 4).strength == 1.0
+}
+
 test "nothing jumps when two weights change places" {
   before = trimmed([0.5, 0.25 + 1e-9, 0.25 - 1e-9], 2)
   after = trimmed([0.5, 0.25 - 1e-9, 0.25 + 1e-9], 2)
@@ -42,7 +49,7 @@ test "trimmed weights are a positive mix of the largest" (sixteenths: List<i8>, 
   values.push(1.0 - math.sum(values))
   if values.size <= limit { return }
 
-  kept = trim(numbered(values), limit)
+  kept = trim(numbered(values), limit).weights
   expect 1 <= kept.size <= limit
   expect math.sum_of(kept, weight => weight.value).is_near(1.0, 1e-15)
   for i, weight in kept {
@@ -62,6 +69,8 @@ test "trimming agrees with a plain model at every limit" (quarters: List<Quarter
   var values = quarters.map(n => F64(n) / 4.0)
   values.push(1.0 - math.sum(values))
   for limit in 1..=values.size {
-    expect_same_weights(trim(numbered(values), limit), plain_trim(numbered(values), limit))
+    found = trim(numbered(values), limit)
+    expect_same_weights(found.weights, plain_trim(numbered(values), limit))
+    expect found.strength == plain_strength(numbered(values), limit)
   }
 }
