@@ -211,6 +211,82 @@ test "dragging a corner doesn't tear a trimmed drawing" {
   expect widest_gap(4000, limit) < 0.12 * widest_gap(400, limit)
 }
 
+fn expect_near(found: [Point], expected: [Point], error: F64 = 1e-12) {
+  expect found.size == expected.size
+  for i, point in found { expect (point - expected[i]).length() <= error }
+}
+
+fn quarter_turn(point: Point) -> Point { vec2(-point.y, point.x) }
+
+fn dragged_square() -> List<Point> { points([(0.0, 0.0), (4.0, 0.0), (8.0, 8.0), (0.0, 4.0)]) }
+
+fn round_cage() -> Cage { Cage(ring(12).map(corner => corner * 200.0)) }
+
+// A grid with spacing 5 over the round cage, and those of its triangles that are bound.
+fn round_drawing(limit: WeightLimit) -> (Binding, List<Triangle>) {
+  grid = List.filled_by(81 * 81, i => vec2(F64(i % 81), F64(i / 81)) * 5.0 - 200.0)
+  binding = Binding(round_cage(), grid, limit)
+  var triangles = List<Triangle>()
+  for at in 81..grid.size {
+    if at % 81 > 0 {
+      triangles.extend([[at - 82, at - 81, at], [at - 82, at, at - 1]])
+    }
+  }
+
+  triangles.retain(triangle => triangle.all(i => not binding.weights[i].is_empty()))
+  (binding, triangles)
+}
+
+test "a trimmed drawing follows a quarter turn, and nothing flips" {
+  limit = each(1..=12)
+  turned = round_cage().corners.map(quarter_turn)
+  two = Binding(round_cage(), points([(50.0, 20.0), (0.0, 0.0)]), limit)
+  expect_near(two.deform(turned), points([(-20.0, 50.0), (0.0, 0.0)]))
+
+  (binding, triangles) = round_drawing(limit)
+  expect binding.flipped(triangles, binding.deform(turned)) == []
+}
+
+test "a gentle bend with 6 weights is near the untrimmed one, and nothing flips" {
+  bent = round_cage().corners.map(corner => corner + vec2(0.0, corner.x * corner.x / 500.0))
+  (binding, triangles) = round_drawing(6)
+  expect binding.flipped(triangles, binding.deform(bent)) == []
+  expect_near(binding.deform(bent), round_drawing(12).0.deform(bent), 1.5)
+}
+
+test "dragging a square doesn't tear it at the center, where the weights tie" {
+  around = ring(8).map(offset => offset * 1e-9 + 2.0)
+  moved = Binding(Cage(square()), [vec2(2.0, 2.0)] + around, each(1, 2, 3)).deform(dragged_square())
+  expect_near(moved[..1], [vec2(3.0, 3.0)])
+  expect_near(moved[1..], List.filled(8, vec2(3.0, 3.0)), 1e-8)
+}
+
+test "a trimmed point goes where the fit takes it, plus its share of the leftovers" {
+  binding = Binding(Cage(square()), points([(3.0, 2.0), (4.0, 1.0)]), 2)
+  expect_same_weights(binding.weights[0], [
+    Weight { corner: 1, value: 0.5 },
+    Weight { corner: 2, value: 0.5 },
+  ])
+  expect binding.strengths[0].is_near(0.5, 1e-15)
+  expect_near(binding.deform(dragged_square()), points([(4.5, 3.5), (5.0, 2.0)]))
+}
+
+// A square of side 6, with a notch cut down from its top between two values of x.
+fn notched(left: F64, right: F64) -> List<Point> {
+  points([(0.0, 0.0), (6.0, 0.0), (6.0, 6.0), (right, 6.0), (right, 2.0)])
+    + points([(left, 2.0), (left, 6.0), (0.0, 6.0)])
+}
+
+test "beside a notch, lowered weights that add up to more than 1 have a strength of 1" {
+  corners = notched(2.9, 3.1)
+  binding = Binding(Cage(corners), [vec2(2.5, 4.0)], 2)
+  expect binding.weights[0].map(weight => Int(weight.corner)) == [5, 6]
+  expect binding.strengths == [1.0]
+
+  moved = corners.map(corner => if corner.y == 6.0 { corner + vec2(2.0, 0.0) } else { corner })
+  expect_near(binding.deform(moved), [vec2(3.52035, 4.0)], 5e-6)
+}
+
 test "numbers and vectors are blended, and an unbound point gets nothing" {
   heights = [0.0, 4.0, 8.0, 0.0]
   expect sample().blend(heights) == [3.0, none, 5.0, 8.0]
