@@ -158,6 +158,45 @@ test "a trimmed drawing stays put at rest, and follows a cage that's shifted" (s
   }
 }
 
+// Takes the whole cage through a random affine map, which mirrors it half of the time.
+fn expect_follows_whole_cage(binding: Binding, unit: F64, edit rng: random.Rng) {
+  [x_axis, y_axis, shift] =
+    List.filled_by(3, _ => vec2(rng.float(), rng.float()) * 4.0 - 2.0) else panic("there are three")
+  moved = binding.deform(binding.corners.map(at => x_axis * at.x + y_axis * at.y + shift * unit))
+  for i, at in binding.points {
+    expected = if binding.outside.has(i) {
+      at
+    } else {
+      x_axis * at.x + y_axis * at.y + shift * unit
+    }
+
+    expect (moved[i] - expected).max_abs_component() < 1e-12 * unit
+  }
+}
+
+test "every bound point follows any affine move of the cage, whatever the limit" (seed: u32) {
+  var rng = random.new(seed)
+  cells = random_polygon(seed)
+  for unit in [0.3, 1e-300, 1e300] {
+    cage = Cage(cells.map(cell => tilted(cell.point()) * unit))
+    drawing = all_cells().map(cell => tilted(cell.point()) * unit)
+    for limit in 1..=cells.size {
+      expect_follows_whole_cage(Binding(cage, drawing, limit), unit, edit rng)
+    }
+  }
+
+  expect_follows_whole_cage(large_binding(seed, 1 + rng.below(42)), 1.0, edit rng)
+}
+
+test "a trimmed drawing follows a cage that's thin and slanted" (seed: u32) {
+  var rng = random.new(seed)
+  for height in [1e-4, 1e-8, 1e-11] {
+    cage = Cage(random_polygon(seed).map(cell => tilted(cell.point().times(vec2(1.0, height)))))
+    drawing = all_cells().map(cell => tilted(cell.point().times(vec2(1.0, height))))
+    expect_follows_whole_cage(Binding(cage, drawing, 1 + rng.below(2)), 1.0, edit rng)
+  }
+}
+
 test "dragging a corner pulls a trimmed point by its trimmed share" {
   dragged = points([(0.0, 0.0), (50.0, 50.0), (10.0, 28.0)])
   expect (in_triangle(2).deform(dragged)[0] - vec2(5.0, 11.0)).length() < 1e-14
@@ -207,8 +246,56 @@ fn widest_gap(count: Size, limit: WeightLimit) -> F64 {
 
 // Ten times the points make a stretch's gaps a tenth as wide, but leave a tear as it was.
 test "dragging a corner doesn't tear a trimmed drawing" {
-  limit = each(2..=12)
+  limit = each(1..=12)
   expect widest_gap(4000, limit) < 0.12 * widest_gap(400, limit)
+}
+
+// Moves each corner its own way, and expects points that are 1e-9 apart to stay close.
+fn expect_no_tear_at(places: [Point], corners: [Point], edit rng: random.Rng) {
+  cage = Cage(corners)
+  moved_corners = corners.map(corner => corner + vec2(rng.float(), rng.float()) - 0.5)
+  nudged = places.map(place => place + (vec2(rng.float(), rng.float()) - 0.5) * 1e-9)
+  for limit in 1..corners.size {
+    (here, beside) = (Binding(cage, places, limit), Binding(cage, nudged, limit))
+    moved_beside = beside.deform(moved_corners)
+    for i, moved in here.deform(moved_corners) {
+      if here.outside.has(i) or beside.outside.has(i) { continue }
+      expect (moved - moved_beside[i]).length() < 1e-6
+    }
+  }
+}
+
+// Weights tie on a regular cage's lines of symmetry, and the grid has points on edges and corners.
+test "no move of the corners tears a drawing, at a tie or at the outline" (seed: u32) {
+  var rng = random.new(seed)
+  count = 3 + rng.below(10)
+  ties = ring(2 * count).map(point => point * rng.float() * 0.5) + [vec2(0.0, 0.0)]
+  expect_no_tear_at(ties, ring(count), edit rng)
+
+  corners = random_polygon(seed).map(cell => cell.point())
+  expect_no_tear_at(all_cells().map(cell => cell.point()), corners, edit rng)
+}
+
+// In a lopsided cage the ties aren't on the grid, so this closes in on them by halving.
+test "no move of the corners tears a drawing where the kept corners change" (seed: u32) {
+  var rng = random.new(seed)
+  corners = random_polygon(seed).map(cell => cell.point())
+  cage = Cage(corners)
+  moved_corners = corners.map(corner => corner + vec2(rng.float(), rng.float()) - 0.5)
+  for _ in 0..20 {
+    limit = 1 + rng.below(corners.size - 1)
+    var ends = List.filled_by(2, _ => vec2(rng.float(), rng.float()) * 8.0)
+    for _ in 0..36 {
+      middle = (ends[0] + ends[1]) / 2.0
+      kept =
+        Binding(cage, [ends[0], middle], limit).weights.map(row => row.map(each => each.corner))
+      ends[if kept[0] == kept[1] { 0 } else { 1 }] = middle
+    }
+
+    binding = Binding(cage, ends, limit)
+    moved = binding.deform(moved_corners)
+    expect not binding.outside.is_empty() or (moved[0] - moved[1]).length() < 1e-6
+  }
 }
 
 fn expect_near(found: [Point], expected: [Point], error: F64 = 1e-12) {
@@ -364,9 +451,10 @@ fn expect_flips_only_if_mirrored(
   corners: [Point],
   place: fn(Point) -> Point,
   edit rng: random.Rng,
+  limit: WeightLimit = Int.max_value(),
 ) {
   cells = all_cells()
-  binding = Binding(Cage(corners.map(place)), cells.map(cell => place(cell.point())))
+  binding = Binding(Cage(corners.map(place)), cells.map(cell => place(cell.point())), limit)
   bound = List.filled_by(cells.size, i => Int(i)).filter(i => not binding.outside.has(i))
   triangles: List<Triangle> = List.filled_by(100, _ => {
     [bound[rng.below(bound.size)], bound[rng.below(bound.size)], bound[rng.below(bound.size)]]
@@ -402,11 +490,23 @@ test "moving the whole cage flips triangles only if it's mirrored, in any units"
   expect_flips_only_if_mirrored(corners, point => tilted(point) + 5e6, edit rng)
 }
 
+test "moving a whole trimmed cage flips triangles only if it's mirrored, in any units" (seed: u32) {
+  var rng = random.new(seed)
+  corners = random_polygon(seed).map(cell => cell.point())
+  limit = 1 + rng.below(corners.size - 1)
+  for unit in [0.3, 1e-300, 1e300] {
+    expect_flips_only_if_mirrored(corners, point => tilted(point) * unit, edit rng, limit)
+  }
+
+  expect_flips_only_if_mirrored(corners, point => tilted(point) + 5e6, edit rng, limit)
+}
+
 // A longer sum is rounded more.
 test "moving a cage of thousands of corners flips triangles only if it's mirrored" {
   var rng = random.new(each(0..10))
   round = ring(2000).map(corner => corner * 6.0 + 4.0)
   expect_flips_only_if_mirrored(round, tilted, edit rng)
+  expect_flips_only_if_mirrored(round, tilted, edit rng, 2)
 }
 
 // So is a sum of large weights that cancel. The strip runs from far off the slit to right beside
