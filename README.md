@@ -32,6 +32,7 @@ demo/main.stet bends and colors a fish. `stet run demo/main.stet > fish.svg` dra
 | `binding.outside` | The indexes of the points that are outside the cage, and so are unbound. |
 | `binding.weights[i]` | Point i's weights, each a `corner` and a `value`. They add up to 1. An unbound point has none. |
 | `binding.deform(corners)` | Returns the moved points. Unbound ones stay where they were. |
+| `binding.fit(corners)`, `binding.strengths[i]` | Give what `deform` uses for a trimmed point, so that [your own renderer](#in-your-own-renderer) can do the same. |
 | `binding.blend(values)` | Takes a value for each corner, and returns one for each point, or none if it's unbound. It takes floats, `Vec2`, `Vec3`, `Vec4` and any type of yours that is `Blendable` (see tests/user.tests). |
 | `binding.flipped(triangles, moved)` | Returns the indexes of the triangles that now wind the other way. A triangle is three indexes of points. One that's flat, before or after, hasn't flipped. |
 | `cage.locate(point)`, `cage.weights_at(point)` | Say where one point lies, and what its weights are. |
@@ -39,11 +40,37 @@ demo/main.stet bends and colors a fish. `stet run demo/main.stet > fish.svg` dra
 A binding fails with a `BindingError` on a list of the wrong length, an index that's out of range, a coordinate that isn't finite, or a move that overflows. `blend` doesn't check its values, so a NaN at a corner spreads to every point that has a weight for it.
 
 - **Edges.** A point that misses an edge only by rounding (1e-14 times the cage's largest coordinate) is on it.
-- **Flat triangles.** A triangle is flat if it's so thin that rounding could have given it its area. That's about 4e-14 times the largest coordinate of the cage or the moved drawing, and more in a cage with many corners or beside a narrow gap. So squashing a drawing to a line flips nothing. But `flipped` doesn't see the moved corners, so it can still report false flips if they're hundreds of times further from the origin than both the cage at rest and the squashed drawing.
+- **Flat triangles.** A triangle is flat if it's so thin that rounding could have given it its area. That's about 4e-14 times the largest coordinate of the cage or the moved drawing, and more in a cage with many corners or beside a narrow gap. For trimmed points it's a few times as much. So squashing a drawing to a line flips nothing. But `flipped` doesn't see the moved corners, so it can still report false flips if they're hundreds of times further from the origin than both the cage at rest and the squashed drawing.
 - **Concave cages** give some negative weights, so a blended value can overshoot the corners' values. Beside a very narrow gap the weights are large, and rounding errors grow with them.
-- **Trimming** keeps a point's largest positive weights, and fades each one out before another replaces it. So a weight that ties with a dropped one is dropped too, and a point may get fewer than `max_weights`. A trimmed drawing is still exact at rest, and follows a shift of the whole cage. If you mix trimmed weights yourself, mix the corners' *shifts* and add that to the point, as `deform` does.
-- **Trim only for small moves.** A trimmed drawing doesn't follow a cage that turns or changes size, least of all far from the edges. In a round cage of 12 corners with 6 weights, a quarter turn flips about 70% of the triangles in the middle, and shrinking by a tenth flips 2%. The drawing can also split where more than `max_weights` corners tie: at the center of a square or round cage, or along whole lines if `max_weights` is 1.
+- **Trimming** keeps a point's largest positive weights, and fades each one out before another replaces it. So a weight that ties with a dropped one is dropped too, and a point may get fewer than `max_weights`. A trimmed drawing is exact at rest, follows a shift, turn, stretch, shear or mirror of the whole cage, and doesn't tear inside it. One handle moves every trimmed point a little, as it does untrimmed.
+- **Trimmed blended values can still jump** where weights tie: at the center of a square or round cage, or along whole lines if `max_weights` is 1. `blend` uses the weights alone.
 - **Speed.** On four cores, a million points bind to 32 corners in about 0.2 s, and deform in 45 ms, or 15 ms with 6 weights. Each weight takes 16 bytes. Making a cage compares every pair of edges, which takes 0.7 s for 10,000 corners, or 3.5 s if thousands of them are exactly in line.
+
+## In your own renderer
+Trimmed weights alone don't say where a point goes. `deform` follows this rule, and you can too:
+- The **fit** is the affine map that takes the corners nearest to their moved places, by least squares. A corner's **leftover** is its moved place less where the fit takes it.
+- A point's **strength** is the sum of its kept weights after each is lowered by the largest one dropped, and before they're rescaled. It's at most 1, is 0 if the largest weights all tie, and is 1 if the point wasn't trimmed.
+- The point goes where the fit takes it, plus its strength times its weights' mix of the leftovers.
+
+```stet
+fn draw(binding: Binding, moved_corners: [Point]) -> List<Point> {
+  // Once for each frame.
+  fit = binding.fit(moved_corners)
+  leftovers = List.filled_by(moved_corners.size, k => {
+    moved_corners[k] - fit.apply(binding.corners[k])
+  })
+
+  // For each point, as in a vertex shader.
+  List.filled_by(binding.points.size, i => {
+    if binding.weights[i].is_empty() { return binding.points[i] }
+    var mix = Point.zero()
+    for weight in binding.weights[i] { mix += leftovers[weight.corner] * weight.value }
+    fit.apply(binding.points[i]) + mix * binding.strengths[i]
+  })
+}
+```
+
+The weights and strengths never change, so upload them once. `fit.apply(p)` is `p + fit.shift + fit.per_x * (p.x - fit.anchor.x) + fit.per_y * (p.y - fit.anchor.y)`, so a shader needs just those four vectors. The rule is right for every bound point, up to rounding. But only those with `binding.follows_fit[i]` need it, and `deform` moves the others by their weights' mix of the corners' shifts.
 
 ## What's proved
 Each of these holds for cages and drawings of any size, in every call that returns.
@@ -62,7 +89,7 @@ Each of these holds for cages and drawings of any size, in every call that retur
 
 **Moving and blending**
 - For an unmoved cage, `deform` always succeeds, and returns exactly the original points, trimmed or not. That's because it mixes the corners' shifts, so it doesn't show that the weights are right. It relies on their being finite, which is checked at run time.
-- `deform` moves each bound point by the sum of its weights times their corners' shifts, and puts a point that's exactly on a corner on the moved corner. `blend` returns the sum of the weights times their corners' values. Both sums are in floats, with no proved limit on rounding, and scaling and adding a `Blendable` are only tested.
+- `deform` puts a point that's exactly on a corner on the moved corner. It moves a trimmed point by the fit, plus its strength times its weights' mix of the leftovers, and any other bound point by its weights' mix of the corners' shifts. Finding the fit is only tested. `blend` returns the sum of the weights times their corners' values. These sums are in floats, with no proved limit on rounding, and scaling and adding a `Blendable` are only tested.
 - `flipped` lists each triangle that's found to have reversed its winding and not to be flat, once and in order, and no other. Finding a triangle's winding, and whether it's flat, are only tested.
 
 **Refusals**
@@ -71,11 +98,13 @@ Each of these holds for cages and drawings of any size, in every call that retur
 - No index or integer sum in the package goes out of range.
 
 ## What's only tested
-- The weights' values: against the textbook formula, and that they add up to 1 and give the point back, even beside edges and hairline gaps. So it's also only tested that, untrimmed, turning or stretching the cage does the same to its contents.
+- The weights' values: against the textbook formula, and that they add up to 1 and give the point back, even beside edges and hairline gaps.
+- That an affine move of the whole cage does the same to every bound point, at any limit, in any units and in very thin cages.
 - Whether two corners coincide, whether two edges meet, and where a point lies, against plain models in units from 1e-300 to 1e300. A single flaw is refused in cages of hundreds of corners, and in one of 10,000.
 - How three points wind, against arithmetic on whole numbers, from the smallest floats to the largest.
-- That shifting, turning, stretching or squashing a whole untrimmed cage flips no triangle, and that mirroring it flips all that have an area.
-- The values of trimmed weights and which corners win a tie, against a plain model, and that dragging a corner of a round cage doesn't tear a ring of points that's trimmed to two or more weights.
+- That shifting, turning, stretching or squashing a whole cage flips no triangle, trimmed or not, and that mirroring it flips all that have an area.
+- The values of trimmed weights and strengths, which corners win a tie, and the fit, against plain models.
+- That no move of the corners tears a trimmed drawing: at ties, at the outline, or where the kept corners change.
 - The errors' messages.
 
 ## What's checked at run time

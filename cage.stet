@@ -7,7 +7,7 @@ must only panic explicitly
 
 import parallel
 import ./blending { mix, weighted_mix }
-import ./fitting { Frame }
+import ./fitting { Frame, shift_at }
 import ./plane { first_not_finite, is_not_finite_at, largest_coordinate, thickness, turn }
 import ./polygon { follows, is_shared_by_ends, relative_tolerance }
 import ./weights { are_finite, is_in_order, keeps_largest, names_corners, trim }
@@ -62,13 +62,16 @@ pub type Binding {
   // Each point's weights, in order of corner. A point that's outside has none.
   pub readonly weights: List<List<Weight>>,
 
-  // How much of its weights' mix of the leftovers each point takes, from 0 to 1. It's 1 for a point
-  // that wasn't trimmed.
+  // Whether each point goes where the fit takes it, plus its strength times its weights' mix of the
+  // corners' leftovers. A point does if it was trimmed. The others need only their weights.
+  pub readonly follows_fit: List<Bool>,
+
+  // Each point's strength, from 0 to 1. It's 1 for a point that wasn't trimmed.
   pub readonly strengths: List<F64>,
 
   // The indexes of the points that are outside the cage, and so weren't bound.
   pub readonly outside: List<Int>,
-} where weights.size == points.size, strengths.size == points.size
+} where corners.size >= 3, weights.size == follows_fit.size == strengths.size == points.size
   claim every row in @weights { names_corners(row, @corners.size) and is_in_order(row) }
   claim is_ascending(@outside)
   claim @corners.all(corner => corner.is_finite()) and @points.all(point => point.is_finite())
@@ -120,7 +123,14 @@ pub fn Binding.new(
     every i, row in result.weights { keeps_largest(row, cage.weights_at(points[i]), max_weights) }
   }
 
-  // A point on an edge depends only on that edge's ends, even if it's trimmed to one of them.
+  claim if succeeds {
+    every i, point in points {
+      result.follows_fit[i] == (cage.weights_at(point).size > max_weights)
+        and identical(result.strengths[i], trim(cage.weights_at(point), max_weights).strength)
+    }
+  }
+
+  // A point on an edge has weights only for that edge's ends, even if it's trimmed to one of them.
   claim if succeeds {
     every i, row in result.weights {
       if cage.locate(points[i]) is :on_edge(edge, along) {
@@ -132,14 +142,22 @@ pub fn Binding.new(
 
   if first_not_finite(points) is some(i) { fail :point_not_finite(i) }
 
-  found = parallel.map(points, point => trim(cage.weights_at(point), max_weights))
-  strengths = found.map(each => each.strength)
-  var rows = List<List<Weight>>()
-  rows.reserve(points.size)
-  for each in take found { rows.push(each.weights) }
+  var rows = parallel.filled_by(points.size, _ => List<Weight>())
+  var follows_fit = List.filled(points.size, false), strengths = List.filled(points.size, 0.0)
+  parallel.each_index(points.size, i => {
+    whole = cage.weights_at(points[i])
+    follows_fit[i] = whole.size > max_weights
+    trimmed = trim(whole, max_weights)
+    strengths[i] = trimmed.strength
+    rows[i] = trimmed.weights
+  })
 
-  outside = indexes_where(rows.map(row => row.is_empty()))
-  Binding { corners: cage.corners, points, weights: rows, strengths, outside }
+  var outside = List<Int>()
+  for i, row in rows {
+    if row.is_empty() { outside.push(i) }
+  }
+
+  Binding { corners: cage.corners, points, weights: rows, follows_fit, strengths, outside }
 }
 
 // Returns the affine map that takes the corners nearest to their moved places, by least squares.
@@ -172,6 +190,13 @@ fn Binding.shifts(self, moved_corners: [Point]) -> List<Point> {
   require moved_corners.size == @corners.size
 
   List.filled_by(@corners.size, i => moved_corners[i] - @corners[i])
+}
+
+// Returns each corner's moved place, less where the fit takes it.
+fn Binding.leftovers(self, shifts: [Point], fit: Fit) -> List<Point> {
+  require shifts.size == @corners.size
+
+  List.filled_by(@corners.size, i => shifts[i] - shift_at(fit, @corners[i]))
 }
 
 // Returns where the points go when the cage's corners are moved to new places, which needn't make a
@@ -212,9 +237,10 @@ pub fn Binding.deform(self, moved_corners: [Point]) -> List<Point> fails Binding
 
   @check_moved_corners(moved_corners)
 
-  // With untrimmed weights, mixing the corners' shifts comes to the same as mixing their new
-  // places. With trimmed ones, mixing the places would distort the drawing even at rest.
+  // Working with shifts, and not with new places, leaves an unmoved drawing exactly as it was.
   shifts = @shifts(moved_corners)
+  fit = Frame(@corners).fit(shifts)
+  leftovers = @leftovers(shifts, fit)
   prove if moved_corners == @corners { shifts.all(shift => shift.x == 0.0 and shift.y == 0.0) }
 
   moved = parallel.filled_by(@points.size, i => {
@@ -224,7 +250,8 @@ pub fn Binding.deform(self, moved_corners: [Point]) -> List<Point> fails Binding
     // Adding a shift would leave a point on a corner a rounding error away from that corner.
     if row is [only] and point == @corners[only.corner] { return moved_corners[only.corner] }
 
-    shifted(point, row, shifts)
+    if not @follows_fit[i] { return point + mix_shifts(row, shifts) }
+    point + (shift_at(fit, point) + mix_shifts(row, leftovers) * @strengths[i])
   })
 
   // Three claims need this, and are much slower to prove if each has to find it.
@@ -234,14 +261,20 @@ pub fn Binding.deform(self, moved_corners: [Point]) -> List<Point> fails Binding
   moved
 }
 
-// Where point i should go: by the weighted sum of its corners' shifts, or along with its corner.
+// Where point i should go: along with its corner, by the weighted sum of its corners' shifts, or by
+// the fit and the weighted sum of their leftovers.
 spec fn Binding.destination(self, i: Int, moved_corners: [Point]) -> Point {
   require 0 <= i < @points.size, moved_corners.size == @corners.size
 
   (point, row) = (@points[i], @weights[i])
   if row.is_empty() { return point }
   if row is [only] and point == @corners[only.corner] { return moved_corners[only.corner] }
-  point + weighted_sum(row, range_list(0, @corners.size).map(k => moved_corners[k] - @corners[k]))
+
+  shifts = @shifts(moved_corners)
+  if not @follows_fit[i] { return point + weighted_sum(row, shifts) }
+
+  fit = Frame(@corners).fit(shifts)
+  point + (shift_at(fit, point) + weighted_sum(row, @leftovers(shifts, fit)) * @strengths[i])
 }
 
 spec fn weighted_sum(row: [Weight], shifts: [Point]) -> Point {
@@ -251,13 +284,13 @@ spec fn weighted_sum(row: [Weight], shifts: [Point]) -> Point {
   weighted_sum(row[..row.size - 1], shifts) + shifts[last.corner] * last.value
 }
 
-fn shifted(point: Point, row: [Weight], shifts: [Point]) -> Point {
+fn mix_shifts(row: [Weight], shifts: [Point]) -> Point {
   proved require names_corners(row, shifts.size), are_finite(row)
 
   spec is_still = shifts.all(shift => shift.x == 0.0 and shift.y == 0.0)
 
-  claim identical(result, point + weighted_sum(row, shifts))
-  claim if is_still and point.is_finite() { result == point }
+  claim identical(result, weighted_sum(row, shifts))
+  claim if is_still { result.x == 0.0 and result.y == 0.0 }
 
   var shift = Point.zero()
   for at, weight in row {
@@ -267,7 +300,7 @@ fn shifted(point: Point, row: [Weight], shifts: [Point]) -> Point {
     shift += shifts[weight.corner] * weight.value
   }
 
-  point + shift
+  shift
 }
 
 // Takes a value for each corner, and returns each point's mix of them, or none for an unbound
@@ -363,8 +396,9 @@ fn winding(triangle: Triangle, points: [Point]) -> plane.Turn {
   turn(points[triangle[0]], points[triangle[1]], points[triangle[2]])
 }
 
-// The largest coordinates that went into the bound points, which their rounding is relative to.
-data Scales { rest: F64, moved: F64 }
+// The largest coordinates that went into the bound points, which their rounding is relative to, and
+// the frame, which says how much the fit magnifies it.
+data Scales { rest: F64, moved: F64, frame: Frame }
 
 fn Binding.scales(self, moved: [Point]) -> Scales {
   require moved.size == @points.size
@@ -378,7 +412,7 @@ fn Binding.scales(self, moved: [Point]) -> Scales {
     if not row.is_empty() { largest = max(largest, moved[i].max_abs_component()) }
   }
 
-  Scales { rest, moved: largest }
+  Scales { rest, moved: largest, frame: Frame(@corners) }
 }
 
 // Whether rounding alone could have given a triangle its area, at rest or now.
@@ -386,18 +420,24 @@ fn Binding.is_flat(self, triangle: Triangle, moved: [Point], scales: Scales) -> 
   proved require moved.size == @points.size, triangle.all(index => 0 <= index < moved.size)
 
   [a, b, c] = triangle
-  error = rounding(@weights[a]) + rounding(@weights[b]) + rounding(@weights[c])
+  error = @rounding(a, scales.frame) + @rounding(b, scales.frame) + @rounding(c, scales.frame)
   thickness(@points[a], @points[b], @points[c]) <= error * scales.rest
     or thickness(moved[a], moved[b], moved[c]) <= error * scales.moved
 }
 
-// How far a point may be from where its weights put it, as a fraction of the largest coordinate. It
-// may miss an edge by the cage's tolerance, and each term of its sum is rounded.
-fn rounding(row: [Weight]) -> F64 {
+// How far point i may be from where it belongs, as a fraction of the largest coordinate.
+fn Binding.rounding(self, i: Int, frame: Frame) -> F64 {
+  proved require 0 <= i < @points.size
+
   var magnitude = 0.0
-  for weight in row { magnitude += weight.value.abs() }
-  (relative_tolerance + F64(row.size) * F64.epsilon()) * magnitude
+  for weight in @weights[i] { magnitude += weight.value.abs() }
+  error = sum_rounding(@weights[i].size) * magnitude
+  if not @follows_fit[i] { return error }
+  error + sum_rounding(@corners.size) * frame.leverage(@points[i])
 }
+
+// A point may miss an edge by the cage's tolerance, and each term of its sum is rounded.
+fn sum_rounding(terms: Size) -> F64 { relative_tolerance + F64(terms) * F64.epsilon() }
 
 fn Binding.check_moved_corners(self, moved_corners: [Point]) fails BindingError {
   @check_corner_count(moved_corners.size)

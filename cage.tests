@@ -5,7 +5,7 @@ import ./shapes {
   all_cells, area, cave_width, nudged_grid_point, points, random_cave, random_cells, random_polygon,
   ring, slit, square,
 }
-import ./trimming { expect_same_weights, plain_strength, plain_trim }
+import ./trimming { expect_same_weights, plain_fit, plain_mix, plain_strength, plain_trim }
 
 // One point inside the square, one outside, one on an edge and one on a corner.
 fn sample() -> Binding {
@@ -135,6 +135,7 @@ fn expect_model_trimming(binding: Binding, limit: WeightLimit) {
   for i, point in binding.points {
     expect_same_weights(binding.weights[i], plain_trim(cage.weights_at(point), limit))
     expect binding.strengths[i].is_near(plain_strength(cage.weights_at(point), limit), 1e-15)
+    expect binding.follows_fit[i] == (cage.weights_at(point).size > limit)
   }
 }
 
@@ -197,30 +198,44 @@ test "a trimmed drawing follows a cage that's thin and slanted" (seed: u32) {
   }
 }
 
-test "dragging a corner pulls a trimmed point by its trimmed share" {
+// Any move of three corners is affine, so there are no leftovers.
+test "trimming doesn't change where a triangle's points go" {
   dragged = points([(0.0, 0.0), (50.0, 50.0), (10.0, 28.0)])
-  expect (in_triangle(2).deform(dragged)[0] - vec2(5.0, 11.0)).length() < 1e-14
-  expect in_triangle(1).deform(dragged) == [vec2(1.0, 3.0)]
+  expect_near(in_triangle(each(1, 2, 3)).deform(dragged), [vec2(10.0, 16.75)], 1e-14)
+}
+
+// The model of the fit is only accurate for whole numbers, so it's given the points' cells.
+fn fitted_shift(corners: [Point], shifts: [Point], point: Point) -> Point {
+  cells = (corners + [point]).map(place => place.map(x => (x / 0.3).round()))
+  plain_fit(cells[..corners.size], shifts, cells[corners.size])
 }
 
 // Gives each corner a shift of its own, so that a wrong weight or a wrong corner shows.
 fn expect_weighted_sums(binding: Binding, edit rng: random.Rng) {
-  shifts = List.filled_by(binding.corners.size, _ => vec2(rng.float(), rng.float()) - 0.5)
-  moved = binding.deform(List.filled_by(shifts.size, i => binding.corners[i] + shifts[i]))
+  corners = binding.corners
+  shifts = List.filled_by(corners.size, _ => vec2(rng.float(), rng.float()) - 0.5)
+  moved = binding.deform(List.filled_by(shifts.size, i => corners[i] + shifts[i]))
   blended = binding.blend(shifts)
+  leftovers =
+    List.filled_by(corners.size, k => shifts[k] - fitted_shift(corners, shifts, corners[k]))
   for i, row in binding.weights {
-    x = math.sum_of(row, weight => weight.value * shifts[weight.corner].x)
-    y = math.sum_of(row, weight => weight.value * shifts[weight.corner].y)
-    expect (moved[i] - binding.points[i] - vec2(x, y)).length() < 1e-13
+    expected = if binding.follows_fit[i] {
+      fitted_shift(corners, shifts, binding.points[i])
+        + plain_mix(row, leftovers) * binding.strengths[i]
+    } else {
+      plain_mix(row, shifts)
+    }
+
+    expect (moved[i] - binding.points[i] - expected).length() < 1e-13
     if row.is_empty() {
       expect blended[i] is none
     } else {
-      expect blended[i] is some(shift) and (shift - vec2(x, y)).length() < 1e-13
+      expect blended[i] is some(shift) and (shift - plain_mix(row, shifts)).length() < 1e-13
     }
   }
 }
 
-test "points move and blend by their weights, trimmed or not" (seed: u32) {
+test "points move and blend as the model says, trimmed or not" (seed: u32) {
   var rng = random.new(seed)
   for limit in [1, 2, 3, 4, 6, Int.max_value()] {
     expect_weighted_sums(random_binding(seed, limit), edit rng)

@@ -37,6 +37,9 @@ pub type Frame {
   // How far each corner is to the right of the center, and how far it's above that line.
   runs: List<F64>,
   rises: List<F64>,
+
+  // The root mean square of the runs, and that of the rises.
+  spread: Point,
 } where runs.size == rises.size
 
 // The corners mustn't all be in line, which a cage's never are.
@@ -48,7 +51,8 @@ pub fn Frame.new(corners: [Point]) -> Frame {
   var runs = offsets.map(offset => offset.x), rises = offsets.map(offset => offset.y)
   center = vec2(remove_mean(edit runs), remove_mean(edit rises))
   slope = remove_multiple(edit rises, runs)
-  Frame { anchor, exponent, center, slope, runs, rises }
+  spread = vec2(root_mean_square(runs), root_mean_square(rises))
+  Frame { anchor, exponent, center, slope, runs, rises, spread }
 }
 
 // Returns the map that comes nearest to shifting each corner as given. It isn't finite if working
@@ -64,6 +68,13 @@ pub fn Frame.fit(self, shifts: [Point]) -> Fit {
     per_x: vec2(x.gradient.x, y.gradient.x),
     per_y: vec2(x.gradient.y, y.gradient.y),
   }
+}
+
+// Returns a bound on how far a point's fitted place can change if each moved corner changes by 1.
+// It's a few in a typical cage, and grows with the distance from the corners.
+pub fn Frame.leverage(self, point: Point) -> F64 {
+  offset = scaled(point, @exponent) - scaled(@anchor, @exponent) - @center
+  1.0 + offset.x.abs() / @spread.x + (offset.y - @slope * offset.x).abs() / @spread.y
 }
 
 // A number that changes evenly across the plane, in the caller's units.
@@ -89,6 +100,8 @@ fn Frame.trend(self, values: [F64]) -> Trend {
     gradient: scaled(gradient, exponent + @exponent),
   }
 }
+
+fn root_mean_square(values: [F64]) -> F64 { (math.dot(values, values) / F64(values.size)).sqrt() }
 
 // Subtracts the values' mean from each, and returns it.
 fn remove_mean(edit values: [F64]) -> F64 {

@@ -57,3 +57,18 @@ test "a cage that's wider than the largest float can be fitted" {
     expect (fit.apply(corner) - corner * 0.25).max_abs_component() < 1e294
   }
 }
+
+test "no change to the moved corners shifts a point by more than its leverage" (seed: u32) {
+  corners = random_polygon(seed).map(cell => cell.point())
+  frame = Frame(corners)
+  for cell in all_cells() {
+    // The worst change moves each corner the way that its share of the fit points.
+    var worst = 0.0
+    for k in 0..corners.size {
+      only = List.filled_by(corners.size, i => vec2(if i == k { 1.0 } else { 0.0 }, 0.0))
+      worst += plain_fit(corners, only, cell.point()).x.abs()
+    }
+
+    expect worst - 1e-12 <= frame.leverage(cell.point()) <= worst * 6.0
+  }
+}

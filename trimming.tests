@@ -33,6 +33,12 @@ pub fn expect_same_weights(found: [Weight], expected: [Weight]) {
   for i, weight in found { expect weight.value.is_near(expected[i].value, 1e-15) }
 }
 
+pub fn plain_mix(weights: [Weight], values: [Point]) -> Point {
+  x = math.sum_of(weights, weight => weight.value * values[weight.corner].x)
+  y = math.sum_of(weights, weight => weight.value * values[weight.corner].y)
+  vec2(x, y)
+}
+
 // Where the least squares fit takes a point, by the normal equations and Cramer's rule. For small
 // whole numbers, only the last division is rounded.
 pub fn plain_fit(corners: [Point], moved: [Point], point: Point) -> Point {

@@ -66,8 +66,11 @@ fn main() {
 
   trimmed = timed("bind with 6 weights", () => Binding(rest, points, max_weights: 6))
   check(trimmed.weights.all(row => 1 <= row.size <= 6), "each point has 1 to 6 weights")
-  still = timed("deform with 6 weights", () => trimmed.deform(rest.corners))
-  check(still == points, "an unmoved cage moves nothing")
+  check(trimmed.deform(rest.corners) == points, "an unmoved cage moves nothing")
+  mirrored = timed("deform with 6 weights", () => trimmed.deform(rest.corners.map(mirror)))
+  check(are_near(mirrored, points.map(mirror)), "a mirrored cage mirrors trimmed points")
+  reversed = timed("find flips with 6 weights", () => trimmed.flipped(triangles, mirrored))
+  check(reversed.size == triangles.size, "a mirror flips every trimmed triangle")
 
   spiky = timed("make a cage of 10,000 corners", () => Cage(star(10_000)))
   few = timed("bind 1,000 points to it", () => Binding(spiky, points[..side]))

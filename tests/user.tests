@@ -1,6 +1,6 @@
 // These see only what a program that imports the package does.
 
-import cage { Binding, Blendable, Cage }
+import cage { Binding, Blendable, Cage, Point }
 import vectors { vec2 }
 
 data Brush { width: F64, opacity: F64 }
@@ -20,4 +20,35 @@ test "a caller's own type can be blended" {
   (thin, thick) = (Brush { width: 1.0, opacity: 1.0 }, Brush { width: 9.0, opacity: 0.0 })
   blended = Binding(triangle, [vec2(1.0, 0.0)]).blend([thin, thick, thin])
   expect blended == [Brush { width: 3.0, opacity: 0.75 }]
+}
+
+// This is the README's renderer.
+fn draw(binding: Binding, moved_corners: [Point]) -> List<Point> {
+  // Once for each frame.
+  fit = binding.fit(moved_corners)
+  leftovers =
+    List.filled_by(moved_corners.size, k => { moved_corners[k] - fit.apply(binding.corners[k]) })
+
+  // For each point, as in a vertex shader.
+  List.filled_by(binding.points.size, i => {
+    if binding.weights[i].is_empty() { return binding.points[i] }
+    var mix = Point.zero()
+    for weight in binding.weights[i] { mix += leftovers[weight.corner] * weight.value }
+    fit.apply(binding.points[i]) + mix * binding.strengths[i]
+  })
+}
+
+test "a caller's own renderer can put every point where deform does" {
+  corners: List<Point> = [
+    vec2(0.0, 0.0),
+    vec2(4.0, 0.0),
+    vec2(4.0, 4.0),
+    vec2(2.0, 3.0),
+    vec2(0.0, 4.0),
+  ]
+  grid = List.filled_by(121, i => vec2(F64(i % 11), F64(i / 11)) * 0.5 - 0.5)
+  binding = Binding(Cage(corners), grid, max_weights: each(1..=5))
+  bent = corners.map(corner => vec2(corner.x * corner.y - corner.y, corner.x + 3.0))
+  drawn = draw(binding, bent)
+  for i, moved in binding.deform(bent) { expect (drawn[i] - moved).length() < 1e-13 }
 }
