@@ -80,6 +80,24 @@ pub fn winds_around(cells: [Cell], cell: Cell) -> Bool {
   angle.abs() > 3.0
 }
 
+// The place on an edge that's `reach / span` of the way along, at a squared distance of
+// `gap / span`.
+pub data Foot { edge: Size, reach: Int, span: Int, gap: Int }
+
+// Returns the place on the outline that's nearest to a cell, on the first edge if some tie.
+pub fn nearest_foot(cells: [Cell], cell: Cell) -> Foot {
+  feet = List.filled_by(cells.size, edge => {
+    (a, b) = (cells[edge], cells[(edge + 1) % cells.size])
+    (dx, dy, x, y) = (b.x - a.x, b.y - a.y, cell.x - a.x, cell.y - a.y)
+    (span, dot) = (dx * dx + dy * dy, dx * x + dy * y)
+    reach = dot.clamp(0, span)
+    Foot { edge, reach, span, gap: (x * x + y * y) * span - 2 * reach * dot + reach * reach }
+  })
+
+  feet.first_where(foot => feet.all(other => foot.gap * other.span <= other.gap * foot.span))
+    else panic("one is the nearest")
+}
+
 // A square with a slit of the given width cut halfway down from its top.
 pub fn slit(width: F64) -> List<Point> {
   points([
