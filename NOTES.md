@@ -18,5 +18,4 @@ None.
 - A cage that comes within rounding (1e-14 times its largest coordinate) of touching itself is refused, as one that touches is.
 - If a point's largest weights all tie, trimming shares it equally among the lowest-numbered of those corners. They have to tie exactly, so at the center of a round cage, rounding usually picks the corners.
 - A triangle with an unbound point is judged as it's drawn, with that point unmoved.
-- A trimmed point goes where the fit takes it, plus its strength times its weights' mix of the leftovers.
-- A point that's outside by no more than the margin has the weights of the nearest place on the outline, and moves by that same rule. If edges are equally near, the lowest-numbered wins.
+- For a margin, distances that differ only by rounding are equal. So a point that's that little beyond the margin is bound, edges that are that nearly as near tie, and a nearest place that's that close to a corner is the corner.

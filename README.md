@@ -28,26 +28,27 @@ demo/main.stet bends and colors a fish. `stet run demo/main.stet > fish.svg` dra
 | Call | What it does |
 |-|-|
 | `Cage(corners)` | Makes a cage, which may be concave and may wind either way. Don't repeat the first corner at the end. It fails with a `CageError` if the polygon isn't simple. |
-| `Binding(cage, points)` | Binds the points. Add `max_weights: 6` to trim each point's weights. |
-| `binding.outside` | The indexes of the points that are outside the cage, and so are unbound. |
+| `Binding(cage, points)` | Binds the points. Add `max_weights: 6` to trim each point's weights, and `margin: 0.001` to bind points that are that far outside. |
+| `binding.outside` | The indexes of the points that are outside by more than the margin, and so are unbound. |
 | `binding.weights[i]` | Point i's weights, each a `corner` and a `value`. They add up to 1. An unbound point has none. |
 | `binding.deform(corners)` | Returns the moved points. Unbound ones stay where they were. |
-| `binding.fit(corners)`, `binding.strengths[i]` | Give what `deform` uses for a trimmed point, so that [your own renderer](#in-your-own-renderer) can do the same. |
+| `binding.fit(corners)`, `binding.strengths[i]` | Give what `deform` uses for a trimmed point or a near miss, so that [your own renderer](#in-your-own-renderer) can do the same. |
 | `binding.blend(values)` | Takes a value for each corner, and returns one for each point, or none if it's unbound. It takes floats, `Vec2`, `Vec3`, `Vec4` and any type of yours that is `Blendable` (see tests/user.tests). |
 | `binding.flipped(triangles, moved)` | Returns the indexes of the triangles that now wind the other way. A triangle is three indexes of points. One that's flat, before or after, hasn't flipped. |
-| `cage.locate(point)`, `cage.weights_at(point)` | Say where one point lies, and what its weights are. |
+| `cage.locate(point)`, `cage.weights_at(point)` | Say where one point lies, and what its weights are, with no margin. |
 
-A binding fails with a `BindingError` on a list of the wrong length, an index that's out of range, a coordinate that isn't finite, or a move that overflows. `blend` doesn't check its values, so a NaN at a corner spreads to every point that has a weight for it.
+A binding fails with a `BindingError` on a list of the wrong length, an index that's out of range, a coordinate that isn't finite, a margin that's negative or not finite, or a move that overflows. `blend` doesn't check its values, so a NaN at a corner spreads to every point that has a weight for it.
 
 - **Edges.** A point that misses an edge only by rounding (1e-14 times the cage's largest coordinate) is on it.
-- **Flat triangles.** A triangle is flat if it's so thin that rounding could have given it its area. That's about 4e-14 times the largest coordinate of the cage or the moved drawing, and more in a cage with many corners or beside a narrow gap. For trimmed points it's a few times as much. So squashing a drawing to a line flips nothing. But `flipped` doesn't see the moved corners, so it can still report false flips if they're hundreds of times further from the origin than both the cage at rest and the squashed drawing.
+- **Margin.** A drawing that was saved in 32-bit floats, or to three decimals, misses slanted edges by more than that, so give it a margin, in its own units. A *near miss* is a point that's outside by no more than the margin. It has the weights of the nearest place on the outline, and is trimmed and blended like any other point. It moves by the rule for trimmed points, so it isn't pulled onto the outline. If edges are equally near, the lowest-numbered wins, and edge i starts at corner i. So near misses can part along the middle of a notch.
+- **Flat triangles.** A triangle is flat if it's so thin that rounding could have given it its area. That's about 4e-14 times the largest coordinate of the cage or the moved drawing, and more in a cage with many corners or beside a narrow gap. For trimmed points and near misses it's a few times as much, and it grows with a near miss's distance over the cage's width. So squashing a drawing to a line flips nothing. But `flipped` doesn't see the moved corners, so it can still report false flips if they're hundreds of times further from the origin than both the cage at rest and the squashed drawing.
 - **Concave cages** give some negative weights, so a blended value can overshoot the corners' values. Beside a very narrow gap the weights are large, and rounding errors grow with them.
 - **Trimming** keeps a point's largest positive weights, and fades each one out before another replaces it. So a weight that ties with a dropped one is dropped too, and a point may get fewer than `max_weights`. A trimmed drawing is exact at rest, follows a shift, turn, stretch, shear or mirror of the whole cage, and doesn't tear inside it. One handle moves every trimmed point a little, as it does untrimmed.
 - **Trimmed blended values can still jump** where weights tie: at the center of a square or round cage, or along whole lines if `max_weights` is 1. `blend` uses the weights alone.
-- **Speed.** On four cores, a million points bind to 32 corners in about 0.2 s, and deform in 45 ms, or 15 ms with 6 weights. Each weight takes 16 bytes. Making a cage compares every pair of edges, which takes 0.7 s for 10,000 corners, or 3.5 s if thousands of them are exactly in line.
+- **Speed.** On four cores, a million points bind to 32 corners in about 0.2 s, and deform in 45 ms, or 15 ms with 6 weights. Each weight takes 16 bytes, and each point's strength 8. Making a cage compares every pair of edges, which takes 0.7 s for 10,000 corners, or 3.5 s if thousands of them are exactly in line.
 
 ## In your own renderer
-Trimmed weights alone don't say where a point goes. `deform` follows this rule, and you can too:
+Weights alone don't say where a trimmed point or a near miss goes. `deform` follows this rule, and you can too:
 - The **fit** is the affine map that takes the corners nearest to their moved places, by least squares. A corner's **leftover** is its moved place less where the fit takes it.
 - A point's **strength** is the sum of its kept weights after each is lowered by the largest one dropped, and before they're rescaled. It's at most 1, is 0 if the largest weights all tie, and is 1 if the point wasn't trimmed.
 - The point goes where the fit takes it, plus its strength times its weights' mix of the leftovers.

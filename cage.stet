@@ -9,7 +9,7 @@ import parallel
 import ./blending { mix, weighted_mix }
 import ./fitting { Frame, shift_at }
 import ./plane { first_not_finite, is_not_finite_at, largest_coordinate, thickness, turn }
-import ./polygon { follows, is_shared_by_ends, relative_tolerance }
+import ./polygon { follows, is_shared_by_ends, near_miss, near_miss_weights, relative_tolerance }
 import ./weights { are_finite, is_in_order, keeps_largest, names_corners, trim }
 
 pub type Point = plane.Point
@@ -26,6 +26,8 @@ pub type Triangle = [Int; 3]
 
 // What's wrong with the input to a binding. A number on its own is an index in that input.
 pub type BindingError =
+  | margin_not_finite
+  | margin_negative
   | point_not_finite(Int)
   | wrong_corner_count(Mismatch)
   | moved_corner_not_finite(Int)
@@ -43,6 +45,8 @@ spec fn Mismatch.tells(self, expected: Int, given: Int) -> Bool {
 BindingError is Shown {
   fn text(self) -> Text {
     match self {
+      :margin_not_finite => "the margin isn't finite"
+      :margin_negative => "the margin is negative"
       :point_not_finite(i) => "point {i} isn't finite"
       :wrong_corner_count(count) => "the cage has {count.expected} corners, not {count.given}"
       :moved_corner_not_finite(i) => "moved corner {i} isn't finite"
@@ -59,17 +63,18 @@ pub type Binding {
   pub readonly corners: List<Point>,
   pub readonly points: List<Point>,
 
-  // Each point's weights, in order of corner. A point that's outside has none.
+  // Each point's weights, in order of corner. A point that's unbound has none.
   pub readonly weights: List<List<Weight>>,
 
   // Whether each point goes where the fit takes it, plus its strength times its weights' mix of the
-  // corners' leftovers. A point does if it was trimmed. The others need only their weights.
+  // corners' leftovers. A point does if it was trimmed or is a near miss. The others need only
+  // their weights.
   pub readonly follows_fit: List<Bool>,
 
   // Each point's strength, from 0 to 1. It's 1 for a point that wasn't trimmed.
   pub readonly strengths: List<F64>,
 
-  // The indexes of the points that are outside the cage, and so weren't bound.
+  // The indexes of the points that are outside by more than the margin, and so weren't bound.
   pub readonly outside: List<Int>,
 } where corners.size >= 3, weights.size == follows_fit.size == strengths.size == points.size
   claim every row in @weights { names_corners(row, @corners.size) and is_in_order(row) }
@@ -84,22 +89,33 @@ spec fn is_ascending(indexes: [Int]) -> Bool {
 }
 
 // Binds points to a cage at rest. A point that has more than max_weights weights keeps only its
-// largest, which saves time and memory but bends the points less evenly.
+// largest, which saves time and memory but bends the points less evenly. A near miss, which is a
+// point that's outside by no more than the margin, gets the weights of the nearest place on the
+// outline.
 pub fn Binding.new(
   cage: Cage,
   points: [Point],
   max_weights: WeightLimit = Int.max_value(),
+  margin: F64 = 0.0,
 ) -> Binding fails BindingError {
-  claim fails == points.any(point => not point.is_finite())
-  claim if fails { fails :point_not_finite(i) and is_not_finite_at(points, i) }
+  claim succeeds
+    == (margin.is_finite() and margin >= 0.0 and points.all(point => point.is_finite()))
+
+  // The reason for a refusal is true.
+  claim if fails {
+    (fails :margin_not_finite and not margin.is_finite())
+      or (fails :margin_negative and margin < 0.0)
+      or (fails :point_not_finite(i) and is_not_finite_at(points, i))
+  }
+
   claim if succeeds {
     identical(result.points, points) and identical(result.corners, cage.corners)
   }
 
-  // A point is reported, and has no weights, exactly when it's outside.
+  // A point is reported, and has no weights, exactly when it's outside and isn't a near miss.
   claim if succeeds {
     every i, point in points {
-      result.outside.has(i) == (cage.locate(point) is :outside)
+      result.outside.has(i) == (bound_at(cage, point, margin) is :outside)
         and result.weights[i].is_empty() == result.outside.has(i)
     }
   }
@@ -114,39 +130,48 @@ pub fn Binding.new(
         and (if cage.corners.has(points[i]) {
           row.size == 1 and row[0].value == 1.0 and cage.corners[row[0].corner] == points[i]
         })
-        and (if cage.locate(points[i]) is :on_edge(_, _) { row.size <= 2 })
+        and (if bound_at(cage, points[i], margin) is not :inside { row.size <= 2 })
     }
   }
 
   // A point has all its weights if they're within the limit, and otherwise the largest.
   claim if succeeds {
-    every i, row in result.weights { keeps_largest(row, cage.weights_at(points[i]), max_weights) }
+    every i, row in result.weights {
+      keeps_largest(row, whole_weights(cage, points[i], margin), max_weights)
+    }
   }
 
   claim if succeeds {
     every i, point in points {
-      result.follows_fit[i] == (cage.weights_at(point).size > max_weights)
-        and identical(result.strengths[i], trim(cage.weights_at(point), max_weights).strength)
+      whole = whole_weights(cage, point, margin)
+      is_near_miss = cage.locate(point) is :outside and not whole.is_empty()
+      result.follows_fit[i] == (whole.size > max_weights or is_near_miss)
+        and (whole.size > max_weights or result.strengths[i] == 1.0)
     }
   }
 
-  // A point on an edge has weights only for that edge's ends, even if it's trimmed to one of them.
+  // A point that's bound at an edge has weights only for its ends, even if it's trimmed to one of
+  // them.
   claim if succeeds {
     every i, row in result.weights {
-      if cage.locate(points[i]) is :on_edge(edge, along) {
+      if bound_at(cage, points[i], margin) is :on_edge(edge, along) {
         row.all(weight => weight.corner == edge or follows(weight.corner, edge, cage.corners.size))
           and (max_weights == 1 or is_shared_by_ends(row, edge, along, cage.corners.size))
       }
     }
   }
 
+  if not margin.is_finite() { fail :margin_not_finite }
+  if margin < 0.0 { fail :margin_negative }
   if first_not_finite(points) is some(i) { fail :point_not_finite(i) }
 
   var rows = parallel.filled_by(points.size, _ => List<Weight>())
   var follows_fit = List.filled(points.size, false), strengths = List.filled(points.size, 0.0)
   parallel.each_index(points.size, i => {
-    whole = cage.weights_at(points[i])
-    follows_fit[i] = whole.size > max_weights
+    var whole = cage.weights_at(points[i])
+    is_outside = whole.is_empty()
+    if is_outside { whole = near_miss_weights(cage, points[i], margin) }
+    follows_fit[i] = whole.size > max_weights or (is_outside and not whole.is_empty())
     trimmed = trim(whole, max_weights)
     strengths[i] = trimmed.strength
     rows[i] = trimmed.weights
@@ -158,6 +183,19 @@ pub fn Binding.new(
   }
 
   Binding { corners: cage.corners, points, weights: rows, follows_fit, strengths, outside }
+}
+
+// The place whose weights a point gets. The margin only matters to a point that's outside.
+spec fn bound_at(cage: Cage, point: Point, margin: F64) -> Location {
+  if cage.locate(point) is :outside { near_miss(cage, point, margin) } else { cage.locate(point) }
+}
+
+spec fn whole_weights(cage: Cage, point: Point, margin: F64) -> [Weight] {
+  if cage.locate(point) is :outside {
+    near_miss_weights(cage, point, margin)
+  } else {
+    cage.weights_at(point)
+  }
 }
 
 // Returns the affine map that takes the corners nearest to their moved places, by least squares.
@@ -409,7 +447,12 @@ fn Binding.scales(self, moved: [Point]) -> Scales {
   // A moved point is its old place plus a shift, so it's rounded at least as much as at rest.
   var largest = rest
   for i, row in @weights {
-    if not row.is_empty() { largest = max(largest, moved[i].max_abs_component()) }
+    if row.is_empty() { continue }
+
+    // A near miss that's far beyond the corners would overstate them, and hide other points' flips.
+    reach = @points[i].max_abs_component()
+    largest =
+      max(largest, moved[i].max_abs_component() * if reach > rest { rest / reach } else { 1.0 })
   }
 
   Scales { rest, moved: largest, frame: Frame(@corners) }

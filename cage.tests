@@ -2,8 +2,8 @@ import math
 import random
 import vectors { vec2, vec3, vec4 }
 import ./shapes {
-  all_cells, area, cave_width, nudged_grid_point, points, random_cave, random_cells, random_polygon,
-  ring, slit, square,
+  all_cells, area, cave_width, nearest_foot, nudged_grid_point, points, random_cave, random_cells,
+  random_polygon, ring, slit, square,
 }
 import ./trimming { expect_same_weights, plain_fit, plain_mix, plain_strength, plain_trim }
 
@@ -13,9 +13,13 @@ fn sample() -> Binding {
 }
 
 // A grid of points over a random cage, in units that floats can't hold exactly.
-fn random_binding(seed: u32, max_weights: WeightLimit = Int.max_value()) -> Binding {
+fn random_binding(
+  seed: u32,
+  max_weights: WeightLimit = Int.max_value(),
+  margin: F64 = 0.0,
+) -> Binding {
   cage = Cage(random_polygon(seed).map(cell => cell.point() * 0.3))
-  Binding(cage, all_cells().map(cell => cell.point() * 0.3), max_weights)
+  Binding(cage, all_cells().map(cell => cell.point() * 0.3), max_weights, margin)
 }
 
 // The same for a cage of 42 corners.
@@ -175,7 +179,9 @@ fn expect_follows_whole_cage(binding: Binding, unit: F64, edit rng: random.Rng) 
   }
 }
 
-test "every bound point follows any affine move of the cage, whatever the limit" (seed: u32) {
+test "every bound point follows any affine move of the cage, whatever the limit and the margin" (
+  seed: u32,
+) {
   var rng = random.new(seed)
   cells = random_polygon(seed)
   for unit in [0.3, 1e-300, 1e300] {
@@ -183,6 +189,7 @@ test "every bound point follows any affine move of the cage, whatever the limit"
     drawing = all_cells().map(cell => tilted(cell.point()) * unit)
     for limit in 1..=cells.size {
       expect_follows_whole_cage(Binding(cage, drawing, limit), unit, edit rng)
+      expect_follows_whole_cage(Binding(cage, drawing, limit, margin: 2.0 * unit), unit, edit rng)
     }
   }
 
@@ -239,6 +246,7 @@ test "points move and blend as the model says, trimmed or not" (seed: u32) {
   var rng = random.new(seed)
   for limit in [1, 2, 3, 4, 6, Int.max_value()] {
     expect_weighted_sums(random_binding(seed, limit), edit rng)
+    expect_weighted_sums(random_binding(seed, limit, margin: 0.6), edit rng)
   }
 
   expect_weighted_sums(large_binding(seed, 1 + rng.below(42)), edit rng)
@@ -389,6 +397,89 @@ test "beside a notch, lowered weights that add up to more than 1 have a strength
   expect_near(binding.deform(moved), [vec2(3.52035, 4.0)], 5e-6)
 }
 
+fn weights_of(binding: Binding, i: Size) -> List<(Int, F64)> {
+  binding.weights[i].map(weight => (Int(weight.corner), weight.value))
+}
+
+test "a near miss has the weights of the nearest place, and isn't pulled onto it" {
+  drawing = points([(2.0, -0.5), (-0.25, -0.25), (2.0, 0.25), (-0.4, -0.4), (2.0, -0.75)])
+  binding = Binding(Cage(square()), drawing, margin: 0.5)
+  expect weights_of(binding, 0) == [(0, 0.5), (1, 0.5)] and weights_of(binding, 1) == [(0, 1.0)]
+  expect binding.weights[2].size == 4
+    and binding.weights[2] == Cage(square()).weights_at(drawing[2])
+  expect binding.outside == [3, 4]
+  expect binding.blend([2.0, 4.0, 0.0, 0.0])[..2] == [3.0, 2.0]
+  expect binding.deform(square()) == drawing
+
+  turned = binding.deform(square().map(quarter_turn))
+  expect_near(turned[..2], points([(0.5, 2.0), (0.25, -0.25)]))
+  expect_near(binding.deform(dragged_square())[..2], points([(1.75, -0.75), (-0.5, -0.5)]))
+  expect turned[3..] == drawing[3..]
+}
+
+test "a near miss is trimmed like any other point" {
+  binding = Binding(Cage(square()), points([(3.0, -0.5), (2.0, -0.5), (-0.25, -0.25)]), 1, 0.5)
+  expect List.filled_by(3, i => weights_of(binding, i)) == [[(1, 1.0)], [(0, 1.0)], [(0, 1.0)]]
+  expect binding.strengths == [0.5, 0.0, 1.0]
+  expect_near(
+    binding.deform(dragged_square()),
+    points([(2.75, -0.75), (1.75, -0.75), (-0.5, -0.5)]),
+  )
+}
+
+test "a margin binds a slanted edge's points that were saved in 32-bit floats" {
+  cage = Cage(points([(0.0, 0.0), (10.0, 3.0), (2.0, 9.0)]))
+  saved = List.filled_by(101, i => vec2(F64(i) / 10.0, F64(3 * i) / 100.0).to_f32().to_f64())
+  expect Binding(cage, saved).outside.size == 40
+  expect Binding(cage, saved, margin: 1e-5).outside == []
+}
+
+test "a near miss between two edges goes to the nearer, or to the first if they tie" {
+  binding = Binding(Cage(notched(2.0, 4.0)), points([(3.0, 5.0), (2.5, 5.0)]), margin: 1.0)
+  expect weights_of(binding, 0) == [(3, 0.75), (4, 0.25)]
+  expect weights_of(binding, 1) == [(5, 0.25), (6, 0.75)]
+}
+
+test "a point is reported and left alone exactly when it's beyond the margin" (seed: u32) {
+  cells = random_polygon(seed)
+  without = random_binding(seed)
+  for margin in 1..4 {
+    binding = random_binding(seed, margin: F64(margin) * 0.3)
+    moved = binding.deform(binding.corners.map(corner => corner + 1.0))
+    for i, cell in all_cells() {
+      foot = nearest_foot(cells, cell)
+      is_beyond = without.outside.has(i) and foot.gap > margin * margin * foot.span
+      expect binding.outside.has(i) == is_beyond and (moved[i] == binding.points[i]) == is_beyond
+    }
+  }
+}
+
+test "a margin changes nothing for a point that's bound without one" (seed: u32) {
+  for limit in [1, 2, 3, Int.max_value()] {
+    (without, binding) = (random_binding(seed, limit), random_binding(seed, limit, margin: 0.6))
+    bent = binding.corners.map(corner => corner * corner.x)
+    moved = binding.deform(bent)
+    for i, point in without.deform(bent) {
+      expect without.outside.has(i) or (binding.weights[i], moved[i]) == (without.weights[i], point)
+    }
+  }
+}
+
+test "an unmoved cage of any size gives back a near miss at any distance" {
+  unit = each(1e-310, 1.0, 4e307)
+  corners = square().map(corner => corner * unit)
+  drawing = points([(-1e-300, -1e-300), (-1.0, 1e-310), (-1e308, 1e308)])
+  binding = Binding(Cage(corners), drawing, each(1, 2), margin: F64.max_value())
+  expect binding.outside == [] and binding.deform(corners) == drawing
+}
+
+test "a margin that's negative or not finite is refused, even with no points" {
+  cage = Cage(square())
+  expect Binding(cage, [], margin: each(-1.0, -1e-300)) fails :margin_negative
+  expect Binding(cage, [], margin: each(F64.nan(), F64.infinity())) fails :margin_not_finite
+  expect Binding(cage, [], margin: -0.0) succeeds
+}
+
 test "numbers and vectors are blended, and an unbound point gets nothing" {
   heights = [0.0, 4.0, 8.0, 0.0]
   expect sample().blend(heights) == [3.0, none, 5.0, 8.0]
@@ -467,9 +558,10 @@ fn expect_flips_only_if_mirrored(
   place: fn(Point) -> Point,
   edit rng: random.Rng,
   limit: WeightLimit = Int.max_value(),
+  margin: F64 = 0.0,
 ) {
   cells = all_cells()
-  binding = Binding(Cage(corners.map(place)), cells.map(cell => place(cell.point())), limit)
+  binding = Binding(Cage(corners.map(place)), cells.map(cell => place(cell.point())), limit, margin)
   bound = List.filled_by(cells.size, i => Int(i)).filter(i => not binding.outside.has(i))
   triangles: List<Triangle> = List.filled_by(100, _ => {
     [bound[rng.below(bound.size)], bound[rng.below(bound.size)], bound[rng.below(bound.size)]]
@@ -514,6 +606,18 @@ test "moving a whole trimmed cage flips triangles only if it's mirrored, in any 
   }
 
   expect_flips_only_if_mirrored(corners, point => tilted(point) + 5e6, edit rng, limit)
+}
+
+test "moving the whole cage flips near misses only if it's mirrored" (seed: u32) {
+  var rng = random.new(seed)
+  corners = random_polygon(seed).map(cell => cell.point())
+  limit = 1 + rng.below(corners.size)
+
+  // The fit magnifies rounding at points that are far from a small or a thin cage.
+  for size in [vec2(1.0, 1.0), vec2(1e-3, 1e-3), vec2(1.0, 1e-3)] {
+    shrunk = corners.map(corner => corner.times(size) + 4.0)
+    expect_flips_only_if_mirrored(shrunk, tilted, edit rng, limit, margin: 20.0)
+  }
 }
 
 // A longer sum is rounded more.
@@ -574,6 +678,13 @@ test "an unbound point that's far away hides no flip" {
   expect binding.flipped([[0, 1, 2], [0, 1, 3], [3, 0, 1]], moved) == [0, 1, 2]
 }
 
+test "a near miss that's far away hides no flip" {
+  drawing = points([(1.0, 1.0), (1.0, 3.0), (3.0, 1.0), (each(9.0, 1e20, 1e300), 0.0)])
+  binding = Binding(Cage(square()), drawing, each(2, 4), margin: F64.max_value())
+  moved = binding.deform(square().map(corner => vec2(corner.x, 4.0 - corner.y)))
+  expect binding.outside == [] and binding.flipped([[0, 1, 2]], moved) == [0]
+}
+
 test "an unmoved cage flips nothing, not even a sliver" (seed: u32) {
   slivers: List<Triangle> = List.filled_by(61, i => [i, i + 10, i + 20])
   for limit in [2, Int.max_value()] {
@@ -617,6 +728,8 @@ test "a move that overflows is refused" {
 
 test "a refusal says what's wrong" {
   count = Mismatch { expected: 4, given: 3 }
+  expect "{BindingError.margin_not_finite}" == "the margin isn't finite"
+  expect "{BindingError.margin_negative}" == "the margin is negative"
   expect "{BindingError.point_not_finite(1)}" == "point 1 isn't finite"
   expect "{BindingError.wrong_corner_count(count)}" == "the cage has 4 corners, not 3"
   expect "{BindingError.moved_corner_not_finite(3)}" == "moved corner 3 isn't finite"

@@ -347,14 +347,31 @@ pub fn Cage.weights_at(self, point: Point) -> List<Weight> {
     result.size == 1 and result[0].value == 1.0 and @corners[result[0].corner] == point
   }
 
-  claim match @locate(point) {
-    :outside => result.size == 0
-    :on_corner(corner) => result is [only] and only.corner == corner and only.value == 1.0
-    :on_edge(edge, along) => is_shared_by_ends(result, edge, along, @corners.size)
-    :inside => result.size == @corners.size and every i, weight in result { weight.corner == i }
-  }
+  claim are_weights_for(result, @locate(point), @corners.size)
 
-  match @locate(point) {
+  @weights_for(@locate(point), point)
+}
+
+// Takes a point that's outside, and returns the weights of the nearest place on the outline, or
+// none if that's further away than the margin.
+pub fn near_miss_weights(cage: Cage, point: Point, margin: F64) -> List<Weight> {
+  claim names_corners(result, cage.corners.size) and is_in_order(result) and are_finite(result)
+  claim are_weights_for(result, near_miss(cage, point, margin), cage.corners.size)
+
+  cage.weights_for(near_miss(cage, point, margin), point)
+}
+
+spec fn are_weights_for(weights: [Weight], location: Location, corner_count: Int) -> Bool {
+  match location {
+    :outside => weights.size == 0
+    :on_corner(corner) => weights is [only] and only.corner == corner and only.value == 1.0
+    :on_edge(edge, along) => is_shared_by_ends(weights, edge, along, corner_count)
+    :inside => weights.size == corner_count and every i, weight in weights { weight.corner == i }
+  }
+}
+
+fn Cage.weights_for(self, location: Location, point: Point) -> List<Weight> {
+  match location {
     :outside => []
     :on_corner(corner) => [Weight { corner, value: 1.0 }]
     :on_edge(edge, along) => {

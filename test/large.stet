@@ -72,6 +72,23 @@ fn main() {
   reversed = timed("find flips with 6 weights", () => trimmed.flipped(triangles, mirrored))
   check(reversed.size == triangles.size, "a mirror flips every trimmed triangle")
 
+  // Nearly all of the grid is outside this cage, whose outline is 0.08 to 0.1 from the origin.
+  small = Cage(star(32).map(corner => corner * 0.1))
+  near = timed("bind near misses", () => Binding(small, points, margin: 0.5))
+  check(
+    near.outside.all(i => points[i].length() > 0.58),
+    "only points beyond the margin are outside",
+  )
+  carried = timed("deform near misses", () => near.deform(small.corners.map(mirror)))
+  for i, point in points {
+    is_bound = not near.weights[i].is_empty()
+    check(not is_bound or point.length() < 0.6001, "points beyond the margin are unbound")
+    check(
+      (carried[i] - if is_bound { mirror(point) } else { point }).length() < 1e-12,
+      "near misses are mirrored",
+    )
+  }
+
   spiky = timed("make a cage of 10,000 corners", () => Cage(star(10_000)))
   few = timed("bind 1,000 points to it", () => Binding(spiky, points[..side]))
   check(are_near(few.deform(spiky.corners.map(mirror)), few.points.map(mirror)), "it mirrors too")
