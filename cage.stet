@@ -7,7 +7,7 @@ must only panic explicitly
 
 import parallel
 import ./blending { mix, weighted_mix }
-import ./fitting { Frame, shift_at }
+import ./fitting { Frame, is_zero, moves_nothing, shift_at }
 import ./plane { first_not_finite, is_not_finite_at, largest_coordinate, thickness, turn }
 import ./polygon { follows, is_shared_by_ends, near_miss, near_miss_weights, relative_tolerance }
 import ./weights { are_finite, is_in_order, keeps_largest, names_corners, trim }
@@ -114,10 +114,13 @@ pub fn Binding.new(
 
   // A point is reported, and has no weights, exactly when it's outside and isn't a near miss.
   claim if succeeds {
-    every i, point in points {
-      result.outside.has(i) == (bound_at(cage, point, margin) is :outside)
-        and result.weights[i].is_empty() == result.outside.has(i)
+    every i, row in result.weights {
+      row.is_empty() == (bound_at(cage, points[i], margin) is :outside)
     }
+  }
+
+  claim if succeeds {
+    every i, row in result.weights { result.outside.has(i) == row.is_empty() }
   }
 
   claim if succeeds {
@@ -141,12 +144,23 @@ pub fn Binding.new(
     }
   }
 
+  // Just the trimmed points and the near misses follow the fit, with the strengths that trim gives.
   claim if succeeds {
     every i, point in points {
       whole = whole_weights(cage, point, margin)
       is_near_miss = cage.locate(point) is :outside and not whole.is_empty()
       result.follows_fit[i] == (whole.size > max_weights or is_near_miss)
         and (whole.size > max_weights or result.strengths[i] == 1.0)
+    }
+  }
+
+  claim if succeeds {
+    every i, strength in result.strengths {
+      if cage.locate(points[i]) is :outside {
+        identical(strength, trim(near_miss_weights(cage, points[i], margin), max_weights).strength)
+      } else {
+        identical(strength, trim(cage.weights_at(points[i]), max_weights).strength)
+      }
     }
   }
 
@@ -177,11 +191,7 @@ pub fn Binding.new(
     rows[i] = trimmed.weights
   })
 
-  var outside = List<Int>()
-  for i, row in rows {
-    if row.is_empty() { outside.push(i) }
-  }
-
+  outside = indexes_where(rows.map(row => row.is_empty()))
   Binding { corners: cage.corners, points, weights: rows, follows_fit, strengths, outside }
 }
 
@@ -230,13 +240,6 @@ fn Binding.shifts(self, moved_corners: [Point]) -> List<Point> {
   List.filled_by(@corners.size, i => moved_corners[i] - @corners[i])
 }
 
-// Returns each corner's moved place, less where the fit takes it.
-fn Binding.leftovers(self, shifts: [Point], fit: Fit) -> List<Point> {
-  require shifts.size == @corners.size
-
-  List.filled_by(@corners.size, i => shifts[i] - shift_at(fit, @corners[i]))
-}
-
 // Returns where the points go when the cage's corners are moved to new places, which needn't make a
 // simple polygon. An unbound point stays where it was.
 pub fn Binding.deform(self, moved_corners: [Point]) -> List<Point> fails BindingError {
@@ -278,8 +281,10 @@ pub fn Binding.deform(self, moved_corners: [Point]) -> List<Point> fails Binding
   // Working with shifts, and not with new places, leaves an unmoved drawing exactly as it was.
   shifts = @shifts(moved_corners)
   fit = Frame(@corners).fit(shifts)
-  leftovers = @leftovers(shifts, fit)
-  prove if moved_corners == @corners { shifts.all(shift => shift.x == 0.0 and shift.y == 0.0) }
+  leftovers = List.filled_by(@corners.size, i => shifts[i] - shift_at(fit, @corners[i]))
+  prove if moved_corners == @corners { shifts.all(shift => is_zero(shift)) }
+  prove if moved_corners == @corners { moves_nothing(fit) }
+  prove if moved_corners == @corners { leftovers.all(shift => is_zero(shift)) }
 
   moved = parallel.filled_by(@points.size, i => {
     (point, row) = (@points[i], @weights[i][..])
@@ -288,8 +293,8 @@ pub fn Binding.deform(self, moved_corners: [Point]) -> List<Point> fails Binding
     // Adding a shift would leave a point on a corner a rounding error away from that corner.
     if row is [only] and point == @corners[only.corner] { return moved_corners[only.corner] }
 
-    if not @follows_fit[i] { return point + mix_shifts(row, shifts) }
-    point + (shift_at(fit, point) + mix_shifts(row, leftovers) * @strengths[i])
+    if not @follows_fit[i] { return shifted(point, row, shifts) }
+    fitted(point, row, @strengths[i], fit, leftovers)
   })
 
   // Three claims need this, and are much slower to prove if each has to find it.
@@ -308,11 +313,12 @@ spec fn Binding.destination(self, i: Int, moved_corners: [Point]) -> Point {
   if row.is_empty() { return point }
   if row is [only] and point == @corners[only.corner] { return moved_corners[only.corner] }
 
-  shifts = @shifts(moved_corners)
+  shifts = range_list(0, @corners.size).map(k => moved_corners[k] - @corners[k])
   if not @follows_fit[i] { return point + weighted_sum(row, shifts) }
 
   fit = Frame(@corners).fit(shifts)
-  point + (shift_at(fit, point) + weighted_sum(row, @leftovers(shifts, fit)) * @strengths[i])
+  leftovers = range_list(0, @corners.size).map(k => shifts[k] - shift_at(fit, @corners[k]))
+  point + (shift_at(fit, point) + weighted_sum(row, leftovers) * @strengths[i])
 }
 
 spec fn weighted_sum(row: [Weight], shifts: [Point]) -> Point {
@@ -322,18 +328,39 @@ spec fn weighted_sum(row: [Weight], shifts: [Point]) -> Point {
   weighted_sum(row[..row.size - 1], shifts) + shifts[last.corner] * last.value
 }
 
+// Moves a point that needs only its weights.
+fn shifted(point: Point, row: [Weight], shifts: [Point]) -> Point {
+  proved require names_corners(row, shifts.size), are_finite(row), point.is_finite()
+
+  claim identical(result, point + weighted_sum(row, shifts))
+  claim if shifts.all(shift => is_zero(shift)) { result == point }
+
+  point + mix_shifts(row, shifts)
+}
+
+// Moves a point that follows the fit.
+fn fitted(point: Point, row: [Weight], strength: F64, fit: Fit, leftovers: [Point]) -> Point {
+  proved require names_corners(row, leftovers.size), are_finite(row), point.is_finite()
+  proved require 0.0 <= strength <= 1.0
+
+  claim identical(result, point + (shift_at(fit, point) + weighted_sum(row, leftovers) * strength))
+  claim if moves_nothing(fit) and leftovers.all(leftover => is_zero(leftover)) { result == point }
+
+  point + (shift_at(fit, point) + mix_shifts(row, leftovers) * strength)
+}
+
 fn mix_shifts(row: [Weight], shifts: [Point]) -> Point {
   proved require names_corners(row, shifts.size), are_finite(row)
 
-  spec is_still = shifts.all(shift => shift.x == 0.0 and shift.y == 0.0)
+  spec is_still = shifts.all(shift => is_zero(shift))
 
   claim identical(result, weighted_sum(row, shifts))
-  claim if is_still { result.x == 0.0 and result.y == 0.0 }
+  claim if is_still { is_zero(result) }
 
   var shift = Point.zero()
   for at, weight in row {
     invariant identical(shift, weighted_sum(row[..at], shifts))
-    invariant if is_still { shift.x == 0.0 and shift.y == 0.0 }
+    invariant if is_still { is_zero(shift) }
 
     shift += shifts[weight.corner] * weight.value
   }

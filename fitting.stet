@@ -2,7 +2,7 @@
 
 import math
 import vectors { vec2 }
-import ./plane { Point, scale_exponent, scaled }
+import ./plane { Exponent, Point, scale_exponent, scaled }
 
 // An affine map, which takes p to
 // `p + shift + per_x * (p.x - anchor.x) + per_y * (p.y - anchor.y)`. Unlike a plain matrix, this
@@ -16,8 +16,19 @@ pub fn Fit.is_finite(self) -> Bool {
   @anchor.is_finite() and @shift.is_finite() and @per_x.is_finite() and @per_y.is_finite()
 }
 
+pub spec fn is_zero(shift: Point) -> Bool { shift.x == 0.0 and shift.y == 0.0 }
+
+pub spec fn moves_nothing(fit: Fit) -> Bool {
+  is_zero(fit.shift) and is_zero(fit.per_x) and is_zero(fit.per_y)
+}
+
 // Returns how far a fit moves a point.
 pub fn shift_at(fit: Fit, point: Point) -> Point {
+  claim if moves_nothing(fit) { is_zero(result) }
+
+  // A plain shift is exact, wherever the point is.
+  if fit.per_x == Point.zero() and fit.per_y == Point.zero() { return fit.shift }
+
   // Two points can be further apart than the largest float, but their halves can't.
   half = point * 0.5 - fit.anchor * 0.5
   (fit.shift * 0.5 + fit.per_x * half.x + fit.per_y * half.y) * 2.0
@@ -28,7 +39,7 @@ pub fn shift_at(fit: Fit, point: Point) -> Point {
 pub type Frame {
   // The other fields are measured from the anchor, and scaled by 2^exponent.
   anchor: Point,
-  exponent: Int,
+  exponent: Exponent,
 
   // The corners' mean, and the slope of the line through it that fits them best.
   center: Point,
@@ -60,6 +71,8 @@ pub fn Frame.new(corners: [Point]) -> Frame {
 pub fn Frame.fit(self, shifts: [Point]) -> Fit {
   require shifts.size == @runs.size
 
+  claim if shifts.all(shift => is_zero(shift)) { moves_nothing(result) }
+
   x = @trend(shifts.map(shift => shift.x))
   y = @trend(shifts.map(shift => shift.y))
   Fit {
@@ -83,6 +96,10 @@ data Trend { at_anchor: F64, gradient: Point }
 // Returns the trend that comes nearest to a value at each corner.
 fn Frame.trend(self, values: [F64]) -> Trend {
   require values.size == @runs.size
+
+  claim if values.all(value => value == 0.0) {
+    result.at_anchor == 0.0 and is_zero(result.gradient)
+  }
 
   var largest = 0.0
   for value in values { largest = max(largest, value.abs()) }

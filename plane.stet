@@ -19,7 +19,7 @@ pub fn largest_coordinate(points: [Point]) -> F64 {
 }
 
 // Returns the power of 2 that brings the largest coordinate to just below 1.
-pub fn scale_exponent(points: [Point]) -> Int { -largest_coordinate(points).frexp().1 }
+pub fn scale_exponent(points: [Point]) -> Exponent { -largest_coordinate(points).frexp().1 }
 
 pub fn scaled(point: Point, exponent: Int) -> Point { point.map(x => x.ldexp(exponent)) }
 
@@ -59,7 +59,7 @@ pub fn turn(a: Point, b: Point, c: Point) -> Turn {
 // The number digits * 2^exponent.
 data Term { digits: Digits, exponent: Exponent }
 type Digits = i128 where -(1 << 106) <= it <= 1 << 106
-type Exponent = Int where -2400 <= it <= 2400
+pub type Exponent = Int where -2400 <= it <= 2400
 
 fn product(x: F64, y: F64) -> Term {
   (x_digits, x_exponent) = split(x)

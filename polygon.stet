@@ -1,7 +1,8 @@
 // The cage at rest: a simple polygon, where a point lies in it, and that point's weights.
 
 import ./plane {
-  Point, first_not_finite, is_not_finite_at, largest_coordinate, scale_exponent, scaled, turn,
+  Exponent, Point, first_not_finite, is_not_finite_at, largest_coordinate, scale_exponent, scaled,
+  turn,
 }
 import ./weights { Weight, are_finite, is_in_order, names_corners, normalize }
 
@@ -33,7 +34,7 @@ pub type Cage {
 
   // The edges are scaled by 2^exponent, which brings every coordinate below 1 and changes no
   // weight. So a product of two lengths can't overflow or underflow, whatever the caller's units.
-  exponent: Int,
+  exponent: Exponent,
   edges: List<Edge>,
   tolerance: F64,
 } where corners.size >= 3, edges.size == corners.size
@@ -371,6 +372,12 @@ spec fn are_weights_for(weights: [Weight], location: Location, corner_count: Int
 }
 
 fn Cage.weights_for(self, location: Location, point: Point) -> List<Weight> {
+  proved require if location is :on_corner(corner) { corner < @corners.size }
+  proved require if location is :on_edge(edge, along) { edge < @corners.size and 0.0 < along < 1.0 }
+
+  claim names_corners(result, @corners.size) and is_in_order(result) and are_finite(result)
+  claim are_weights_for(result, location, @corners.size)
+
   match location {
     :outside => []
     :on_corner(corner) => [Weight { corner, value: 1.0 }]
