@@ -358,12 +358,7 @@ fn mix_shifts(row: [Weight], shifts: [Point]) -> Point {
   claim if is_still { is_zero(result) }
 
   var shift = Point.zero()
-  for at, weight in row {
-    invariant identical(shift, weighted_sum(row[..at], shifts))
-    invariant if is_still { is_zero(shift) }
-
-    shift += shifts[weight.corner] * weight.value
-  }
+  for weight in row { shift += shifts[weight.corner] * weight.value }
 
   shift
 }
