@@ -196,6 +196,13 @@ test "every bound point follows any affine move of the cage, whatever the limit 
   expect_follows_whole_cage(large_binding(seed, 1 + rng.below(42)), 1.0, edit rng)
 }
 
+test "a trimmed drawing follows a shift that dwarfs its cage" {
+  corners = ring(each(3..12)).map(corner => corner * 1e-300)
+  shift = vec2(0.7e300, -0.1e300)
+  binding = Binding(Cage(corners), [vec2(1e-301, 0.0)], 2)
+  expect binding.deform(corners.map(corner => corner + shift)) == [shift]
+}
+
 test "a trimmed drawing follows a cage that's thin and slanted" (seed: u32) {
   var rng = random.new(seed)
   for height in [1e-4, 1e-8, 1e-11] {

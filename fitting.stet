@@ -51,7 +51,7 @@ pub type Frame {
 
   // The root mean square of the runs, and that of the rises.
   spread: Point,
-} where runs.size == rises.size
+} where 0 < runs.size == rises.size
 
 // The corners mustn't all be in line, which a cage's never are.
 pub fn Frame.new(corners: [Point]) -> Frame {
@@ -105,15 +105,17 @@ fn Frame.trend(self, values: [F64]) -> Trend {
   for value in values { largest = max(largest, value.abs()) }
   if largest == 0.0 { return Trend { at_anchor: 0.0, gradient: Point.zero() } }
 
-  // The values are scaled as the corners are, so that no sum overflows or underflows.
+  // Like the corners, the values are scaled so that no sum overflows or underflows, and measured
+  // from the first. So equal values have no gradient at all.
   exponent = largest.frexp().1
-  var left = values.map(value => value.ldexp(-exponent))
+  first = values[0].ldexp(-exponent)
+  var left = values.map(value => value.ldexp(-exponent) - first)
   mean = remove_mean(edit left)
   per_run = remove_multiple(edit left, @runs)
   per_rise = remove_multiple(edit left, @rises)
   gradient = vec2(per_run - per_rise * @slope, per_rise)
   Trend {
-    at_anchor: (mean - gradient.dot(@center)).ldexp(exponent),
+    at_anchor: (first + (mean - gradient.dot(@center))).ldexp(exponent),
     gradient: scaled(gradient, exponent + @exponent),
   }
 }
