@@ -4,7 +4,8 @@ import vectors { Vec2 }
 
 pub type Point = Vec2<F64>
 
-pub fn first_not_finite(points: [Point]) -> Size? {
+// Left as a call, this slows deform by a tenth.
+pub inline fn first_not_finite(points: [Point]) -> Size? {
   points.find_where(point => not point.is_finite())
 }
 
