@@ -212,6 +212,15 @@ test "only rounding is forgiven beyond a margin" {
   expect near_miss(cage, vec2(4.0 + 1e-13, 1.0), each(0.0, 1e-300, 5e-14)) == :outside
 }
 
+test "a point at the margin is within it, though the margin is far smaller or larger than the cage" {
+  cage = Cage.new(square())
+  for margin in [1e-9, 1e-6, 1e-3, 1e3, 1e6, 1e9] {
+    for direction in ring(400)[1..100] {
+      expect near_miss(cage, direction * margin + 4.0, margin) == :on_corner(2)
+    }
+  }
+}
+
 test "a near miss that's just past a corner is on the edge, whichever is numbered first" {
   cage = Cage.new(square())
   expect near_miss(cage, vec2(4.5, 4e-9), 1.0) == :on_edge(1, 1e-9)
