@@ -37,15 +37,15 @@ demo/main.stet bends and colors a fish. `stet run demo/main.stet > fish.svg` dra
 | `binding.flipped(triangles, moved)` | Returns the indexes of the triangles that now wind the other way. A triangle is three indexes of points. One that's flat, before or after, hasn't flipped. |
 | `cage.locate(point)`, `cage.weights_at(point)` | Say where one point lies, and what its weights are, with no margin. |
 
-A binding fails with a `BindingError` on a list of the wrong length, an index that's out of range, a coordinate that isn't finite, a margin that's negative or not finite, or a move that overflows. `blend` doesn't check its values, so a NaN at a corner spreads to every point that has a weight for it.
+A binding fails with a `BindingError` on a list of the wrong length, an index that's out of range, a coordinate that isn't finite, a margin that's negative or not finite, or a move that overflows. For a trimmed point or a near miss, that includes stretching the cage by more than about 1e308 times. `blend` doesn't check its values, so a NaN at a corner spreads to every point that has a weight for it.
 
 - **Edges.** A point that misses an edge only by rounding (1e-14 times the cage's largest coordinate) is on it.
-- **Margin.** A drawing that was saved in 32-bit floats, or to three decimals, misses slanted edges by more than that, so give it a margin, in its own units. A *near miss* is a point that's outside by no more than the margin. It has the weights of the nearest place on the outline, and is trimmed and blended like any other point. It moves by the rule for trimmed points, so it isn't pulled onto the outline. If edges are equally near, the lowest-numbered wins, and edge i starts at corner i. So near misses can part along the middle of a notch.
-- **Flat triangles.** A triangle is flat if it's so thin that rounding could have given it its area. That's about 4e-14 times the largest coordinate of the cage or the moved drawing, and more in a cage with many corners or beside a narrow gap. For trimmed points and near misses it's a few times as much, and it grows with a near miss's distance over the cage's width. So squashing a drawing to a line flips nothing. But `flipped` doesn't see the moved corners, so it can still report false flips if they're hundreds of times further from the origin than both the cage at rest and the squashed drawing.
+- **Margin.** A drawing that was saved in 32-bit floats, or to three decimals, misses slanted edges by more than that, so give it a margin, in its own units. A *near miss* is a point that's outside by no more than the margin. It has the weights of the nearest place on the outline, and is trimmed and blended like any other point. It moves by the rule for trimmed points, so it isn't pulled onto the outline. If edges are equally near, the lowest-numbered wins, and edge i starts at corner i. So near misses can part along the middle of a notch. Rounding errors grow with a near miss's distance over the cage's width.
+- **Flat triangles.** A triangle is flat if it's so thin that rounding could have given it its area. That's about 4e-14 times the largest coordinate of the cage or the moved drawing, and more in a cage with many corners or beside a narrow gap. For trimmed points and near misses it's a few times as much, and more for a near miss that's far from the cage. So squashing a drawing to a line flips nothing. But `flipped` doesn't see the moved corners, so it can still report false flips if they're hundreds of times further from the origin than both the cage at rest and the squashed drawing.
 - **Concave cages** give some negative weights, so a blended value can overshoot the corners' values. Beside a very narrow gap the weights are large, and rounding errors grow with them.
 - **Trimming** keeps a point's largest positive weights, and fades each one out before another replaces it. So a weight that ties with a dropped one is dropped too, and a point may get fewer than `max_weights`. A trimmed drawing is exact at rest, follows a shift, turn, stretch, shear or mirror of the whole cage, and doesn't tear inside it. One handle moves every trimmed point a little, as it does untrimmed.
 - **Trimmed blended values can still jump** where weights tie: at the center of a square or round cage, or along whole lines if `max_weights` is 1. `blend` uses the weights alone.
-- **Speed.** On four cores, a million points bind to 32 corners in about 0.2 s, and deform in 45 ms, or 15 ms with 6 weights. Each weight takes 16 bytes, and each point's strength 8. Making a cage compares every pair of edges, which takes 0.7 s for 10,000 corners, or 3.5 s if thousands of them are exactly in line.
+- **Speed.** On four cores, a million points bind to 32 corners in about 0.2 s, and deform in 45 ms, or 12 ms with 6 weights. The fit costs a trimmed point about as much as four more weights, so keeping 6 of 12 halves the time for a large drawing, but saves little for one of a few thousand points. Each weight takes 16 bytes, and each point 9 more for its strength and `follows_fit`. Making a cage compares every pair of edges, which takes 0.7 s for 10,000 corners, or 3.5 s if thousands of them are exactly in line.
 
 ## In your own renderer
 Weights alone don't say where a trimmed point or a near miss goes. `deform` follows this rule, and you can too:
@@ -83,29 +83,33 @@ Each of these holds for cages and drawings of any size, in every call that retur
 **Weights**
 - A point's weights are for the cage's corners, in order of corner and without repeats.
 - A point that's exactly on a corner has one weight, which is 1, for that corner.
-- A point that's found to be on an edge has weights only for that edge's two ends. Unless it's trimmed to one, it has both, and they're positive and add up to 1 within 1e-15.
-- The points that are found to be outside, and no others, have no weights and are reported, once each and in order. They never move, and get no blended value.
-- No point has more than `max_weights` weights, and trimming never takes a point's last one. A point that's within the limit has exactly the weights that `weights_at` gives it.
+- A point that's found to be on an edge, or to be a near miss of one, has weights only for that edge's two ends. Unless it's trimmed to one, it has both, and they're positive and add up to 1 within 1e-15.
+- The points that are found to be outside and not to be near misses, and no others, have no weights and are reported, once each and in order. They never move, and get no blended value.
+- With a margin of 0 there are no near misses. A near miss has at most two weights, and the margin has no say in any other point's. Finding the nearest place, and whether it's within the margin, are only tested.
+- No point has more than `max_weights` weights, and trimming never takes a point's last one. A point that's within the limit, and isn't a near miss, has exactly the weights that `weights_at` gives it.
 - A point that's over the limit keeps exactly the corners whose weights are positive, and among the largest `max_weights` however ties are broken. If there are none, as when the largest all tie, it keeps `max_weights` corners. No weight is dropped for a smaller one. The kept weights' values are only tested.
+- A strength is from 0 to 1, and is 1 for a point that wasn't trimmed. Its value for a trimmed point is only tested.
 
 **Moving and blending**
-- For an unmoved cage, `deform` always succeeds, and returns exactly the original points, trimmed or not. That's because it mixes the corners' shifts, so it doesn't show that the weights are right. It relies on their being finite, which is checked at run time.
-- `deform` puts a point that's exactly on a corner on the moved corner. It moves a trimmed point by the fit, plus its strength times its weights' mix of the leftovers, and any other bound point by its weights' mix of the corners' shifts. Finding the fit is only tested. `blend` returns the sum of the weights times their corners' values. These sums are in floats, with no proved limit on rounding, and scaling and adding a `Blendable` are only tested.
+- For an unmoved cage, `deform` always succeeds, and returns exactly the original points, whatever the limit and the margin. That's because it works with the corners' shifts, so it doesn't show that the weights or the fit are right. It relies on the weights' being finite, which is checked at run time.
+- `deform` puts a point that's exactly on a corner on the moved corner. It moves a trimmed point or a near miss by the fit, plus its strength times its weights' mix of the leftovers, and any other bound point by its weights' mix of the corners' shifts. Finding the fit and applying it are only tested. `blend` returns the sum of the weights times their corners' values. These sums are in floats, with no proved limit on rounding, and scaling and adding a `Blendable` are only tested.
 - `flipped` lists each triangle that's found to have reversed its winding and not to be flat, once and in order, and no other. Finding a triangle's winding, and whether it's flat, are only tested.
 
 **Refusals**
-- `Binding` fails exactly when a point isn't finite, and `blend` exactly when it isn't given one value for each corner. `deform` fails exactly when the moved corners are the wrong number or not finite, or working out a point's new place overflows. `flipped` fails exactly when the moved points are the wrong number or not finite, or a triangle names a point that doesn't exist.
+- `Binding` fails exactly when a point isn't finite or the margin is negative or not finite, and `blend` exactly when it isn't given one value for each corner. `deform` fails exactly when the moved corners are the wrong number or not finite, or working out a point's new place overflows, and `fit` likewise, or when working out the fit overflows. `flipped` fails exactly when the moved points are the wrong number or not finite, or a triangle names a point that doesn't exist.
 - An error's counts are right, and the corner, pair, point or triangle that it names is one that's found to be at fault.
 - No index or integer sum in the package goes out of range.
 
 ## What's only tested
 - The weights' values: against the textbook formula, and that they add up to 1 and give the point back, even beside edges and hairline gaps.
-- That an affine move of the whole cage does the same to every bound point, at any limit, in any units and in very thin cages.
+- That an affine move of the whole cage does the same to every bound point, at any limit and with a margin, in units from 1e-300 to 1e300, and to trimmed points in very thin cages.
 - Whether two corners coincide, whether two edges meet, and where a point lies, against plain models in units from 1e-300 to 1e300. A single flaw is refused in cages of hundreds of corners, and in one of 10,000.
 - How three points wind, against arithmetic on whole numbers, from the smallest floats to the largest.
-- That shifting, turning, stretching or squashing a whole cage flips no triangle, trimmed or not, and that mirroring it flips all that have an area.
+- That shifting, turning, stretching or squashing a whole cage flips no triangle, with or without trimming and a margin, and that mirroring it flips all that have an area.
 - The values of trimmed weights and strengths, which corners win a tie, and the fit, against plain models.
 - That no move of the corners tears a trimmed drawing: at ties, at the outline, or where the kept corners change.
+- Which points are within a margin, where the nearest place is and which edge wins a tie, against a model in whole numbers.
+- That the renderer above agrees with `deform`.
 - The errors' messages.
 
 ## What's checked at run time
