@@ -18,4 +18,4 @@ None.
 - A cage that comes within rounding (1e-14 times its largest coordinate) of touching itself is refused, as one that touches is.
 - If a point's largest weights all tie, trimming shares it equally among the lowest-numbered of those corners. They have to tie exactly, so at the center of a round cage, rounding usually picks the corners.
 - A triangle with an unbound point is judged as it's drawn, with that point unmoved.
-- For a margin, distances that differ only by rounding are equal. So a point that's that little beyond the margin is bound, edges that are that nearly as near tie, and a nearest place that's that close to a corner is the corner.
+- With a margin, distances that differ only by rounding count as equal: against the margin, between two edges, and between a corner and the nearest place on its edge.

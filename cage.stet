@@ -469,12 +469,9 @@ fn Binding.scales(self, moved: [Point]) -> Scales {
   // A moved point is its old place plus a shift, so it's rounded at least as much as at rest.
   var largest = rest
   for i, row in @weights {
-    if row.is_empty() { continue }
-
-    // A near miss that's far beyond the corners would overstate them, and hide other points' flips.
-    reach = @points[i].max_abs_component()
-    largest =
-      max(largest, moved[i].max_abs_component() * if reach > rest { rest / reach } else { 1.0 })
+    // A near miss can be far beyond the corners, and mustn't hide other points' flips.
+    is_beyond = @follows_fit[i] and @points[i].max_abs_component() > rest
+    if not row.is_empty() and not is_beyond { largest = max(largest, moved[i].max_abs_component()) }
   }
 
   Scales { rest, moved: largest, frame: Frame(@corners) }
@@ -484,10 +481,16 @@ fn Binding.scales(self, moved: [Point]) -> Scales {
 fn Binding.is_flat(self, triangle: Triangle, moved: [Point], scales: Scales) -> Bool {
   proved require moved.size == @points.size, triangle.all(index => 0 <= index < moved.size)
 
+  var rest_error = 0.0, moved_error = 0.0
+  for i in triangle {
+    error = @rounding(i, scales.frame)
+    rest_error += error * scales.rest
+    moved_error += error * max(scales.moved, moved[i].max_abs_component())
+  }
+
   [a, b, c] = triangle
-  error = @rounding(a, scales.frame) + @rounding(b, scales.frame) + @rounding(c, scales.frame)
-  thickness(@points[a], @points[b], @points[c]) <= error * scales.rest
-    or thickness(moved[a], moved[b], moved[c]) <= error * scales.moved
+  thickness(@points[a], @points[b], @points[c]) <= rest_error
+    or thickness(moved[a], moved[b], moved[c]) <= moved_error
 }
 
 // How far point i may be from where it belongs, as a fraction of the largest coordinate.

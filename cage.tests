@@ -625,6 +625,10 @@ test "moving the whole cage flips near misses only if it's mirrored" (seed: u32)
     shrunk = corners.map(corner => corner.times(size) + 4.0)
     expect_flips_only_if_mirrored(shrunk, tilted, edit rng, limit, margin: 20.0)
   }
+
+  // This cage ends up at the origin, and no point is near enough to show how far it's shifted.
+  speck = corners.map(corner => corner * 1e-4 - 2.0)
+  expect_flips_only_if_mirrored(speck, point => tilted(point + 2.0), edit rng, limit, margin: 20.0)
 }
 
 // A longer sum is rounded more.
