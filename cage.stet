@@ -140,20 +140,26 @@ pub fn Binding.new(
   // A point has all its weights if they're within the limit, and otherwise the largest.
   claim if succeeds {
     every i, row in result.weights {
-      keeps_largest(row, whole_weights(cage, points[i], margin), max_weights)
+      if cage.locate(points[i]) is :outside {
+        keeps_largest(row, near_miss_weights(cage, points[i], margin), max_weights)
+      } else {
+        keeps_largest(row, cage.weights_at(points[i]), max_weights)
+      }
     }
   }
 
-  // Just the trimmed points and the near misses follow the fit, with the strengths that trim gives.
+  // Just the near misses and the trimmed points follow the fit.
   claim if succeeds {
-    every i, point in points {
-      whole = whole_weights(cage, point, margin)
-      is_near_miss = cage.locate(point) is :outside and not whole.is_empty()
-      result.follows_fit[i] == (whole.size > max_weights or is_near_miss)
-        and (whole.size > max_weights or result.strengths[i] == 1.0)
+    every i, is_fitted in result.follows_fit {
+      if cage.locate(points[i]) is :outside {
+        is_fitted == not near_miss_weights(cage, points[i], margin).is_empty()
+      } else {
+        is_fitted == (cage.weights_at(points[i]).size > max_weights)
+      }
     }
   }
 
+  // Each strength is the one that trim gives, and so is 1 if nothing was trimmed.
   claim if succeeds {
     every i, strength in result.strengths {
       if cage.locate(points[i]) is :outside {
@@ -198,14 +204,6 @@ pub fn Binding.new(
 // The place whose weights a point gets. The margin only matters to a point that's outside.
 spec fn bound_at(cage: Cage, point: Point, margin: F64) -> Location {
   if cage.locate(point) is :outside { near_miss(cage, point, margin) } else { cage.locate(point) }
-}
-
-spec fn whole_weights(cage: Cage, point: Point, margin: F64) -> [Weight] {
-  if cage.locate(point) is :outside {
-    near_miss_weights(cage, point, margin)
-  } else {
-    cage.weights_at(point)
-  }
 }
 
 // Returns the affine map that takes the corners nearest to their moved places, by least squares.

@@ -101,9 +101,10 @@ fn Frame.trend(self, values: [F64]) -> Trend {
     result.at_anchor == 0.0 and is_zero(result.gradient)
   }
 
+  if values.all(value => value == 0.0) { return Trend { at_anchor: 0.0, gradient: Point.zero() } }
+
   var largest = 0.0
   for value in values { largest = max(largest, value.abs()) }
-  if largest == 0.0 { return Trend { at_anchor: 0.0, gradient: Point.zero() } }
 
   // Like the corners, the values are scaled so that no sum overflows or underflows, and measured
   // from the first. So equal values have no gradient at all.
