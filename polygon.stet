@@ -1,8 +1,10 @@
 // The cage at rest: a simple polygon, where a point lies in it, and that point's weights.
 
+part sight
+
 import ./plane {
-  Exponent, Point, first_not_finite, is_not_finite_at, largest_coordinate, scale_exponent, scaled,
-  turn,
+  Exponent, Point, Turn, first_not_finite, is_not_finite_at, largest_coordinate, scale_exponent,
+  scaled, turn,
 }
 import ./weights { Weight, are_finite, is_in_order, names_corners, normalize }
 

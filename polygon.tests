@@ -1,9 +1,11 @@
 import math
 import random
 import vectors { vec2 }
+import ./seeing { plain_wedges }
 import ./shapes {
-  Cell, all_cells, cave_width, is_between, is_simple, nearest_foot, nudged_grid_point, points,
-  random_cave, random_cells, random_polygon, ring, slit, square, winds_around,
+  Cell, all_cells, cave_width, cells_inside, random_outlines, is_between, is_simple, nearest_foot,
+  nudged_grid_point, points, random_cave, random_cells, random_polygon, ring, slit, square,
+  winds_around,
 }
 
 test "a cage keeps its corners as they were given" {
@@ -367,6 +369,38 @@ test "weights give the point back in cages that barely miss themselves" (seed: u
     for _ in 0..100 {
       point = nudged_grid_point(edit rng)
       expect cage.locate(point) is :outside or gives_back(cage, point)
+    }
+  }
+}
+
+fn edges_in_sight(cage: Cage, point: Point) -> List<Int> {
+  stretches_in_sight(cage.edges, scaled(point, cage.exponent)).map(each => Int(each.edge)).sorted()
+}
+
+test "an edge that's hidden, or is seen only end-on, isn't in sight" {
+  cage = Cage.new(slit(1.0))
+  expect edges_in_sight(cage, vec2(1.0, 3.0)) == [0, 5, 6, 7]
+  expect edges_in_sight(cage, vec2(1.0, 2.0)) == [0, 1, 5, 6, 7]
+  expect edges_in_sight(cage, vec2(2.0, 1.0)) == [0, 1, 4, 6, 7]
+}
+
+fn angle_between(a: Point, b: Point) -> F64 { a.cross(b).atan2(a.dot(b)).abs() }
+
+test "the stretches in sight are those of a model in whole numbers" (seed: u32) {
+  var rng = random.new(seed)
+  for cells in random_outlines(seed) {
+    cage = Cage.new(cells.map(cell => cell.point()))
+    for cell in cells_inside(cells, edit rng) {
+      wedges = plain_wedges(cells, cell)
+      expect edges_in_sight(cage, cell.point())
+        == Set.of(wedges.map(wedge => Int(wedge.edge))).keys().sorted()
+
+      at = scaled(cell.point(), cage.exponent)
+      for stretch in stretches_in_sight(cage.edges, at) {
+        own = wedges.filter(wedge => wedge.edge == stretch.edge)
+        angle = math.sum_of(own, wedge => angle_between(wedge.from, wedge.to))
+        expect angle_between(stretch.from - at, stretch.to - at).is_near(angle, 1e-14)
+      }
     }
   }
 }

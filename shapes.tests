@@ -65,6 +65,75 @@ pub fn random_cave(seed: u32) -> List<Cell> {
   floor + roof.reversed()
 }
 
+// Returns a simple polygon of up to 48 corners, whose passages wind and branch. It grows by pushing
+// out one side at a time. Half of these have only right angles and corners in line.
+pub fn random_maze(seed: u32) -> List<Cell> {
+  var rng = random.new(seed), at = 0
+  var cells = [(3, 3), (4, 3), (4, 4), (3, 4)].map(((x, y)) => Cell { x, y })
+  for _ in 0..300 {
+    at = (at + rng.below(3)) % cells.size
+    (a, b) = (cells[at], cells[(at + 1) % cells.size])
+    pushed = [a, b].map(cell => (cell.x + b.y - a.y, cell.y + a.x - b.x))
+    if not pushed.all(((x, y)) => 0 <= x < 7 and 0 <= y < 7) { continue }
+    added = pushed.map(((x, y)) => Cell { x, y })
+    if not added.any(cell => cells.has(cell)) { cells = cells[..at + 1] + added + cells[at + 1..] }
+  }
+
+  play = 1 + rng.below(2)
+  cells.map(cell => Cell { x: 3 * cell.x + rng.below(play), y: 3 * cell.y + rng.below(play) })
+}
+
+// Returns a simple polygon of up to 40 corners, with long, slanted spikes that overlap.
+pub fn random_thicket(seed: u32) -> List<Cell> {
+  var rng = random.new(seed), cells = random_polygon(seed).map(c => Cell { x: 2 * c.x, y: 2 * c.y })
+  for _ in 0..400 {
+    if cells.size == 40 { break }
+    (cell, at) = (Cell { x: rng.below(20), y: rng.below(20) }, rng.below(cells.size))
+    cells.insert(at, cell)
+    if not fits_at(cells, at) { _ = cells.remove(at) }
+  }
+
+  cells
+}
+
+// Whether the two edges at a corner keep clear of all the others.
+fn fits_at(cells: [Cell], at: Size) -> Bool {
+  n = cells.size
+  for i in [(at + n - 1) % n, at] {
+    (a, b) = (cells[i], cells[(i + 1) % n])
+    for j in 0..n {
+      (c, d) = (cells[j], cells[(j + 1) % n])
+      if j != i and j != (i + 1) % n and is_between(a, b, c) { return false }
+      if j != i and i != (j + 1) % n and is_between(c, d, a) { return false }
+      if area(a, b, c) * area(a, b, d) < 0 and area(c, d, a) * area(c, d, b) < 0 { return false }
+    }
+  }
+
+  true
+}
+
+// One polygon of each kind, winding either way.
+pub fn random_outlines(seed: u32) -> List<List<Cell>> {
+  [random_polygon(seed), random_cave(seed), random_maze(seed), random_thicket(seed)].map(
+    cells => if seed % 2 == 0 { cells } else { cells.reversed() }
+  )
+}
+
+// Returns up to a dozen cells that are strictly inside a polygon.
+pub fn cells_inside(cells: [Cell], edit rng: random.Rng) -> List<Cell> {
+  (right, top) = (cells.map(cell => cell.x).max() else 0, cells.map(cell => cell.y).max() else 0)
+  sides = List.filled_by(cells.size, i => (cells[i], cells[(i + 1) % cells.size]))
+  var found = List<Cell>()
+  for _ in 0..60 {
+    cell = Cell { x: rng.below(right), y: rng.below(top) }
+    if sides.any(((a, b)) => is_between(a, b, cell)) or not winds_around(cells, cell) { continue }
+    found.push_unique(cell)
+    if found.size == 12 { break }
+  }
+
+  found
+}
+
 pub fn all_cells(width: Size = 9) -> List<Cell> {
   List.filled_by(9 * width, i => Cell { x: i % width, y: i / width })
 }

@@ -1,0 +1,153 @@
+// The part of a cage's outline that a point inside it can see.
+//
+// It's found in one walk around the outline, with a stack of what's in sight so far (after Joe and
+// Simpson, 1987). Every choice is made by `turn`, which is exact, so rounding can't mislead the
+// walk.
+
+part of polygon
+
+// The part of an edge that lies between the rays toward two corners, which needn't be its own.
+data Stretch { edge: Size, from: Point, to: Point }
+
+// A point inside the cage, and the way that the outline winds around it. An edge that runs onward
+// shows the eye its inner side. One that runs back can't be seen, but hides what's behind it.
+data Eye { at: Point, onward: Turn }
+
+// Returns the way that an eye turns from a to b. If they're in line, the eye is moved a hair up and
+// far less to the right. So the walk never meets two corners on one ray, or an edge that's end-on.
+fn sweep(at: Point, a: Point, b: Point) -> Turn {
+  exact = turn(at, a, b)
+  if exact is not :straight { return exact }
+  if b.x > a.x or (b.x == a.x and b.y < a.y) { :left } else { :right }
+}
+
+fn Eye.turns_onward(self, from: Point, to: Point) -> Bool { sweep(@at, from, to) == @onward }
+
+// Whether an edge hides another, on the rays that meet both. Edges don't cross, so one of the two
+// is all on one side of the other's line.
+fn Edge.hides(self, other: Edge, at: Point) -> Bool {
+  if @side_of(other) is some(side) { return side != sweep(at, @from, @to) }
+  other.side_of(self) == sweep(at, other.from, other.to)
+}
+
+// Returns the side of the edge's line that another edge is on, or none if it's on both.
+fn Edge.side_of(self, other: Edge) -> Turn? {
+  // `turn` is slow for a corner that the two share.
+  if other.from == @to { return turn(@from, @to, other.to) }
+  if other.to == @from { return turn(@from, @to, other.from) }
+
+  (first, second) = (turn(@from, @to, other.from), turn(@from, @to, other.to))
+  if first.is_opposite(second) { none } else if first is :straight { second } else { first }
+}
+
+// Where the walk is, compared with the end of the last stretch that it has in sight.
+type Progress =
+  // It's at that end.
+  | advancing
+
+  // It has doubled back in front of that stretch, which ends where the walk now is.
+  | covering
+
+  // It's out of sight until it crosses the ray through that end.
+  | hidden(Pocket)
+
+// The walk leaves a pocket going onward if it went in going back, and the other way around. It may
+// first wind around the eye, so `laps` counts its crossings of the ray, less those the wrong way.
+// If there's a far wall, the way out is in front of that edge.
+data Pocket { exits_onward: Bool, far_wall: Edge? = none, laps: Int = 0 }
+
+// Returns the stretches that a scaled point inside the cage can see, at most one for each edge.
+fn stretches_in_sight(edges: [Edge], at: Point) -> List<Stretch> {
+  first = nearest_on_right(edges, at)
+  eye = Eye { at, onward: sweep(at, edges[first].from, edges[first].to) }
+
+  var seen: List<Stretch> = [Stretch { edge: first, from: edges[first].from, to: edges[first].to }]
+  var progress = Progress.advancing, index = first
+  for _ in 0..edges.size {
+    previous = edges[index]
+    index = if index + 1 == edges.size { 0 } else { index + 1 }
+    edge = edges[index]
+    is_onward = eye.turns_onward(edge.from, edge.to)
+    end = seen[last_index(seen)].to
+
+    match progress {
+      :advancing if not is_onward and previous.hides(edge, at) => {
+        progress = :hidden(Pocket { exits_onward: true })
+        continue
+      }
+      :covering if is_onward and previous.hides(edge, at) => {
+        progress = :hidden(Pocket { exits_onward: false })
+        continue
+      }
+      :hidden(pocket) => {
+        if eye.still_in(pocket, edge, is_onward, end) is some(rest) {
+          progress = :hidden(rest)
+          continue
+        }
+      }
+      :advancing | :covering => {}
+    }
+
+    if is_onward {
+      seen.push(Stretch { edge: index, from: end, to: edge.to })
+      progress = :advancing
+    } else {
+      progress = eye.cover(edit seen, edges, edge)
+    }
+  }
+
+  // The walk ends on the edge where it began, and only now knows where that comes into sight.
+  closing = seen.pop() else panic("the first edge stays in sight")
+  if seen.is_empty() or closing.edge != first { panic("the walk ends on its first edge") }
+  seen[0].from = closing.from
+
+  // These were only in sight because the eye was moved.
+  seen.retain(stretch => turn(at, stretch.from, stretch.to) is not :straight)
+  seen
+}
+
+fn last_index(seen: [Stretch]) -> Size {
+  Size.of(seen.size - 1) else panic("the first edge stays in sight")
+}
+
+// Returns the edge that a ray to the right meets first.
+fn nearest_on_right(edges: [Edge], at: Point) -> Size {
+  var nearest: Size? = none
+  for i, edge in edges {
+    if not edge.is_right_of(at) { continue }
+    if nearest is some(best) and edges[best].hides(edge, at) { continue }
+    nearest = i
+  }
+
+  nearest else panic("the point is inside")
+}
+
+// Follows an edge that starts in a pocket, whose mouth is on the ray toward a corner. Returns none
+// if the edge comes out.
+fn Eye.still_in(self, pocket: Pocket, edge: Edge, is_onward: Bool, mouth: Point) -> Pocket? {
+  crosses_ray =
+    @turns_onward(edge.from, mouth) == is_onward and @turns_onward(mouth, edge.to) == is_onward
+  if not crosses_ray { return pocket }
+  if is_onward != pocket.exits_onward { return Pocket { ..pocket, laps: pocket.laps - 1 } }
+
+  is_walled_off = pocket.far_wall is some(wall) and wall.hides(edge, @at)
+  if pocket.laps == 0 and not is_walled_off { return none }
+  Pocket { ..pocket, laps: pocket.laps + 1 }
+}
+
+// Takes an edge that runs back, and cuts off the stretches that it passes in front of.
+fn Eye.cover(self, edit seen: List<Stretch>, edges: [Edge], edge: Edge) -> Progress {
+  loop {
+    last = last_index(seen)
+    if edges[seen[last].edge].hides(edge, @at) {
+      return :hidden(Pocket { exits_onward: true, far_wall: edge })
+    }
+
+    if @turns_onward(seen[last].from, edge.to) {
+      seen[last].to = edge.to
+      return :covering
+    }
+
+    seen.truncate(last)
+  }
+}
