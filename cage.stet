@@ -16,6 +16,7 @@ pub type Point = plane.Point
 pub type Cage = polygon.Cage
 pub type CageError = polygon.CageError
 pub type Location = polygon.Location
+pub type Weighting = polygon.Weighting
 pub type Weight = weights.Weight
 pub type WeightLimit = weights.WeightLimit
 pub type Fit = fitting.Fit

@@ -2,8 +2,8 @@ import math
 import random
 import vectors { vec2, vec3, vec4 }
 import ./shapes {
-  all_cells, area, cave_width, nearest_foot, nudged_grid_point, points, random_cave, random_cells,
-  random_polygon, ring, slit, square,
+  all_cells, area, cave_width, nearest_foot, notched, nudged_grid_point, points, random_cave,
+  random_cells, random_polygon, ring, slit, square,
 }
 import ./trimming { expect_same_weights, plain_fit, plain_mix, plain_strength, plain_trim }
 
@@ -386,12 +386,6 @@ test "a trimmed point goes where the fit takes it, plus its share of the leftove
   ])
   expect binding.strengths[0].is_near(0.5, 1e-15)
   expect_near(binding.deform(dragged_square()), points([(4.5, 3.5), (5.0, 2.0)]))
-}
-
-// A square of side 6, with a notch cut down from its top between two values of x.
-fn notched(left: F64, right: F64) -> List<Point> {
-  points([(0.0, 0.0), (6.0, 0.0), (6.0, 6.0), (right, 6.0), (right, 2.0)])
-    + points([(left, 2.0), (left, 6.0), (0.0, 6.0)])
 }
 
 test "beside a notch, lowered weights that add up to more than 1 have a strength of 1" {

@@ -6,7 +6,7 @@ import ./plane {
   Exponent, Point, Turn, first_not_finite, is_not_finite_at, largest_coordinate, scale_exponent,
   scaled, turn,
 }
-import ./weights { Weight, are_finite, is_in_order, names_corners, normalize }
+import ./weights { Weight, are_finite, are_positive, is_in_order, names_corners, normalize }
 
 // Edge i runs from corner i to the next, and the last edge runs back to corner 0.
 pub type CageError =
@@ -341,44 +341,54 @@ fn is_nearer(a: Point, b: Point, at: Point, tolerance: F64) -> Bool {
   (a - b).dot(from_a + from_b) > tolerance * distances
 }
 
+// How much of the outline a point inside the cage goes by. In a concave cage, the whole outline
+// pulls across the gaps and gives some negative weights. The part that's in sight does neither.
+pub type Weighting = whole_outline | line_of_sight
+
 // Returns a point's mean value coordinates, which add up to 1, in order of corner. A corner that
-// isn't listed has no weight, so the list is empty for a point that's outside. Where the cage is
-// concave, some weights are negative.
-pub fn Cage.weights_at(self, point: Point) -> List<Weight> {
+// isn't listed has no weight, so the list is empty for a point that's outside.
+pub fn Cage.weights_at(self, point: Point, weighting: Weighting = :whole_outline) -> List<Weight> {
   claim names_corners(result, @corners.size) and is_in_order(result) and are_finite(result)
   claim if @corners.has(point) {
     result.size == 1 and result[0].value == 1.0 and @corners[result[0].corner] == point
   }
 
-  claim are_weights_for(result, @locate(point), @corners.size)
+  claim are_weights_for(result, @locate(point), weighting, @corners.size)
+  claim if weighting is :line_of_sight { are_positive(result) }
 
-  @weights_for(@locate(point), point)
+  @weights_for(@locate(point), point, weighting)
 }
 
 // Takes a point that's outside, and returns the weights of the nearest place on the outline, or
 // none if that's further away than the margin.
 pub fn near_miss_weights(cage: Cage, point: Point, margin: F64) -> List<Weight> {
   claim names_corners(result, cage.corners.size) and is_in_order(result) and are_finite(result)
-  claim are_weights_for(result, near_miss(cage, point, margin), cage.corners.size)
+  claim are_weights_for(result, near_miss(cage, point, margin), :whole_outline, cage.corners.size)
 
-  cage.weights_for(near_miss(cage, point, margin), point)
+  cage.weights_for(near_miss(cage, point, margin), point, :whole_outline)
 }
 
-spec fn are_weights_for(weights: [Weight], location: Location, corner_count: Int) -> Bool {
+spec fn are_weights_for(
+  weights: [Weight],
+  location: Location,
+  weighting: Weighting,
+  corner_count: Int,
+) -> Bool {
   match location {
     :outside => weights.size == 0
     :on_corner(corner) => weights is [only] and only.corner == corner and only.value == 1.0
     :on_edge(edge, along) => is_shared_by_ends(weights, edge, along, corner_count)
+    :inside if weighting is :line_of_sight => weights.size > 0 and are_positive(weights)
     :inside => weights.size == corner_count and every i, weight in weights { weight.corner == i }
   }
 }
 
-fn Cage.weights_for(self, location: Location, point: Point) -> List<Weight> {
+fn Cage.weights_for(self, location: Location, point: Point, weighting: Weighting) -> List<Weight> {
   proved require if location is :on_corner(corner) { corner < @corners.size }
   proved require if location is :on_edge(edge, along) { edge < @corners.size and 0.0 < along < 1.0 }
 
   claim names_corners(result, @corners.size) and is_in_order(result) and are_finite(result)
-  claim are_weights_for(result, location, @corners.size)
+  claim are_weights_for(result, location, weighting, @corners.size)
 
   match location {
     :outside => []
@@ -388,7 +398,10 @@ fn Cage.weights_for(self, location: Location, point: Point) -> List<Weight> {
       to = Weight { corner: @corner_after(edge), value: along }
       if from.corner < to.corner { [from, to] } else { [to, from] }
     }
-    :inside => mean_value_weights(@edges, scaled(point, @exponent))
+    :inside => match weighting {
+      :whole_outline => mean_value_weights(@edges, scaled(point, @exponent))
+      :line_of_sight => weights_in_sight(@edges, scaled(point, @exponent))
+    }
   }
 }
 

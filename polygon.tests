@@ -1,10 +1,10 @@
 import math
 import random
 import vectors { vec2 }
-import ./seeing { plain_wedges }
+import ./seeing { expect_rounded, plain_sight_weights, plain_wedges, spread }
 import ./shapes {
   Cell, all_cells, cave_width, cells_inside, random_outlines, is_between, is_simple, nearest_foot,
-  nudged_grid_point, points, random_cave, random_cells, random_polygon, ring, slit, square,
+  notched, nudged_grid_point, points, random_cave, random_cells, random_polygon, ring, slit, square,
   winds_around,
 }
 
@@ -312,10 +312,13 @@ test "a point on any edge of a large cage is shared by that edge's ends, in orde
   }
 }
 
-// Whether the weights add up to 1 and mix the corners into the point, for a cage of size 10 or so.
-// Rounding grows with the weights, which are large beside a narrow gap.
+// Whether both kinds of weights add up to 1 and mix the corners into the point, for a cage of size
+// 10 or so. Rounding grows with the weights, which are large beside a narrow gap.
 fn gives_back(cage: Cage, point: Point) -> Bool {
-  found = cage.weights_at(point)
+  Weighting.all.all(weighting => mixes_into(cage.weights_at(point, weighting), cage, point))
+}
+
+fn mixes_into(found: [Weight], cage: Cage, point: Point) -> Bool {
   var mixed = vec2(0.0, 0.0), magnitude = 0.0
   for weight in found {
     mixed += cage.corners[weight.corner] * weight.value
@@ -354,7 +357,7 @@ test "weights give the point back beside a hairline slit" {
 
 test "weights don't jump as a point comes off an edge" {
   cage = Cage.new(slit(1.0))
-  found = values(cage.weights_at(vec2(2.0 - each(1e-10, 1e-13), 2.5)))
+  found = spread(cage.weights_at(vec2(2.0 - each(1e-10, 1e-13), 2.5), each(Weighting.all)), 8)
   for corner, value in [0.0, 0.0, 0.0, 0.0, 0.0, 0.75, 0.25, 0.0] {
     expect found[corner].is_near(value, 1e-9)
   }
@@ -400,6 +403,119 @@ test "the stretches in sight are those of a model in whole numbers" (seed: u32) 
         own = wedges.filter(wedge => wedge.edge == stretch.edge)
         angle = math.sum_of(own, wedge => angle_between(wedge.from, wedge.to))
         expect angle_between(stretch.from - at, stretch.to - at).is_near(angle, 1e-14)
+      }
+    }
+  }
+}
+
+fn by_sight(corners: [Point], point: Point) -> List<Weight> {
+  Cage.new(corners).weights_at(point, :line_of_sight)
+}
+
+fn expect_close(found: [F64], expected: [F64], error: F64) {
+  expect found.size == expected.size
+  for i, value in found { expect value.is_near(expected[i], error) }
+}
+
+test "by sight, a hidden corner has a weight if part of one of its edges is in sight" {
+  expect_rounded(by_sight(notched(2.0, 4.0), vec2(1.0, 5.0)), [
+    (0, 0.091874),
+    (1, 0.004608),
+    (5, 0.105278),
+    (6, 0.380899),
+    (7, 0.417342),
+  ])
+}
+
+test "by sight, nothing jumps where a point is in line with two corners" {
+  found = by_sight(notched(2.0, 4.0), vec2(1.0, 2.0))
+  expect_rounded(found, [
+    (0, 0.455868),
+    (1, 0.070803),
+    (2, 0.003453),
+    (5, 0.209993),
+    (6, 0.067239),
+    (7, 0.192644),
+  ])
+
+  beside = by_sight(notched(2.0, 4.0), vec2(1.0, 2.0 + each(1e-9, -1e-9)))
+  expect_close(spread(beside, 8), spread(found, 8), 1e-8)
+}
+
+test "by sight, a spiral's weights are the same in any units and either winding" {
+  unit = each(1.0, 1e300, 1e-300)
+  outer = points([(0.0, 0.0), (10.0, 0.0), (10.0, 10.0), (2.0, 10.0), (2.0, 4.0), (6.0, 4.0)])
+  inner = points([(6.0, 6.0), (4.0, 6.0), (4.0, 8.0), (8.0, 8.0), (8.0, 2.0), (0.0, 2.0)])
+  (spiral, point) = ((outer + inner).map(corner => corner * unit), vec2(9.0, 5.0) * unit)
+  expected = [
+    (0, 0.003307),
+    (1, 0.263227),
+    (2, 0.2624),
+    (3, 0.004133),
+    (9, 0.233467),
+    (10, 0.233467),
+  ]
+  expect_rounded(by_sight(spiral, point), expected)
+  expect_rounded(
+    by_sight(spiral.reversed(), point),
+    expected.reversed().map(((corner, value)) => (11 - corner, value)),
+  )
+}
+
+test "by sight, nothing reaches across a hairline gap" {
+  (corners, point) = (notched(3.0, 3.0 + 1e-9), vec2(2.9, 5.0))
+  expect_rounded(by_sight(corners, point), [
+    (0, 0.010233),
+    (1, 0.001363),
+    (5, 0.232606),
+    (6, 0.731334),
+    (7, 0.024464),
+  ])
+  expect Cage.new(corners).weights_at(point)[3].value.round_to(2) == -4.95
+}
+
+test "a point that sees the whole outline has the same weights either way" {
+  corners = points([(0.0, 0.0), (4.0, 0.0), (4.0, 2.0), (2.0, 2.0), (2.0, 4.0), (0.0, 4.0)])
+  expect_rounded(Cage.new(corners).weights_at(vec2(1.0, 1.0), each(Weighting.all)), [
+    (0, 0.542705),
+    (1, 0.146353),
+    (2, 0.042705),
+    (3, 0.07918),
+    (4, 0.042705),
+    (5, 0.146353),
+  ])
+}
+
+test "every point in a convex cage has the same weights either way" (seed: u32) {
+  var rng = random.new(seed)
+  cage = Cage.new(ring(3 + rng.below(100)).map(corner => corner.times(vec2(1.0, 0.3))))
+  for _ in 0..20 {
+    point = (vec2(rng.float(), rng.float()) - 0.5).times(vec2(2.0, 0.6))
+    expect_close(
+      values(cage.weights_at(point, :line_of_sight)),
+      values(cage.weights_at(point)),
+      1e-13,
+    )
+  }
+}
+
+test "weights by sight are the model's, in any units, and whatever rounding does to corners in line" (
+  seed: u32,
+) {
+  var rng = random.new(seed)
+  for cells in random_outlines(seed) {
+    eyes = cells_inside(cells, edit rng)
+    expected = eyes.map(eye => plain_sight_weights(cells, eye))
+    for place in points([(1.0, 0.0), (0.1, 0.0), (0.8, 0.6), (1e-300, 0.0), (0.6e300, -0.8e300)]) {
+      cage = Cage.new(cells.map(cell => cell.point().rotate(place)))
+      for i, eye in eyes {
+        found = cage.weights_at(eye.point().rotate(place), :line_of_sight)
+        expect_close(spread(found, cells.size), spread(expected[i], cells.size), 1e-12)
+
+        // Where nothing was rounded, not even a sliver may differ.
+        if place.x == 1.0 {
+          expect found.map(each => each.corner) == expected[i].map(each => each.corner)
+        }
       }
     }
   }

@@ -1,8 +1,10 @@
 // A plain model of line of sight, for the tests. It shares no code with the package, and its
 // choices are exact, because its floats hold small whole numbers.
 
+import math
 import ./plane { Point }
 import ./shapes { Cell }
+import ./weights { Weight }
 
 // The rays between two directions, counterclockwise, which all stop at one edge.
 pub data Wedge { edge: Size, from: Point, to: Point }
@@ -20,6 +22,36 @@ pub fn plain_wedges(cells: [Cell], eye: Cell) -> List<Wedge> {
   }
 
   wedges
+}
+
+// A ray along the unit vector u to the edge from a to b gives `u.cross(b) / a.cross(b)` to a, and
+// `a.cross(u) / a.cross(b)` to b. That's linear in u, so each wedge needs only the integral of u.
+pub fn plain_sight_weights(cells: [Cell], eye: Cell) -> List<Weight> {
+  var totals = List.filled(cells.size, 0.0)
+  for wedge in plain_wedges(cells, eye) {
+    next = (wedge.edge + 1) % cells.size
+    (a, b) = (cells[wedge.edge].point() - eye.point(), cells[next].point() - eye.point())
+    rays = (wedge.from / wedge.from.length() - wedge.to / wedge.to.length()).perpendicular()
+    totals[wedge.edge] += rays.cross(b) / a.cross(b)
+    totals[next] += a.cross(rays) / a.cross(b)
+  }
+
+  total = math.sum(totals)
+  List
+    .filled_by(cells.size, corner => Weight { corner, value: totals[corner] / total })
+    .filter(weight => weight.value != 0.0)
+}
+
+// Every corner's weight, with 0 for one that isn't listed.
+pub fn spread(weights: [Weight], corner_count: Size) -> List<F64> {
+  var values = List.filled(corner_count, 0.0)
+  for weight in weights { values[weight.corner] = weight.value }
+  values
+}
+
+// Expects just these corners to be listed, with these weights to six decimals.
+pub fn expect_rounded(found: [Weight], expected: [(Int, F64)]) {
+  expect found.map(weight => (Int(weight.corner), weight.value.round_to(6))) == expected
 }
 
 // Returns the first edge that a ray from the origin meets.

@@ -181,6 +181,12 @@ pub fn slit(width: F64) -> List<Point> {
   ])
 }
 
+// A square of side 6, with a notch cut down from its top between two values of x.
+pub fn notched(left: F64, right: F64) -> List<Point> {
+  points([(0.0, 0.0), (6.0, 0.0), (6.0, 6.0), (right, 6.0), (right, 2.0)])
+    + points([(left, 2.0), (left, 6.0), (0.0, 6.0)])
+}
+
 // A regular polygon around the origin, with its corners at a distance of 1.
 pub fn ring(count: Size) -> List<Point> {
   List.filled_by(count, i => {

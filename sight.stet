@@ -1,13 +1,50 @@
-// The part of a cage's outline that a point inside it can see.
+// The part of a cage's outline that a point inside it can see, and the weights that it gives.
 //
-// It's found in one walk around the outline, with a stack of what's in sight so far (after Joe and
-// Simpson, 1987). Every choice is made by `turn`, which is exact, so rounding can't mislead the
-// walk.
+// That part is found in one walk around the outline, with a stack of what's in sight so far (after
+// Joe and Simpson, 1987). Every choice is made by `turn`, which is exact, so rounding can't mislead
+// the walk.
 
 part of polygon
 
 // The part of an edge that lies between the rays toward two corners, which needn't be its own.
 data Stretch { edge: Size, from: Point, to: Point }
+
+// Returns the mean value coordinates of the part of the cage that a scaled point inside it can see.
+// Each end of a stretch passes its weight on to the two ends of its edge.
+fn weights_in_sight(edges: [Edge], at: Point) -> List<Weight> {
+  claim names_corners(result, edges.size) and is_in_order(result) and are_finite(result)
+  claim result.size > 0 and are_positive(result)
+
+  var totals = List.filled_by(edges.size, corner => Weight { corner, value: 0.0 })
+  for stretch in stretches_in_sight(edges, at) {
+    edge = edges[stretch.edge]
+    (from, to) = (spoke(at, stretch.from), spoke(at, stretch.to))
+    tangent = half_angle_tangent(from, to).abs()
+    for ray in [from.offset, to.offset] {
+      (at_start, at_end) = edge.shares(at, ray) else continue
+      totals[stretch.edge].value += tangent * at_start
+      totals[(stretch.edge + 1) % edges.size].value += tangent * at_end
+    }
+  }
+
+  normalize(edit totals)
+  found = totals.filter(weight => weight.value > 0.0)
+  if found.is_empty() { panic("some edge is in sight") }
+  found
+}
+
+// Returns 1 over the length of a ray that stops at the edge, shared between the edge's start and
+// its end by where it lands. It's none if the edge is end-on up to rounding, and so gives nothing.
+fn Edge.shares(self, at: Point, ray: Point) -> (F64, F64)? {
+  (start, end) = (@from - at, @to - at)
+  (before, after) = (start.cross(ray).abs(), ray.cross(end).abs())
+  if before + after == 0.0 { return none }
+
+  // Measuring the place on the edge, and not the ray, keeps a grazing ray from overshooting it.
+  (along, rest) = (before / (before + after), after / (before + after))
+  length = (start * rest + end * along).length()
+  (rest / length, along / length)
+}
 
 // A point inside the cage, and the way that the outline winds around it. An edge that runs onward
 // shows the eye its inner side. One that runs back can't be seen, but hides what's behind it.

@@ -24,6 +24,10 @@ pub spec fn are_finite(weights: [Weight]) -> Bool {
   every weight in weights { weight.value.is_finite() }
 }
 
+pub spec fn are_positive(weights: [Weight]) -> Bool {
+  every weight in weights { weight.value > 0.0 }
+}
+
 // The most weights that a point may have.
 pub type WeightLimit = Int where it >= 1
 
