@@ -28,24 +28,35 @@ demo/main.stet bends and colors a fish. `stet run demo/main.stet > fish.svg` dra
 | Call | What it does |
 |-|-|
 | `Cage(corners)` | Makes a cage, which may be concave and may wind either way. Don't repeat the first corner at the end. It fails with a `CageError` if the polygon isn't simple. |
-| `Binding(cage, points)` | Binds the points. Add `max_weights: 6` to trim each point's weights, and `margin: 0.001` to bind points that are that far outside. |
+| `Binding(cage, points)` | Binds the points. Add `max_weights: 6` to trim each point's weights, and `margin: 0.001` to bind points that are that far outside. Add `weighting: :line_of_sight` so that [limbs move separately](#line-of-sight). |
 | `binding.outside` | The indexes of the points that are outside by more than the margin, and so are unbound. |
 | `binding.weights[i]` | Point i's weights, each a `corner` and a `value`. They add up to 1. An unbound point has none. |
 | `binding.deform(corners)` | Returns the moved points. Unbound ones stay where they were. |
 | `binding.fit(corners)`, `binding.strengths[i]` | Give what `deform` uses for a trimmed point or a near miss, so that [your own renderer](#in-your-own-renderer) can do the same. |
 | `binding.blend(values)` | Takes a value for each corner, and returns one for each point, or none if it's unbound. It takes floats, `Vec2`, `Vec3`, `Vec4` and any type of yours that is `Blendable` (see tests/user.tests). |
 | `binding.flipped(triangles, moved)` | Returns the indexes of the triangles that now wind the other way. A triangle is three indexes of points. One that's flat, before or after, hasn't flipped. |
-| `cage.locate(point)`, `cage.weights_at(point)` | Say where one point lies, and what its weights are, with no margin. |
+| `cage.locate(point)`, `cage.weights_at(point)` | Say where one point lies, and what its weights are, with no margin. `cage.weights_at(point, :line_of_sight)` gives them by line of sight. |
 
 A binding fails with a `BindingError` on a list of the wrong length, an index that's out of range, a coordinate that isn't finite, a margin that's negative or not finite, or a move that overflows. For a trimmed point or a near miss, that includes stretching the cage by more than about 1e308 times. `blend` doesn't check its values, so a NaN at a corner spreads to every point that has a weight for it.
 
 - **Edges.** A point that misses an edge only by rounding (1e-14 times the cage's largest coordinate) is on it.
 - **Margin.** A drawing that was saved in 32-bit floats, or to three decimals, misses slanted edges by more than that, so give it a margin, in its own units. A *near miss* is a point that's outside by no more than the margin. It has the weights of the nearest place on the outline, and is trimmed and blended like any other point. It moves by the rule for trimmed points, so it isn't pulled onto the outline. If edges are equally near, the lowest-numbered wins, and edge i starts at corner i. So near misses can part along the middle of a notch. Rounding errors grow with a near miss's distance over the cage's width.
 - **Flat triangles.** A triangle is flat if it's so thin that rounding could have given it its area. That's about 4e-14 times the largest coordinate of the cage or the moved drawing, and more in a cage with many corners or beside a narrow gap. For trimmed points and near misses it's a few times as much, and more for a near miss that's far from the cage. So squashing a drawing to a line flips nothing. But `flipped` doesn't see the moved corners, so it can still report false flips if they're hundreds of times further from the origin than both the cage at rest and the squashed drawing.
-- **Concave cages** give some negative weights, so a blended value can overshoot the corners' values. Beside a very narrow gap the weights are large, and rounding errors grow with them.
+- **Concave cages** give some negative weights, unless you bind by line of sight, so a blended value can overshoot the corners' values. Beside a very narrow gap the weights are large, and rounding errors grow with them.
 - **Trimming** keeps a point's largest positive weights, and fades each one out before another replaces it. So a weight that ties with a dropped one is dropped too, and a point may get fewer than `max_weights`. A trimmed drawing is exact at rest, follows a shift, turn, stretch, shear or mirror of the whole cage, and doesn't tear inside it. One handle moves every trimmed point a little, as it does untrimmed.
 - **Trimmed blended values can still jump** where weights tie: at the center of a square or round cage, or along whole lines if `max_weights` is 1. `blend` uses the weights alone.
 - **Speed.** On four cores, a million points bind to 32 corners in about 0.2 s, and deform in 45 ms, or 12 ms with 6 weights. The fit costs a trimmed point about as much as four more weights, so keeping 6 of 12 halves the time for a large drawing, but saves little for one of a few thousand points. Each weight takes 16 bytes, and each point 9 more for its strength and `follows_fit`. Making a cage compares every pair of edges, which takes 0.7 s for 10,000 corners, or 3.5 s if thousands of them are exactly in line.
+
+## Line of sight
+By default a point goes by the `:whole_outline`, so a concave cage's handles pull across its gaps, and kicking one leg drags the other. With `Binding(cage, points, weighting: :line_of_sight)`, each point inside goes only by the outline that it can see.
+
+**Choose it** for a figure with limbs, or any cage whose parts are close together but should move separately, and when blended values have to stay within the corners' range. Keep the default for a convex cage, where the weights are the same up to rounding, or if the bend has to be perfectly smooth.
+
+- **The weights.** Each ray from the point gives 1 over its length to the ends of the first edge that it meets, shared by where it lands. They're worked out in closed form, and not sampled. None is negative, and only those above 0 are listed, so a point often has far fewer than the cage has corners.
+- **A hidden handle** has no effect on an untrimmed point in the cage, if both of its edges are hidden too. It still has a weight if a stretch of either is in sight, so put a corner partway along a long edge to shorten its reach.
+- **The drawing can crease slightly** where an edge comes into sight, as along the line of a leg where it enters the body. It doesn't tear.
+- **A hidden handle can still move trimmed points and near misses,** because they follow the fit of all the corners. `max_weights` counts only the listed weights, so a point that's within it isn't trimmed. `binding.follows_fit` says which points are affected.
+- Points on the outline, near misses and points outside are treated the same either way. So are moving, blending, finding flips and drawing in your own renderer.
 
 ## In your own renderer
 Weights alone don't say where a trimmed point or a near miss goes. `deform` follows this rule, and you can too:

@@ -92,12 +92,13 @@ spec fn is_ascending(indexes: [Int]) -> Bool {
 // Binds points to a cage at rest. A point that has more than max_weights weights keeps only its
 // largest, which saves time and memory but bends the points less evenly. A near miss, which is a
 // point that's outside by no more than the margin, gets the weights of the nearest place on the
-// outline.
+// outline. With :line_of_sight, a point inside goes only by the outline that it can see.
 pub fn Binding.new(
   cage: Cage,
   points: [Point],
   max_weights: WeightLimit = Int.max_value(),
   margin: F64 = 0.0,
+  weighting: Weighting = :whole_outline,
 ) -> Binding fails BindingError {
   claim succeeds
     == (margin.is_finite() and margin >= 0.0 and points.all(point => point.is_finite()))
@@ -144,7 +145,7 @@ pub fn Binding.new(
       if cage.locate(points[i]) is :outside {
         keeps_largest(row, near_miss_weights(cage, points[i], margin), max_weights)
       } else {
-        keeps_largest(row, cage.weights_at(points[i]), max_weights)
+        keeps_largest(row, cage.weights_at(points[i], weighting), max_weights)
       }
     }
   }
@@ -155,7 +156,7 @@ pub fn Binding.new(
       if cage.locate(points[i]) is :outside {
         is_fitted == not near_miss_weights(cage, points[i], margin).is_empty()
       } else {
-        is_fitted == (cage.weights_at(points[i]).size > max_weights)
+        is_fitted == (cage.weights_at(points[i], weighting).size > max_weights)
       }
     }
   }
@@ -166,7 +167,7 @@ pub fn Binding.new(
       if cage.locate(points[i]) is :outside {
         identical(strength, trim(near_miss_weights(cage, points[i], margin), max_weights).strength)
       } else {
-        identical(strength, trim(cage.weights_at(points[i]), max_weights).strength)
+        identical(strength, trim(cage.weights_at(points[i], weighting), max_weights).strength)
       }
     }
   }
@@ -189,7 +190,7 @@ pub fn Binding.new(
   var rows = parallel.filled_by(points.size, _ => List<Weight>())
   var follows_fit = List.filled(points.size, false), strengths = List.filled(points.size, 0.0)
   parallel.each_index(points.size, i => {
-    var whole = cage.weights_at(points[i])
+    var whole = cage.weights_at(points[i], weighting)
     is_outside = whole.is_empty()
     if is_outside { whole = near_miss_weights(cage, points[i], margin) }
     follows_fit[i] = whole.size > max_weights or (is_outside and not whole.is_empty())

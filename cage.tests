@@ -1,8 +1,9 @@
 import math
 import random
 import vectors { vec2, vec3, vec4 }
+import ./seeing { expect_rounded }
 import ./shapes {
-  all_cells, area, cave_width, nearest_foot, notched, nudged_grid_point, points, random_cave,
+  all_cells, area, cave_width, legs, nearest_foot, notched, nudged_grid_point, points, random_cave,
   random_cells, random_polygon, ring, slit, square,
 }
 import ./trimming { expect_same_weights, plain_fit, plain_mix, plain_strength, plain_trim }
@@ -17,15 +18,20 @@ fn random_binding(
   seed: u32,
   max_weights: WeightLimit = Int.max_value(),
   margin: F64 = 0.0,
+  weighting: Weighting = :whole_outline,
 ) -> Binding {
   cage = Cage(random_polygon(seed).map(cell => cell.point() * 0.3))
-  Binding(cage, all_cells().map(cell => cell.point() * 0.3), max_weights, margin)
+  Binding(cage, all_cells().map(cell => cell.point() * 0.3), max_weights, margin, weighting)
 }
 
 // The same for a cage of 42 corners.
-fn large_binding(seed: u32, max_weights: WeightLimit) -> Binding {
+fn large_binding(
+  seed: u32,
+  max_weights: WeightLimit,
+  weighting: Weighting = :whole_outline,
+) -> Binding {
   cage = Cage(random_cave(seed).map(cell => cell.point() * 0.3))
-  Binding(cage, all_cells(cave_width).map(cell => cell.point() * 0.3), max_weights)
+  Binding(cage, all_cells(cave_width).map(cell => cell.point() * 0.3), max_weights, 0.0, weighting)
 }
 
 test "points outside are reported and get no weights" {
@@ -134,22 +140,25 @@ test "a point gets all the weights that it's allowed, unless some tie or are neg
   }
 }
 
-fn expect_model_trimming(binding: Binding, limit: WeightLimit) {
+fn expect_model_trimming(binding: Binding, limit: WeightLimit, weighting: Weighting) {
   cage = Cage(binding.corners)
   for i, point in binding.points {
-    expect_same_weights(binding.weights[i], plain_trim(cage.weights_at(point), limit))
-    expect binding.strengths[i].is_near(plain_strength(cage.weights_at(point), limit), 1e-15)
-    expect binding.follows_fit[i] == (cage.weights_at(point).size > limit)
+    whole = cage.weights_at(point, weighting)
+    expect_same_weights(binding.weights[i], plain_trim(whole, limit))
+    expect binding.strengths[i].is_near(plain_strength(whole, limit), 1e-15)
+    expect binding.follows_fit[i] == (whole.size > limit)
   }
 }
 
 test "a binding holds each point's weights and strength, as the model trims them" (seed: u32) {
-  for limit in [1, 2, 3, 4, 6, Int.max_value()] {
-    expect_model_trimming(random_binding(seed, limit), limit)
-  }
+  for weighting in Weighting.all {
+    for limit in [1, 2, 3, 4, 6, Int.max_value()] {
+      expect_model_trimming(random_binding(seed, limit, 0.0, weighting), limit, weighting)
+    }
 
-  limit = 1 + Int(seed) % 42
-  expect_model_trimming(large_binding(seed, limit), limit)
+    limit = 1 + Int(seed) % 42
+    expect_model_trimming(large_binding(seed, limit, weighting), limit, weighting)
+  }
 }
 
 test "a trimmed drawing stays put at rest, and follows a cage that's shifted" (seed: u32) {
@@ -479,6 +488,92 @@ test "a margin that's negative or not finite is refused, even with no points" {
   expect Binding(cage, [], margin: each(-1.0, -1e-300)) fails :margin_negative
   expect Binding(cage, [], margin: each(F64.nan(), F64.infinity())) fails :margin_not_finite
   expect Binding(cage, [], margin: -0.0) succeeds
+}
+
+fn in_u(drawing: [Point], limit: WeightLimit = Int.max_value(), margin: F64 = 0.0) -> Binding {
+  Binding(Cage(notched(2.0, 4.0)), drawing, limit, margin, :line_of_sight)
+}
+
+fn opened_u() -> List<Point> {
+  var corners = notched(2.0, 4.0)
+  for i in [2, 3] { corners[i].x += 3.0 }
+  corners
+}
+
+test "by sight, opening a U leaves its other arm alone, if the listed weights are within the limit" {
+  point = vec2(1.0, 5.0)
+  binding = in_u([point], each(5, Int.max_value()))
+  expect_rounded(binding.weights[0], [
+    (0, 0.091874),
+    (1, 0.004608),
+    (5, 0.105278),
+    (6, 0.380899),
+    (7, 0.417342),
+  ])
+  expect binding.strengths == [1.0] and binding.deform(opened_u()) == [point]
+  expect_near(
+    Binding(Cage(binding.corners), [point]).deform(opened_u()),
+    [vec2(0.96244, 5.0)],
+    5e-6,
+  )
+}
+
+test "by sight, a trimmed point follows the fit of all the corners" {
+  binding = in_u([vec2(1.0, 5.0)], 3)
+  expect_rounded(binding.weights[0], [(5, 0.021348), (6, 0.460306), (7, 0.518346)])
+  expect binding.strengths[0].round_to(6) == 0.627898
+  expect_near(binding.deform(opened_u()), [vec2(1.058247, 5.0)], 5e-7)
+}
+
+test "by sight, a point follows a quarter turn at any limit" {
+  binding = in_u([vec2(1.0, 5.0)], each(1..=8))
+  expect_near(binding.deform(binding.corners.map(quarter_turn)), [vec2(-5.0, 1.0)])
+}
+
+test "by sight, a near miss still follows the fit, and a point on the outline its edge" {
+  drawing = points([(2.0, 5.0), (2.25, 5.0), (3.0, 5.0)])
+  binding = in_u(drawing, margin: 0.5)
+  expect weights_of(binding, each(0, 1)) == [(5, 0.25), (6, 0.75)] and binding.outside == [2]
+
+  moved = binding.deform(opened_u())
+  expect moved[0] == drawing[0] and moved[2] == drawing[2]
+  expect_near(moved[1..2], [vec2(2.325, 5.0)])
+}
+
+test "by sight, kicking one leg leaves the other where it is, and its values out of the other" {
+  grid = List.filled_by(21 * 61, i => vec2(F64(i % 21), F64(i / 21)) * 5.0)
+  binding = Binding(Cage(legs()), grid, weighting: :line_of_sight)
+  var kicked = legs(), marks = List.filled(14, 0.0)
+  for (corner, distance) in [(5, 30.0), (6, 60.0), (7, 60.0), (8, 30.0)] {
+    kicked[corner].x += distance
+    marks[corner] = 1.0
+  }
+
+  (moved, blended) = (binding.deform(kicked), binding.blend(marks))
+  for i, point in grid {
+    if point.x <= 45.0 and point.y < 200.0 { expect moved[i] == point and blended[i] == 0.0 }
+    if blended[i] is some(mark) { expect 0.0 <= mark <= 1.0 + 1e-15 }
+  }
+
+  shin = vec2(35.0, 45.0)
+  expect (Binding(Cage(legs()), [shin]).deform(kicked)[0] - shin).length().round_to(1) == 13.9
+}
+
+test "the weighting matters only to the points that are inside" (seed: u32) {
+  for limit in [1, 2, Int.max_value()] {
+    (whole, seen) =
+      (random_binding(seed, limit, 0.4), random_binding(seed, limit, 0.4, :line_of_sight))
+    expect seen.outside == whole.outside
+
+    cage = Cage(whole.corners)
+    bent = whole.corners.map(corner => corner * corner.x)
+    moved = seen.deform(bent)
+    for i, point in whole.deform(bent) {
+      if cage.locate(whole.points[i]) is :inside { continue }
+      expect (seen.weights[i], seen.strengths[i], moved[i])
+        == (whole.weights[i], whole.strengths[i], point)
+    }
+  }
 }
 
 test "numbers and vectors are blended, and an unbound point gets nothing" {

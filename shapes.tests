@@ -187,6 +187,13 @@ pub fn notched(left: F64, right: F64) -> List<Point> {
     + points([(left, 2.0), (left, 6.0), (0.0, 6.0)])
 }
 
+// Two legs that are 10 apart, from the feet at y = 0 to the hips at y = 200, and a body above them.
+pub fn legs() -> List<Point> {
+  points([(0.0, 0.0), (45.0, 0.0), (45.0, 100.0), (45.0, 200.0), (55.0, 200.0), (55.0, 100.0)])
+    + points([(55.0, 0.0), (100.0, 0.0), (100.0, 100.0), (100.0, 200.0), (100.0, 300.0)])
+    + points([(0.0, 300.0), (0.0, 200.0), (0.0, 100.0)])
+}
+
 // A regular polygon around the origin, with its corners at a distance of 1.
 pub fn ring(count: Size) -> List<Point> {
   List.filled_by(count, i => {
