@@ -1,10 +1,10 @@
 import math
 import random
 import vectors { vec2, vec3, vec4 }
-import ./seeing { expect_rounded }
+import ./seeing { expect_rounded, plain_wedges }
 import ./shapes {
-  all_cells, area, cave_width, legs, nearest_foot, notched, nudged_grid_point, points, random_cave,
-  random_cells, random_polygon, ring, slit, square,
+  all_cells, area, cave_width, cells_inside, legs, random_maze, random_outlines, nearest_foot,
+  notched, nudged_grid_point, points, random_cave, random_cells, random_polygon, ring, slit, square,
 }
 import ./trimming { expect_same_weights, plain_fit, plain_mix, plain_strength, plain_trim }
 
@@ -70,11 +70,14 @@ test "cages that barely miss themselves can be bound and trimmed, in any units" 
       corners = List.filled_by(3 + rng.below(4), _ => nudged_grid_point(edit rng) * unit)
       cage = Cage(corners) catch _ { continue }
       drawing = List.filled_by(50, _ => nudged_grid_point(edit rng) * unit)
-      binding = Binding(cage, drawing, 1 + rng.below(corners.size))
-      expect binding.deform(corners) == drawing
-      for row in binding.weights.filter(each => not each.is_empty()) {
-        magnitude = math.sum_of(row, weight => weight.value.abs())
-        expect math.sum_of(row, weight => weight.value).is_near(1.0, 1e-14 * magnitude)
+      limit = 1 + rng.below(corners.size)
+      for weighting in Weighting.all {
+        binding = Binding(cage, drawing, limit, 0.0, weighting)
+        expect binding.deform(corners) == drawing
+        for row in binding.weights.filter(each => not each.is_empty()) {
+          magnitude = math.sum_of(row, weight => weight.value.abs())
+          expect math.sum_of(row, weight => weight.value).is_near(1.0, 1e-14 * magnitude)
+        }
       }
     }
   }
@@ -205,6 +208,23 @@ test "every bound point follows any affine move of the cage, whatever the limit 
   expect_follows_whole_cage(large_binding(seed, 1 + rng.below(42)), 1.0, edit rng)
 }
 
+test "by sight, every bound point follows any affine move of the cage" (seed: u32) {
+  var rng = random.new(seed)
+  cells = random_polygon(seed)
+  for unit in [0.3, 1e-300, 1e300] {
+    for height in [1.0, 1e-8] {
+      cage = Cage(cells.map(cell => tilted(cell.point().times(vec2(1.0, height))) * unit))
+      drawing = all_cells().map(cell => tilted(cell.point().times(vec2(1.0, height))) * unit)
+      for limit in [1 + rng.below(cells.size), cells.size] {
+        binding = Binding(cage, drawing, limit, 2.0 * height * unit, :line_of_sight)
+        expect_follows_whole_cage(binding, unit, edit rng)
+      }
+    }
+  }
+
+  expect_follows_whole_cage(large_binding(seed, 1 + rng.below(42), :line_of_sight), 1.0, edit rng)
+}
+
 test "a trimmed drawing follows a shift that dwarfs its cage" {
   corners = ring(each(3..12)).map(corner => corner * 1e-300)
   shift = vec2(0.7e300, -0.1e300)
@@ -290,12 +310,18 @@ test "dragging a corner doesn't tear a trimmed drawing" {
 }
 
 // Moves each corner its own way, and expects points that are 1e-9 apart to stay close.
-fn expect_no_tear_at(places: [Point], corners: [Point], edit rng: random.Rng) {
+fn expect_no_tear_at(
+  places: [Point],
+  corners: [Point],
+  edit rng: random.Rng,
+  weighting: Weighting = :whole_outline,
+) {
   cage = Cage(corners)
   moved_corners = corners.map(corner => corner + vec2(rng.float(), rng.float()) - 0.5)
   nudged = places.map(place => place + (vec2(rng.float(), rng.float()) - 0.5) * 1e-9)
-  for limit in 1..corners.size {
-    (here, beside) = (Binding(cage, places, limit), Binding(cage, nudged, limit))
+  for limit in 1..=corners.size {
+    here = Binding(cage, places, limit, 0.0, weighting)
+    beside = Binding(cage, nudged, limit, 0.0, weighting)
     moved_beside = beside.deform(moved_corners)
     for i, moved in here.deform(moved_corners) {
       if here.outside.has(i) or beside.outside.has(i) { continue }
@@ -316,9 +342,11 @@ test "no move of the corners tears a drawing, at a tie or at the outline" (seed:
 }
 
 // In a lopsided cage the ties aren't on the grid, so this closes in on them by halving.
-test "no move of the corners tears a drawing where the kept corners change" (seed: u32) {
-  var rng = random.new(seed)
-  corners = random_polygon(seed).map(cell => cell.point())
+fn expect_no_tear_between_corner_sets(
+  corners: [Point],
+  edit rng: random.Rng,
+  weighting: Weighting,
+) {
   cage = Cage(corners)
   moved_corners = corners.map(corner => corner + vec2(rng.float(), rng.float()) - 0.5)
   for _ in 0..20 {
@@ -326,15 +354,44 @@ test "no move of the corners tears a drawing where the kept corners change" (see
     var ends = List.filled_by(2, _ => vec2(rng.float(), rng.float()) * 8.0)
     for _ in 0..36 {
       middle = (ends[0] + ends[1]) / 2.0
-      kept =
-        Binding(cage, [ends[0], middle], limit).weights.map(row => row.map(each => each.corner))
+      kept = Binding(cage, [ends[0], middle], limit, 0.0, weighting).weights
+        .map(row => row.map(each => each.corner))
       ends[if kept[0] == kept[1] { 0 } else { 1 }] = middle
     }
 
-    binding = Binding(cage, ends, limit)
+    binding = Binding(cage, ends, limit, 0.0, weighting)
     moved = binding.deform(moved_corners)
     expect not binding.outside.is_empty() or (moved[0] - moved[1]).length() < 1e-6
   }
+}
+
+test "no move of the corners tears a drawing where the kept corners change" (seed: u32) {
+  var rng = random.new(seed)
+  corners = random_polygon(seed).map(cell => cell.point())
+  expect_no_tear_between_corner_sets(corners, edit rng, :whole_outline)
+}
+
+// An edge comes into sight where a point is in line with two corners, as many on the grid are.
+test "by sight, no move of the corners tears a drawing, even where an edge comes into sight" (
+  seed: u32,
+) {
+  var rng = random.new(seed)
+  small = random_polygon(seed).map(cell => cell.point())
+  expect_no_tear_at(all_cells().map(cell => cell.point()), small, edit rng, :line_of_sight)
+  expect_no_tear_between_corner_sets(small, edit rng, :line_of_sight)
+
+  maze = random_maze(seed)
+  (corners, eyes) = (maze.map(cell => cell.point() * 0.4), cells_inside(maze, edit rng))
+  expect_no_tear_at(eyes.map(cell => cell.point() * 0.4), corners, edit rng, :line_of_sight)
+  expect_no_tear_between_corner_sets(corners, edit rng, :line_of_sight)
+}
+
+test "by sight, a drawing doesn't tear below a hairline slit, where its walls come into sight" {
+  var rng = random.new(1)
+  width = each(1e-3, 1e-9, 1e-13)
+  places =
+    List.filled_by(30, i => tilted(vec2(2.0 + width * F64(i % 3) / 2.0, 0.1 + F64(i) * 0.06)))
+  expect_no_tear_at(places, slit(width).map(tilted), edit rng, :line_of_sight)
 }
 
 fn expect_near(found: [Point], expected: [Point], error: F64 = 1e-12) {
@@ -559,6 +616,54 @@ test "by sight, kicking one leg leaves the other where it is, and its values out
   expect (Binding(Cage(legs()), [shin]).deform(kicked)[0] - shin).length().round_to(1) == 13.9
 }
 
+test "by sight, a handle whose edges are both hidden has no effect, however far it's moved" (
+  seed: u32,
+) {
+  var rng = random.new(seed)
+  for cells in random_outlines(seed) {
+    cage = Cage(cells.map(cell => cell.point()))
+    bent = cage.corners.map(corner => corner + vec2(rng.float(), rng.float()))
+    values = cells.map(_ => rng.float())
+    for eye in cells_inside(cells, edit rng) {
+      seen = Set.of(plain_wedges(cells, eye)
+        .flat_map(wedge => [wedge.edge, (wedge.edge + 1) % cells.size]))
+      flung =
+        List.filled_by(cells.size, k => if seen.has(k) { bent[k] } else { vec2(1e308, -1e308) })
+      spoiled = List.filled_by(cells.size, k => if seen.has(k) { values[k] } else { F64.nan() })
+
+      // This is the lowest limit that leaves the point untrimmed.
+      binding = Binding(cage, [eye.point()], max(seen.size, 1), 0.0, :line_of_sight)
+      expect binding.deform(flung) == binding.deform(bent)
+      expect binding.blend(spoiled) == binding.blend(values)
+    }
+  }
+}
+
+fn expect_blends_within_range(binding: Binding, edit rng: random.Rng) {
+  expect binding.weights.all(row => row.all(weight => weight.value > 0.0))
+  for blended in binding.blend(binding.corners.map(_ => F64(rng.below(2)))) {
+    if blended is some(value) { expect 0.0 <= value <= 1.0 + 1e-15 }
+  }
+}
+
+test "by sight, every weight is positive, and a blend stays within the corners' values" (
+  seed: u32,
+) {
+  var rng = random.new(seed)
+  for limit in [1 + rng.below(6), Int.max_value()] {
+    expect_blends_within_range(random_binding(seed, limit, 0.6, :line_of_sight), edit rng)
+    expect_blends_within_range(large_binding(seed, limit, :line_of_sight), edit rng)
+    for _ in 0..10 {
+      cage = Cage(List.filled_by(3 + rng.below(4), _ => nudged_grid_point(edit rng))) catch _ {
+        continue
+      }
+
+      drawing = List.filled_by(50, _ => nudged_grid_point(edit rng))
+      expect_blends_within_range(Binding(cage, drawing, limit, 0.0, :line_of_sight), edit rng)
+    }
+  }
+}
+
 test "the weighting matters only to the points that are inside" (seed: u32) {
   for limit in [1, 2, Int.max_value()] {
     (whole, seen) =
@@ -655,9 +760,11 @@ fn expect_flips_only_if_mirrored(
   edit rng: random.Rng,
   limit: WeightLimit = Int.max_value(),
   margin: F64 = 0.0,
+  weighting: Weighting = :whole_outline,
 ) {
   cells = all_cells()
-  binding = Binding(Cage(corners.map(place)), cells.map(cell => place(cell.point())), limit, margin)
+  drawing = cells.map(cell => place(cell.point()))
+  binding = Binding(Cage(corners.map(place)), drawing, limit, margin, weighting)
   bound = List.filled_by(cells.size, i => Int(i)).filter(i => not binding.outside.has(i))
   triangles: List<Triangle> = List.filled_by(100, _ => {
     [bound[rng.below(bound.size)], bound[rng.below(bound.size)], bound[rng.below(bound.size)]]
@@ -720,12 +827,30 @@ test "moving the whole cage flips near misses only if it's mirrored" (seed: u32)
   expect_flips_only_if_mirrored(speck, point => tilted(point + 2.0), edit rng, limit, margin: 20.0)
 }
 
+test "by sight, moving the whole cage flips triangles only if it's mirrored" (seed: u32) {
+  var rng = random.new(seed)
+  corners = random_polygon(seed).map(cell => cell.point())
+  for limit in [1 + rng.below(corners.size - 1), Int.max_value()] {
+    for (unit, shift) in [(0.3, 0.0), (1e-300, 0.0), (1e300, 0.0), (1.0, 5e6)] {
+      expect_flips_only_if_mirrored(
+        corners,
+        point => tilted(point) * unit + vec2(shift, shift),
+        edit rng,
+        limit,
+        0.0,
+        :line_of_sight,
+      )
+    }
+  }
+}
+
 // A longer sum is rounded more.
 test "moving a cage of thousands of corners flips triangles only if it's mirrored" {
   var rng = random.new(each(0..10))
   round = ring(2000).map(corner => corner * 6.0 + 4.0)
   expect_flips_only_if_mirrored(round, tilted, edit rng)
   expect_flips_only_if_mirrored(round, tilted, edit rng, 2)
+  expect_flips_only_if_mirrored(round, tilted, edit rng, weighting: :line_of_sight)
 }
 
 // So is a sum of large weights that cancel. The strip runs from far off the slit to right beside
@@ -734,7 +859,7 @@ test "triangles beside a hairline slit flip when they're mirrored, and not when 
   corners = slit(each(1e-3, 1e-6, 1e-9))
   strip = List.filled_by(40, i => vec2(2.0 - 0.5.powi(i / 2), 2.7 + 0.4 * F64(i % 2)))
   triangles: List<Triangle> = List.filled_by(38, i => [i, i + 1, i + 2])
-  binding = Binding(Cage(corners), strip)
+  binding = Binding(Cage(corners), strip, weighting: each(Weighting.all))
   squashed = binding.deform(corners.map(corner => tilted(vec2(corner.y, 0.0))))
   expect binding.flipped(triangles, squashed) == []
   mirrored = binding.deform(corners.map(corner => tilted(vec2(corner.y, corner.x))))

@@ -1,6 +1,6 @@
 // These see only what a program that imports the package does.
 
-import cage { Binding, Blendable, Cage, Point }
+import cage { Binding, Blendable, Cage, Point, Weighting }
 import vectors { vec2 }
 
 data Brush { width: F64, opacity: F64 }
@@ -47,7 +47,13 @@ test "a caller's own renderer can put every point where deform does" {
     vec2(0.0, 4.0),
   ]
   grid = List.filled_by(121, i => vec2(F64(i % 11), F64(i / 11)) * 0.5 - 0.5)
-  binding = Binding(Cage(corners), grid, max_weights: each(1..=5), margin: each(0.0, 0.5))
+  binding = Binding(
+    Cage(corners),
+    grid,
+    max_weights: each(1..=5),
+    margin: each(0.0, 0.5),
+    weighting: each(Weighting.all),
+  )
   bent = corners.map(corner => vec2(corner.x * corner.y - corner.y, corner.x + 3.0))
   drawn = draw(binding, bent)
   for i, moved in binding.deform(bent) { expect (drawn[i] - moved).length() < 1e-13 }
