@@ -13,6 +13,30 @@ fn star(count: Size) -> List<Point> {
   })
 }
 
+// Eight teeth that stand on a bar, which fill most of the grid's square.
+fn comb() -> List<Point> {
+  var corners: List<Point> = [vec2(0.5, -0.5), vec2(0.5, 0.5)]
+  for gap in reverse 1..8 {
+    x = F64(gap) / 8.0 - 0.5
+    corners.extend([vec2(x, 0.5), vec2(x, -0.25), vec2(x - 0.002, -0.25), vec2(x - 0.002, 0.5)])
+  }
+
+  corners + [vec2(-0.5, 0.5), vec2(-0.5, -0.5)]
+}
+
+// A place in a passage that winds outward in 5,000 steps, at a fraction of the way across it.
+fn in_spiral(steps_per_turn: F64, step: Int, across: F64) -> Point {
+  turns = F64(step) / steps_per_turn
+  direction = vec2((tau * turns).cos(), (tau * turns).sin())
+  direction * (1.0 + turns + 0.6 * across) * steps_per_turn / 5_000.0
+}
+
+// The outline of that passage.
+fn spiral(steps_per_turn: F64) -> List<Point> {
+  List.filled_by(5_000, step => in_spiral(steps_per_turn, step, 1.0))
+    + List.filled_by(5_000, step => in_spiral(steps_per_turn, step, 0.0)).reversed()
+}
+
 // The grid fits inside a star, with room to spare.
 fn grid() -> List<Point> {
   List.filled_by(side * side, i => vec2(F64(i % side), F64(i / side)) / F64(side) - 0.5)
@@ -49,6 +73,40 @@ fn are_near(a: [Point], b: [Point]) -> Bool {
 fn is_refused(corners: [Point]) -> Bool {
   _ = Cage(corners) catch :edges_meet(_, _) { return true }
   false
+}
+
+fn bind_by_sight(what: Str, corners: [Point], points: [Point]) -> Binding {
+  rest = Cage(corners)
+  binding = timed("bind {what} by sight", () => Binding(rest, points, weighting: :line_of_sight))
+  check(binding.weights.all(row => row.all(weight => weight.value > 0.0)), "weights are positive")
+
+  var expected = points.map(mirror)
+  for i in binding.outside { expected[i] = points[i] }
+  check(are_near(binding.deform(corners.map(mirror)), expected), "points bound by sight mirror")
+  binding
+}
+
+fn check_line_of_sight(points: [Point]) {
+  combed = bind_by_sight("to a comb of 32 corners", comb(), points)
+  check(combed.outside.size < points.size / 100, "only the points between the teeth are outside")
+
+  // This corner is at the tip of the last tooth, and no other tooth can see either of its edges.
+  var pulled = comb()
+  pulled[2].y += 1.0
+  for i, moved in combed.deform(pulled) {
+    is_in_other_tooth = points[i].x < 0.374 and points[i].y > -0.25
+    check(not is_in_other_tooth or moved == points[i], "pulling one tooth leaves the others")
+  }
+
+  // From the middle of a star, everything is in sight.
+  check(bind_by_sight("to a star of 32", star(32), points).outside.is_empty(), "all are bound")
+  _ = bind_by_sight("1,000 points to a star of 10,000", star(10_000), points[..side])
+
+  for steps in [1_000.0, 4.0] {
+    passage = List.filled_by(side, i => in_spiral(steps, 5 * i + 1, 0.5))
+    wound = bind_by_sight("1,000 points to {5_000.0 / steps} turns", spiral(steps), passage)
+    check(wound.outside.is_empty(), "the passage is inside the spiral")
+  }
 }
 
 fn main() {
@@ -96,4 +154,6 @@ fn main() {
   var poked = star(10_000)
   poked[7_500] = (poked[2_500] + poked[2_501]) / 2.0 * 1.001
   check(is_refused(poked), "a corner can't poke through the far side of a cage")
+
+  check_line_of_sight(points)
 }
