@@ -22,7 +22,7 @@ fn main() {
 }
 ```
 
-demo/main.stet bends and colors a fish. `stet run demo/main.stet > fish.svg` draws it.
+demo/main.stet bends and colors a fish, and poses a figure with limbs that's bound both ways. `stet run demo/main.stet > demo.svg` draws them.
 
 ## Calls
 | Call | What it does |
