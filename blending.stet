@@ -47,6 +47,18 @@ pub spec fn weighted_mix<T: Blendable>(weights: [Weight], values: [T]) -> T? {
   }
 }
 
+// A corner that has no weight has no effect on the mix.
+pub proof fn unlisted_values_add_nothing<T: Blendable>(weights: [Weight], one: [T], other: [T]) {
+  require one.size == other.size, names_corners(weights, one.size)
+  require every weight in weights { identical(one[weight.corner], other[weight.corner]) }
+
+  claim identical(weighted_mix(weights, one), weighted_mix(weights, other))
+
+  if weights.size > 0 {
+    unlisted_values_add_nothing(weights[..weights.size - 1], one, other)
+  }
+}
+
 // Returns the weighted sum of the corners' values, or none if there are no weights.
 pub fn mix<T: Blendable>(weights: [Weight], values: [T]) -> T? {
   proved require names_corners(weights, values.size)

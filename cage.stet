@@ -10,7 +10,7 @@ import ./blending { mix, weighted_mix }
 import ./fitting { Frame, is_zero, moves_nothing, shift_at }
 import ./plane { first_not_finite, is_not_finite_at, largest_coordinate, thickness, turn }
 import ./polygon { follows, is_shared_by_ends, near_miss, near_miss_weights, relative_tolerance }
-import ./weights { are_finite, is_in_order, keeps_largest, names_corners, trim }
+import ./weights { are_finite, has_no_negative, is_in_order, keeps_largest, names_corners, trim }
 
 pub type Point = plane.Point
 pub type Cage = polygon.Cage
@@ -148,6 +148,10 @@ pub fn Binding.new(
         keeps_largest(row, cage.weights_at(points[i], weighting), max_weights)
       }
     }
+  }
+
+  claim if succeeds and weighting is :line_of_sight {
+    every row in result.weights { has_no_negative(row) }
   }
 
   // Just the near misses and the trimmed points follow the fit.
@@ -319,6 +323,36 @@ spec fn Binding.destination(self, i: Int, moved_corners: [Point]) -> Point {
   fit = Frame(@corners).fit(shifts)
   leftovers = range_list(0, @corners.size).map(k => shifts[k] - shift_at(fit, @corners[k]))
   point + (shift_at(fit, point) + weighted_sum(row, leftovers) * @strengths[i])
+}
+
+// A corner that a point has no weight for has no effect on it, unless the point follows the fit.
+pub proof fn unlisted_corners_move_nothing(
+  binding: Binding,
+  i: Size,
+  one: [Point],
+  other: [Point],
+) {
+  require i < binding.points.size, not binding.follows_fit[i]
+  require one.size == other.size == binding.corners.size
+  require every weight in binding.weights[i] { identical(one[weight.corner], other[weight.corner]) }
+
+  claim identical(binding.destination(i, one), binding.destination(i, other))
+
+  corners = range_list(0, one.size)
+  sums_agree(
+    binding.weights[i],
+    corners.map(k => one[k] - binding.corners[k]),
+    corners.map(k => other[k] - binding.corners[k]),
+  )
+}
+
+proof fn sums_agree(row: [Weight], one: [Point], other: [Point]) {
+  require one.size == other.size, names_corners(row, one.size)
+  require every weight in row { identical(one[weight.corner], other[weight.corner]) }
+
+  claim identical(weighted_sum(row, one), weighted_sum(row, other))
+
+  if row.size > 0 { sums_agree(row[..row.size - 1], one, other) }
 }
 
 spec fn weighted_sum(row: [Weight], shifts: [Point]) -> Point {

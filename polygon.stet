@@ -355,6 +355,9 @@ pub fn Cage.weights_at(self, point: Point, weighting: Weighting = :whole_outline
 
   claim are_weights_for(result, @locate(point), weighting, @corners.size)
   claim if weighting is :line_of_sight { are_positive(result) }
+  claim if weighting is :line_of_sight and @locate(point) is :inside {
+    are_all_in_sight(result, @edges, scaled(point, @exponent))
+  }
 
   @weights_for(@locate(point), point, weighting)
 }
@@ -364,6 +367,7 @@ pub fn Cage.weights_at(self, point: Point, weighting: Weighting = :whole_outline
 pub fn near_miss_weights(cage: Cage, point: Point, margin: F64) -> List<Weight> {
   claim names_corners(result, cage.corners.size) and is_in_order(result) and are_finite(result)
   claim are_weights_for(result, near_miss(cage, point, margin), :whole_outline, cage.corners.size)
+  claim are_positive(result)
 
   cage.weights_for(near_miss(cage, point, margin), point, :whole_outline)
 }
@@ -389,6 +393,9 @@ fn Cage.weights_for(self, location: Location, point: Point, weighting: Weighting
 
   claim names_corners(result, @corners.size) and is_in_order(result) and are_finite(result)
   claim are_weights_for(result, location, weighting, @corners.size)
+  claim if weighting is :line_of_sight and location is :inside {
+    are_all_in_sight(result, @edges, scaled(point, @exponent))
+  }
 
   match location {
     :outside => []

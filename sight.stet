@@ -9,14 +9,36 @@ part of polygon
 // The part of an edge that lies between the rays toward two corners, which needn't be its own.
 data Stretch { edge: Size, from: Point, to: Point }
 
+spec fn lie_on_edges(stretches: [Stretch], edge_count: Int) -> Bool {
+  every stretch in stretches { stretch.edge < edge_count }
+}
+
+spec fn is_end_of_any(corner: Int, stretches: [Stretch], edge_count: Int) -> Bool {
+  any stretch in stretches {
+    corner == stretch.edge or follows(corner, stretch.edge, edge_count)
+  }
+}
+
+// Whether no weight is for a corner whose edges are both hidden from a scaled point.
+spec fn are_all_in_sight(weights: [Weight], edges: [Edge], at: Point) -> Bool {
+  every weight in weights {
+    is_end_of_any(weight.corner, stretches_in_sight(edges, at), edges.size)
+  }
+}
+
 // Returns the mean value coordinates of the part of the cage that a scaled point inside it can see.
 // Each end of a stretch passes its weight on to the two ends of its edge.
 fn weights_in_sight(edges: [Edge], at: Point) -> List<Weight> {
   claim names_corners(result, edges.size) and is_in_order(result) and are_finite(result)
-  claim result.size > 0 and are_positive(result)
+  claim result.size > 0 and are_positive(result) and are_all_in_sight(result, edges, at)
 
   var totals = List.filled_by(edges.size, corner => Weight { corner, value: 0.0 })
-  for stretch in stretches_in_sight(edges, at) {
+  seen = stretches_in_sight(edges, at)
+  for stretch in seen {
+    invariant every corner, total in totals {
+      total.corner == corner and (total.value == 0.0 or is_end_of_any(corner, seen, edges.size))
+    }
+
     edge = edges[stretch.edge]
     (from, to) = (spoke(at, stretch.from), spoke(at, stretch.to))
     tangent = half_angle_tangent(from, to).abs()
@@ -95,12 +117,17 @@ data Pocket { exits_onward: Bool, far_wall: Edge? = none, laps: Int = 0 }
 
 // Returns the stretches that a scaled point inside the cage can see, at most one for each edge.
 fn stretches_in_sight(edges: [Edge], at: Point) -> List<Stretch> {
+  claim lie_on_edges(result, edges.size)
+
   first = nearest_on_right(edges, at)
   eye = Eye { at, onward: sweep(at, edges[first].from, edges[first].to) }
 
   var seen: List<Stretch> = [Stretch { edge: first, from: edges[first].from, to: edges[first].to }]
   var progress = Progress.advancing, index = first
-  for _ in 0..edges.size {
+  for step in 0..edges.size {
+    invariant lie_on_edges(seen, edges.size)
+    invariant if progress is :hidden(pocket) { -step <= pocket.laps <= step }
+
     previous = edges[index]
     index = if index + 1 == edges.size { 0 } else { index + 1 }
     edge = edges[index]
@@ -162,6 +189,8 @@ fn nearest_on_right(edges: [Edge], at: Point) -> Size {
 // Follows an edge that starts in a pocket, whose mouth is on the ray toward a corner. Returns none
 // if the edge comes out.
 fn Eye.still_in(self, pocket: Pocket, edge: Edge, is_onward: Bool, mouth: Point) -> Pocket? {
+  proved require Int.min_value() < pocket.laps < Int.max_value()
+
   crosses_ray =
     @turns_onward(edge.from, mouth) == is_onward and @turns_onward(mouth, edge.to) == is_onward
   if not crosses_ray { return pocket }
@@ -174,7 +203,14 @@ fn Eye.still_in(self, pocket: Pocket, edge: Edge, is_onward: Bool, mouth: Point)
 
 // Takes an edge that runs back, and cuts off the stretches that it passes in front of.
 fn Eye.cover(self, edit seen: List<Stretch>, edges: [Edge], edge: Edge) -> Progress {
+  proved require lie_on_edges(seen, edges.size)
+
+  claim lie_on_edges(seen, edges.size)
+
   loop {
+    invariant lie_on_edges(seen, edges.size)
+    decreases seen.size
+
     last = last_index(seen)
     if edges[seen[last].edge].hides(edge, @at) {
       return :hidden(Pocket { exits_onward: true, far_wall: edge })

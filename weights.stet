@@ -28,6 +28,10 @@ pub spec fn are_positive(weights: [Weight]) -> Bool {
   every weight in weights { weight.value > 0.0 }
 }
 
+pub spec fn has_no_negative(weights: [Weight]) -> Bool {
+  every weight in weights { weight.value >= 0.0 }
+}
+
 // The most weights that a point may have.
 pub type WeightLimit = Int where it >= 1
 
@@ -84,6 +88,7 @@ pub fn trim(take weights: List<Weight>, limit: WeightLimit) -> Trimmed {
 
   claim result.weights.is_empty() == (old weights).is_empty()
   claim keeps_largest(result.weights, old weights, limit)
+  claim if has_no_negative(old weights) { has_no_negative(result.weights) }
   claim 0.0 <= result.strength <= 1.0
   claim if (old weights).size <= limit { result.strength == 1.0 }
 
@@ -117,6 +122,7 @@ pub fn trim(take weights: List<Weight>, limit: WeightLimit) -> Trimmed {
   if kept[0].value > cutoff {
     kept.retain(weight => weight.value > cutoff)
     for edit weight in kept { weight.value -= cutoff }
+    prove has_no_negative(kept)
     for weight in kept { lowered_total += weight.value }
   }
 
@@ -193,9 +199,19 @@ fn largest(weights: [Weight], count: Size) -> List<Weight> {
 pub fn normalize(edit weights: [Weight]) {
   claim every i, weight in weights { weight.corner == (old weights)[i].corner }
   claim are_finite(weights)
+  claim every i, weight in weights {
+    if (old weights)[i].value == 0.0 { weight.value == 0.0 }
+  }
+
+  claim if has_no_negative(old weights) { has_no_negative(weights) }
 
   var total = 0.0
-  for weight in weights { total += weight.value }
+  for weight in weights {
+    invariant if has_no_negative(weights) { total > 0.0 or identical(total, 0.0) }
+
+    total += weight.value
+  }
+
   for edit weight in weights { weight.value /= total }
 
   // A cage's tolerance keeps the total well away from 0, but that isn't proved.
