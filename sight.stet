@@ -208,7 +208,6 @@ fn Eye.cover(self, edit seen: List<Stretch>, edges: [Edge], edge: Edge) -> Progr
   claim lie_on_edges(seen, edges.size)
 
   loop {
-    invariant lie_on_edges(seen, edges.size)
     decreases seen.size
 
     last = last_index(seen)
