@@ -43,7 +43,7 @@ A binding fails with a `BindingError` on a list of the wrong length, an index th
 - **Margin.** A drawing that was saved in 32-bit floats, or to three decimals, misses slanted edges by more than that, so give it a margin, in its own units. A *near miss* is a point that's outside by no more than the margin. It has the weights of the nearest place on the outline, and is trimmed and blended like any other point. It moves by the rule for trimmed points, so it isn't pulled onto the outline. If edges are equally near, the lowest-numbered wins, and edge i starts at corner i. So near misses can part along the middle of a notch. Rounding errors grow with a near miss's distance over the cage's width.
 - **Flat triangles.** A triangle is flat if it's so thin that rounding could have given it its area. That's about 4e-14 times the largest coordinate of the cage or the moved drawing, and more in a cage with many corners or beside a narrow gap. For trimmed points and near misses it's a few times as much, and more for a near miss that's far from the cage. So squashing a drawing to a line flips nothing. But `flipped` doesn't see the moved corners, so it can still report false flips if they're hundreds of times further from the origin than both the cage at rest and the squashed drawing.
 - **Concave cages** give some negative weights, unless you bind by line of sight, so a blended value can overshoot the corners' values. Beside a very narrow gap the weights are large, and rounding errors grow with them.
-- **Trimming** keeps a point's largest positive weights, and fades each one out before another replaces it. So a weight that ties with a dropped one is dropped too, and a point may get fewer than `max_weights`. A trimmed drawing is exact at rest, follows a shift, turn, stretch, shear or mirror of the whole cage, and doesn't tear inside it. One handle moves every trimmed point a little, as it does untrimmed.
+- **Trimming** keeps a point's largest positive weights, and fades each one out before another replaces it. So a weight that ties with a dropped one is dropped too, and a point may get fewer than `max_weights`. A trimmed drawing is exact at rest, follows a shift, turn, stretch, shear or mirror of the whole cage, and doesn't tear inside it. One handle moves every trimmed point a little.
 - **Trimmed blended values can still jump** where weights tie: at the center of a square or round cage, or along whole lines if `max_weights` is 1. `blend` uses the weights alone.
 - **Speed.** On four cores, a million points bind to 32 corners in about 0.2 s, and deform in 45 ms, or 12 ms with 6 weights. The fit costs a trimmed point about as much as four more weights, so keeping 6 of 12 halves the time for a large drawing, but saves little for one of a few thousand points. Each weight takes 16 bytes, and each point 9 more for its strength and `follows_fit`. Making a cage compares every pair of edges, which takes 0.7 s for 10,000 corners, or 3.5 s if thousands of them are exactly in line.
 
@@ -56,7 +56,8 @@ By default a point goes by the `:whole_outline`, so a concave cage's handles pul
 - **A hidden handle** has no effect on an untrimmed point in the cage, if both of its edges are hidden too. It still has a weight if a stretch of either is in sight, so put a corner partway along a long edge to shorten its reach.
 - **The drawing can crease slightly** where an edge comes into sight, as along the line of a leg where it enters the body. It doesn't tear.
 - **A hidden handle can still move trimmed points and near misses,** because they follow the fit of all the corners. `max_weights` counts only the listed weights, so a point that's within it isn't trimmed. `binding.follows_fit` says which points are affected.
-- Points on the outline, near misses and points outside are treated the same either way. So are moving, blending, finding flips and drawing in your own renderer.
+- **The rest is the same either way:** points on the outline, near misses and points outside, and how you move, blend, find flips and draw in your own renderer.
+- **Binding takes two or three times as long.** On four cores, that's about 0.4 s for a million points in 32 corners, and 0.1 to 0.2 s for 1,000 points in a spiral or a star of 10,000.
 
 ## In your own renderer
 Weights alone don't say where a trimmed point or a near miss goes. `deform` follows this rule, and you can too:
@@ -85,7 +86,7 @@ fn draw(binding: Binding, moved_corners: [Point]) -> List<Point> {
 The weights and strengths never change, so upload them once. `fit.apply(p)` is `p + fit.shift + fit.per_x * (p.x - fit.anchor.x) + fit.per_y * (p.y - fit.anchor.y)`, so a shader needs just those four vectors. The rule is right for every bound point, up to rounding. But only those with `binding.follows_fit[i]` need it, and `deform` moves the others by their weights' mix of the corners' shifts.
 
 ## What's proved
-Each of these holds for cages and drawings of any size, in every call that returns.
+Each of these holds for cages and drawings of any size, with either weighting, in every call that returns.
 
 **Cages**
 - `Cage` accepts a polygon exactly when it has three or more corners, all finite, and no two corners are found to coincide and no two edges to meet. No pair is skipped. Judging one pair is only tested.
@@ -101,6 +102,11 @@ Each of these holds for cages and drawings of any size, in every call that retur
 - A point that's over the limit keeps exactly the corners whose weights are positive, and among the largest `max_weights` however ties are broken. If there are none, as when the largest all tie, it keeps `max_weights` corners. No weight is dropped for a smaller one. The kept weights' values are only tested.
 - A strength is from 0 to 1, and is 1 for a point that wasn't trimmed. Its value for a trimmed point is only tested.
 
+**Line of sight**
+- No weight is negative, whatever the limit and the margin, and `weights_at` lists only weights above 0.
+- A point inside has weights only for the ends of edges that are found to be in sight. Finding them, that each of their ends gets a weight, and the weights' values are only tested.
+- A corner that a point has no weight for has no effect at all on its blended value. Nor does it affect where the point goes, unless the point is trimmed or is a near miss.
+
 **Moving and blending**
 - For an unmoved cage, `deform` always succeeds, and returns exactly the original points, whatever the limit and the margin. That's because it works with the corners' shifts, so it doesn't show that the weights or the fit are right. It relies on the weights' being finite, which is checked at run time.
 - `deform` puts a point that's exactly on a corner on the moved corner. It moves a trimmed point or a near miss by the fit, plus its strength times its weights' mix of the leftovers, and any other bound point by its weights' mix of the corners' shifts. Finding the fit and applying it are only tested. `blend` returns the sum of the weights times their corners' values. These sums are in floats, with no proved limit on rounding, and scaling and adding a `Blendable` are only tested.
@@ -113,6 +119,8 @@ Each of these holds for cages and drawings of any size, in every call that retur
 
 ## What's only tested
 - The weights' values: against the textbook formula, and that they add up to 1 and give the point back, even beside edges and hairline gaps.
+- Which stretches of the outline are in sight, and the weights that they give, against a model that casts rays in whole numbers. The cages include mazes and spikes with many corners in line, wound either way, in units from 1e-300 to 1e300.
+- That by line of sight, a blended value stays within the corners' range, and no move of the corners tears a drawing where an edge comes into sight, at any limit.
 - That an affine move of the whole cage does the same to every bound point, at any limit and with a margin, in units from 1e-300 to 1e300, and to trimmed points in very thin cages.
 - Whether two corners coincide, whether two edges meet, and where a point lies, against plain models in units from 1e-300 to 1e300. A single flaw is refused in cages of hundreds of corners, and in one of 10,000.
 - How three points wind, against arithmetic on whole numbers, from the smallest floats to the largest.
@@ -124,4 +132,4 @@ Each of these holds for cages and drawings of any size, in every call that retur
 - The errors' messages.
 
 ## What's checked at run time
-Each of these would panic. `max_weights` has to be at least 1. Weights are checked to be finite whenever they're trimmed, or made for a point inside the cage, and the exact winding test checks two of its own assumptions. No input is known to fail those three checks.
+Each of these would panic. `max_weights` has to be at least 1. Weights are checked to be finite whenever they're trimmed, or made for a point inside the cage, and the exact winding test checks two of its own assumptions. By line of sight, the search for what a point sees is checked to find a first edge, to keep it in sight and to end on it, and the point is checked to have some weight. No input is known to fail any check but the first.
