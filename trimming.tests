@@ -28,6 +28,37 @@ pub fn plain_strength(weights: [Weight], limit: WeightLimit) -> F64 {
   min(math.sum_of(values[..limit], value => max(value - cutoff, 0.0)), 1.0)
 }
 
+// Each weight that passes both the limit and a floor above 0, lowered but not yet rescaled.
+fn plain_lowered(weights: [Weight], limit: WeightLimit, floor: F64) -> List<Weight> {
+  values = weights.map(weight => weight.value).sorted().reversed()
+  cutoff = max(values.get(limit) else 0.0, 0.0)
+  top = min(2.0 * floor, 1.0)
+  weights.filter(weight => weight.value > floor and weight.value > cutoff).map(weight => {
+    faded = if weight.value >= top {
+      weight.value
+    } else {
+      top * ((weight.value - floor) / (top - floor))
+    }
+
+    Weight { ..weight, value: min(faded, weight.value - cutoff) }
+  })
+}
+
+// The weights and the strength, for a floor above 0.
+pub fn plain_floored(weights: [Weight], limit: WeightLimit, floor: F64) -> (List<Weight>, F64) {
+  most = weights.map(weight => weight.value).max() else return ([], 1.0)
+  if most <= floor {
+    first = weights.first_where(weight => weight.value == most) else panic("one is the largest")
+    return ([Weight { ..first, value: 1.0 }], 0.0)
+  }
+
+  lowered = plain_lowered(weights, limit, floor)
+  if lowered.is_empty() { return (plain_trim(weights, limit), 0.0) }
+
+  total = math.sum_of(lowered, weight => weight.value)
+  (lowered.map(weight => Weight { ..weight, value: weight.value / total }), min(total, 1.0))
+}
+
 pub fn expect_same_weights(found: [Weight], expected: [Weight]) {
   expect found.map(weight => weight.corner) == expected.map(weight => weight.corner)
   for i, weight in found { expect weight.value.is_near(expected[i].value, 1e-15) }

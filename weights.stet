@@ -35,6 +35,9 @@ pub spec fn has_no_negative(weights: [Weight]) -> Bool {
 // The most weights that a point may have.
 pub type WeightLimit = Int where it >= 1
 
+// A weight that's at or below the floor is dropped. But a floor of 0 drops nothing.
+pub type Floor = F64 where 0.0 <= it < 1.0
+
 spec fn has_corner(weights: [Weight], corner: Int) -> Bool {
   any weight in weights { weight.corner == corner }
 }
@@ -76,9 +79,15 @@ spec fn drops_no_larger(kept: [Weight], whole: [Weight]) -> Bool {
 // So it fades to 0 as the largest weights come to tie. It's 1 if nothing was trimmed.
 pub data Trimmed { weights: List<Weight>, strength: F64 }
 
-// Cuts weights that add up to 1 down to the largest few, which are positive and still add up to 1.
-// A list that's within the limit is left as it is. The result is in order of corner.
-pub fn trim(take weights: List<Weight>, limit: WeightLimit) -> Trimmed {
+// Whether there are too many weights, or the floor drops or fades one.
+pub fn needs_trimming(weights: [Weight], limit: WeightLimit, floor: Floor) -> Bool {
+  weights.size > limit
+    or (floor > 0.0 and weights.any(weight => weight.value < min(2.0 * floor, 1.0)))
+}
+
+// Cuts weights that add up to 1 down to those that pass the limit and the floor, which are positive
+// and still add up to 1. The result is in order of corner, and is never cut down to nothing.
+pub fn trim(take weights: List<Weight>, limit: WeightLimit, floor: Floor = 0.0) -> Trimmed {
   proved require is_in_order(weights), are_finite(weights)
 
   claim result.weights.size <= limit and is_in_order(result.weights) and are_finite(result.weights)
@@ -87,12 +96,69 @@ pub fn trim(take weights: List<Weight>, limit: WeightLimit) -> Trimmed {
   }
 
   claim result.weights.is_empty() == (old weights).is_empty()
-  claim keeps_largest(result.weights, old weights, limit)
+  claim if floor == 0.0 { keeps_largest(result.weights, old weights, limit) }
   claim if has_no_negative(old weights) { has_no_negative(result.weights) }
   claim 0.0 <= result.strength <= 1.0
-  claim if (old weights).size <= limit { result.strength == 1.0 }
+  claim if not needs_trimming(old weights, limit, floor) {
+    identical(result.weights, old weights) and result.strength == 1.0
+  }
 
-  if weights.size <= limit { return Trimmed { weights, strength: 1.0 } }
+  if not needs_trimming(weights, limit, floor) { return Trimmed { weights, strength: 1.0 } }
+
+  // If the limit drops a weight that's above the floor, the floor has nothing left to do.
+  if floor == 0.0 or weights.count(weight => weight.value > floor) > limit {
+    return trim_to_limit(weights, limit)
+  }
+
+  trim_to_floor(weights, limit, floor)
+}
+
+// Keeps the weights that are above the floor, which all fit within the limit. If there are none, it
+// keeps the largest.
+fn trim_to_floor(weights: [Weight], limit: WeightLimit, floor: Floor) -> Trimmed {
+  proved require is_in_order(weights), are_finite(weights), weights.size > 0
+
+  var kept = weights.filter(weight => weight.value > floor)
+  if kept.is_empty() {
+    only = Weight { corner: largest(weights, 1)[0].corner, value: 1.0 }
+    return Trimmed { weights: [only], strength: 0.0 }
+  }
+
+  // The limit still lowers the weights, or the drawing would tear where it takes over.
+  cutoff = if weights.size > limit {
+    max(largest(weights, limit + 1)[limit].value, 0.0)
+  } else {
+    0.0
+  }
+
+  var lowered_total = 0.0
+  for edit weight in kept {
+    weight.value = min(weight.value - cutoff, ramp(weight.value, floor))
+    lowered_total += weight.value
+  }
+
+  normalize(edit kept)
+  kept.shrink_to_fit()
+  Trimmed { weights: kept, strength: min(lowered_total, 1.0) }
+}
+
+// The most that a weight may count for, so that it fades to 0 at the floor and nothing tears there.
+// The ramp catches up with the weight at twice the floor, or at 1 if that's less, so a point on a
+// corner keeps its full strength.
+fn ramp(value: F64, floor: Floor) -> F64 { (value - floor) / min(0.5, 1.0 - floor) }
+
+// Keeps the largest few weights.
+fn trim_to_limit(weights: [Weight], limit: WeightLimit) -> Trimmed {
+  proved require is_in_order(weights), are_finite(weights), weights.size > limit
+
+  claim result.weights.size <= limit and is_in_order(result.weights) and are_finite(result.weights)
+  claim every weight in result.weights {
+    any other in weights { other.corner == weight.corner }
+  }
+
+  claim not result.weights.is_empty() and keeps_largest(result.weights, weights, limit)
+  claim if has_no_negative(weights) { has_no_negative(result.weights) }
+  claim 0.0 <= result.strength <= 1.0
 
   var kept = largest(weights, limit + 1)
   cutoff = max(kept[limit].value, 0.0)

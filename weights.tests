@@ -1,12 +1,12 @@
 import math
-import ./trimming { expect_same_weights, plain_strength, plain_trim }
+import ./trimming { expect_same_weights, plain_floored, plain_strength, plain_trim }
 
 fn numbered(values: [F64]) -> List<Weight> {
   List.filled_by(values.size, corner => Weight { corner, value: values[corner] })
 }
 
-fn trimmed(values: [F64], limit: WeightLimit) -> List<(Int, F64)> {
-  trim(numbered(values), limit).weights.map(weight => (Int(weight.corner), weight.value))
+fn trimmed(values: [F64], limit: WeightLimit, floor: Floor = 0.0) -> List<(Int, F64)> {
+  trim(numbered(values), limit, floor).weights.map(weight => (Int(weight.corner), weight.value))
 }
 
 test "the largest weights are kept, less the largest that's dropped" {
@@ -72,5 +72,58 @@ test "trimming agrees with a plain model at every limit" (quarters: List<Quarter
     found = trim(numbered(values), limit)
     expect_same_weights(found.weights, plain_trim(numbered(values), limit))
     expect found.strength == plain_strength(numbered(values), limit)
+  }
+}
+
+test "a floor drops the weights that are at or below it, and a floor of 0 drops none" {
+  expect trimmed([0.125, 0.375, 0.125, 0.375], 4, 0.125) == [(1, 0.5), (3, 0.5)]
+  expect trimmed([1.5, -1.0, 0.0, 0.5], 4, 1e-300) == [(0, 0.75), (3, 0.25)]
+  expect trimmed([1.5, -1.0, 0.0, 0.5], 4, 0.0) == [(0, 1.5), (1, -1.0), (2, 0.0), (3, 0.5)]
+  expect trimmed([], 1, 0.5) == []
+}
+
+test "a weight fades out between twice the floor and the floor" {
+  for (small, strength) in [(0.25, 1.0), (0.1875, 0.9375), (0.125, 0.875)] {
+    expect trim(numbered([small, 1.0 - small]), 2, 0.125).strength == strength
+  }
+
+  expect trimmed([0.25, 0.75], 2, 0.125) == [(0, 0.25), (1, 0.75)]
+  expect trimmed([0.1875, 0.8125], 2, 0.125) == [(0, 2.0 / 15.0), (1, 13.0 / 15.0)]
+}
+
+test "above a half, a floor fades only the weights that are below 1" {
+  expect trim(numbered([0.125, 0.875]), 2, 0.75).strength == 0.5
+  expect not needs_trimming(numbered([1.0]), 1, each(0.5, 0.75, 1.0 - F64.epsilon() / 2.0))
+}
+
+test "a weight that's above the floor by the least amount is kept" {
+  kept = trimmed([0.25 + F64.epsilon() / 4.0, 0.25, 0.5], each(2, 3), 0.25)
+  expect kept is [(0, faint), (2, _)] and faint > 0.0
+}
+
+test "if no weight is above the floor, the first of the largest is kept, with no strength" {
+  values = [0.125, 0.375, 0.125, 0.375]
+  (limit, floor) = (each(1..=4), each(0.375, 0.9))
+  expect trimmed(values, limit, floor) == [(1, 1.0)]
+  expect trim(numbered(values), limit, floor).strength == 0.0
+}
+
+test "if the largest all tie above the floor, they still fill the limit" {
+  expect trimmed([0.25, 0.25, 0.25, 0.25], 2, 0.2) == [(0, 0.5), (1, 0.5)]
+}
+
+// With so few values, most lists have ties, and many have a weight that's exactly at the floor.
+type Eighths = Int where -2 <= it <= 5
+
+test "a floor agrees with a plain model at every limit" (eighths: List<Eighths>) {
+  var values = eighths.map(n => F64(n) / 8.0)
+  values.push(1.0 - math.sum(values))
+  for floor in [1e-300, 0.1, 0.125, 0.25, 0.3, 0.5, 0.6, 0.875] {
+    for limit in 1..=values.size {
+      found = trim(numbered(values), limit, floor)
+      (weights, strength) = plain_floored(numbered(values), limit, floor)
+      expect_same_weights(found.weights, weights)
+      expect found.strength.is_near(strength, 1e-15)
+    }
   }
 }
