@@ -10,7 +10,9 @@ import ./blending { mix, weighted_mix }
 import ./fitting { Frame, is_zero, moves_nothing, shift_at }
 import ./plane { first_not_finite, is_not_finite_at, largest_coordinate, thickness, turn }
 import ./polygon { follows, is_shared_by_ends, near_miss, near_miss_weights, relative_tolerance }
-import ./weights { are_finite, has_no_negative, is_in_order, keeps_largest, names_corners, trim }
+import ./weights {
+  are_finite, has_no_negative, is_in_order, keeps_largest, names_corners, needs_trimming, trim,
+}
 
 pub type Point = plane.Point
 pub type Cage = polygon.Cage
@@ -29,6 +31,8 @@ pub type Triangle = [Int; 3]
 pub type BindingError =
   | margin_not_finite
   | margin_negative
+  | floor_not_finite
+  | floor_out_of_range
   | point_not_finite(Int)
   | wrong_corner_count(Mismatch)
   | moved_corner_not_finite(Int)
@@ -48,6 +52,8 @@ BindingError is Shown {
     match self {
       :margin_not_finite => "the margin isn't finite"
       :margin_negative => "the margin is negative"
+      :floor_not_finite => "the floor isn't finite"
+      :floor_out_of_range => "the floor has to be at least 0 and less than 1"
       :point_not_finite(i) => "point {i} isn't finite"
       :wrong_corner_count(count) => "the cage has {count.expected} corners, not {count.given}"
       :moved_corner_not_finite(i) => "moved corner {i} isn't finite"
@@ -92,21 +98,28 @@ spec fn is_ascending(indexes: [Int]) -> Bool {
 // Binds points to a cage at rest. A point that has more than max_weights weights keeps only its
 // largest, which saves time and memory but bends the points less evenly. A near miss, which is a
 // point that's outside by no more than the margin, gets the weights of the nearest place on the
-// outline. With :line_of_sight, a point inside goes only by the outline that it can see.
+// outline. With :line_of_sight, a point inside goes only by the outline that it can see. A floor
+// above 0 drops each weight that's at or below it, unless that would leave a point with none.
 pub fn Binding.new(
   cage: Cage,
   points: [Point],
   max_weights: WeightLimit = Int.max_value(),
   margin: F64 = 0.0,
   weighting: Weighting = :whole_outline,
+  floor: F64 = 0.0,
 ) -> Binding fails BindingError {
   claim succeeds
-    == (margin.is_finite() and margin >= 0.0 and points.all(point => point.is_finite()))
+    == (margin.is_finite()
+      and margin >= 0.0
+      and 0.0 <= floor < 1.0
+      and points.all(point => point.is_finite()))
 
   // The reason for a refusal is true.
   claim if fails {
     (fails :margin_not_finite and not margin.is_finite())
       or (fails :margin_negative and margin < 0.0)
+      or (fails :floor_not_finite and not floor.is_finite())
+      or (fails :floor_out_of_range and (floor < 0.0 or floor >= 1.0))
       or (fails :point_not_finite(i) and is_not_finite_at(points, i))
   }
 
@@ -139,8 +152,9 @@ pub fn Binding.new(
     }
   }
 
-  // A point has all its weights if they're within the limit, and otherwise the largest.
-  claim if succeeds {
+  // With no floor, a point has all its weights if they're within the limit, and otherwise the
+  // largest.
+  claim if succeeds and floor == 0.0 {
     every i, row in result.weights {
       if cage.locate(points[i]) is :outside {
         keeps_largest(row, near_miss_weights(cage, points[i], margin), max_weights)
@@ -160,7 +174,7 @@ pub fn Binding.new(
       if cage.locate(points[i]) is :outside {
         is_fitted == not near_miss_weights(cage, points[i], margin).is_empty()
       } else {
-        is_fitted == (cage.weights_at(points[i], weighting).size > max_weights)
+        is_fitted == needs_trimming(cage.weights_at(points[i], weighting), max_weights, floor)
       }
     }
   }
@@ -169,9 +183,15 @@ pub fn Binding.new(
   claim if succeeds {
     every i, strength in result.strengths {
       if cage.locate(points[i]) is :outside {
-        identical(strength, trim(near_miss_weights(cage, points[i], margin), max_weights).strength)
+        identical(
+          strength,
+          trim(near_miss_weights(cage, points[i], margin), max_weights, floor).strength,
+        )
       } else {
-        identical(strength, trim(cage.weights_at(points[i], weighting), max_weights).strength)
+        identical(
+          strength,
+          trim(cage.weights_at(points[i], weighting), max_weights, floor).strength,
+        )
       }
     }
   }
@@ -182,13 +202,17 @@ pub fn Binding.new(
     every i, row in result.weights {
       if bound_at(cage, points[i], margin) is :on_edge(edge, along) {
         row.all(weight => weight.corner == edge or follows(weight.corner, edge, cage.corners.size))
-          and (max_weights == 1 or is_shared_by_ends(row, edge, along, cage.corners.size))
+          and (max_weights == 1
+            or floor > 0.0
+            or is_shared_by_ends(row, edge, along, cage.corners.size))
       }
     }
   }
 
   if not margin.is_finite() { fail :margin_not_finite }
   if margin < 0.0 { fail :margin_negative }
+  if not floor.is_finite() { fail :floor_not_finite }
+  if not (0.0 <= floor < 1.0) { fail :floor_out_of_range }
   if first_not_finite(points) is some(i) { fail :point_not_finite(i) }
 
   var rows = parallel.filled_by(points.size, _ => List<Weight>())
@@ -197,8 +221,9 @@ pub fn Binding.new(
     var whole = cage.weights_at(points[i], weighting)
     is_outside = whole.is_empty()
     if is_outside { whole = near_miss_weights(cage, points[i], margin) }
-    follows_fit[i] = whole.size > max_weights or (is_outside and not whole.is_empty())
-    trimmed = trim(whole, max_weights)
+    follows_fit[i] =
+      needs_trimming(whole, max_weights, floor) or (is_outside and not whole.is_empty())
+    trimmed = trim(whole, max_weights, floor)
     strengths[i] = trimmed.strength
     rows[i] = trimmed.weights
   })

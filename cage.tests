@@ -597,8 +597,12 @@ test "by sight, a near miss still follows the fit, and a point on the outline it
   expect_near(moved[1..2], [vec2(2.325, 5.0)])
 }
 
+fn legs_grid() -> List<Point> {
+  List.filled_by(21 * 61, i => vec2(F64(i % 21), F64(i / 21)) * 5.0)
+}
+
 test "by sight, kicking one leg leaves the other where it is, and its values out of the other" {
-  grid = List.filled_by(21 * 61, i => vec2(F64(i % 21), F64(i / 21)) * 5.0)
+  grid = legs_grid()
   binding = Binding(Cage(legs()), grid, weighting: :line_of_sight)
   var kicked = legs(), marks = List.filled(14, 0.0)
   for (corner, distance) in [(5, 30.0), (6, 60.0), (7, 60.0), (8, 30.0)] {
@@ -679,6 +683,86 @@ test "the weighting matters only to the points that are inside" (seed: u32) {
         == (whole.weights[i], whole.strengths[i], point)
     }
   }
+}
+
+fn corners_of(row: [Weight]) -> List<Int> { row.map(weight => Int(weight.corner)) }
+
+fn floored_in_u(floor: F64, weighting: Weighting, limit: WeightLimit = Int.max_value()) -> Binding {
+  Binding(Cage(notched(2.0, 4.0)), [vec2(1.0, 5.0)], limit, 0.0, weighting, floor)
+}
+
+test "by sight, a point keeps the corners that are above the floor, and follows the fit" {
+  (low, high) = (floored_in_u(0.01, :line_of_sight), floored_in_u(0.15, :line_of_sight))
+  expect corners_of(low.weights[0]) == [0, 5, 6, 7] and corners_of(high.weights[0]) == [6, 7]
+  for binding in [low, high] {
+    values = binding.weights[0].map(weight => weight.value)
+    expect binding.follows_fit == [true] and math.sum(values).is_near(1.0, 1e-15)
+    for i in 1..values.size { expect 0.0 < values[i - 1] < values[i] }
+  }
+}
+
+test "with a floor and a limit, a point keeps the corners that pass both" {
+  expect corners_of(floored_in_u(0.01, :line_of_sight, 3).weights[0]) == [5, 6, 7]
+  expect corners_of(floored_in_u(0.15, :line_of_sight, 3).weights[0]) == [6, 7]
+}
+
+test "a floor drops negative weights, unless it's 0" {
+  expect corners_of(floored_in_u(0.01, :whole_outline).weights[0]) == [0, 1, 2, 5, 6, 7]
+
+  binding = floored_in_u(each(0.0, -0.0), :whole_outline)
+  expect binding.weights[0] == Cage(binding.corners).weights_at(binding.points[0])
+  expect binding.weights[0][3..5].map(weight => weight.value.round_to(3)) == [-0.038, -0.043]
+  expect binding.weights[0].size == 8 and binding.strengths == [1.0]
+  expect binding.follows_fit == [false]
+}
+
+test "the weights that a floor leaves add up to 1, and are all that's blended" {
+  binding = Binding(Cage(square()), [vec2(2.0, 0.1)], floor: 0.05)
+  expect_rounded(binding.weights[0], [(0, 0.5), (1, 0.5)])
+  expect binding.blend([0.0, 8.0, 100.0, 100.0]) is [some(value)] and value.is_near(4.0, 1e-14)
+}
+
+test "a floor trims points on the outline and near misses, and a corner's point still goes with it" {
+  drawing = points([(0.1, 0.0), (0.1, -0.1), (9.0, 9.0), (4.0, 4.0)])
+  binding = Binding(Cage(square()), drawing, margin: 0.5, floor: 0.05)
+  expect weights_of(binding, each(0, 1)) == [(0, 1.0)] and binding.outside == [2]
+
+  moved = binding.deform(points([(0.0, 0.0), (4.0, 0.0), (5.0, 7.0), (0.0, 4.0)]))
+  expect moved[2..] == points([(9.0, 9.0), (5.0, 7.0)])
+}
+
+test "a floor of 0.01 drops two fifths of a figure's weights, and hardly changes a kick" {
+  [whole, floored] = [0.0, 0.01].map(
+    floor => Binding(Cage(legs()), legs_grid(), weighting: :line_of_sight, floor: floor)
+  ) else panic("there are two")
+  expect floored.points.size - floored.outside.size == 1_241
+  expect whole.weights.sum(row => row.size) == 9_820
+  expect floored.weights.sum(row => row.size) == 5_938
+
+  var kicked = legs()
+  for (corner, distance) in [(5, 30.0), (6, 60.0), (7, 60.0), (8, 30.0)] {
+    kicked[corner].x += distance
+  }
+
+  expect_near(floored.deform(kicked), whole.deform(kicked), 1.0)
+}
+
+test "a point with no weight above the floor stays bound, and goes where the fit takes it" {
+  binding = Binding(Cage(square()), points([(2.0, 2.0), (3.0, 3.0), (4.0, 2.0)]), floor: 0.9)
+  expect List.filled_by(3, i => weights_of(binding, i)) == [[(0, 1.0)], [(2, 1.0)], [(1, 1.0)]]
+  expect binding.outside == [] and binding.strengths == [0.0, 0.0, 0.0]
+  expect_near(binding.deform(dragged_square()), points([(3.0, 3.0), (5.0, 5.0), (6.0, 4.0)]))
+}
+
+test "a floor that's negative, 1 or more, or not finite is refused, even with no points" {
+  cage = Cage(square())
+  expect Binding(cage, [], floor: each(-0.01, -1e-300, 1.0, 2.0)) fails :floor_out_of_range
+  expect Binding(
+    cage,
+    [],
+    floor: each(F64.nan(), F64.infinity(), -F64.infinity()),
+  ) fails :floor_not_finite
+  expect Binding(cage, [], floor: 1.0 - F64.epsilon() / 2.0) succeeds
 }
 
 test "numbers and vectors are blended, and an unbound point gets nothing" {
@@ -955,6 +1039,8 @@ test "a refusal says what's wrong" {
   count = Mismatch { expected: 4, given: 3 }
   expect "{BindingError.margin_not_finite}" == "the margin isn't finite"
   expect "{BindingError.margin_negative}" == "the margin is negative"
+  expect "{BindingError.floor_not_finite}" == "the floor isn't finite"
+  expect "{BindingError.floor_out_of_range}" == "the floor has to be at least 0 and less than 1"
   expect "{BindingError.point_not_finite(1)}" == "point 1 isn't finite"
   expect "{BindingError.wrong_corner_count(count)}" == "the cage has 4 corners, not 3"
   expect "{BindingError.moved_corner_not_finite(3)}" == "moved corner 3 isn't finite"
