@@ -6,7 +6,9 @@ import ./shapes {
   all_cells, area, cave_width, cells_inside, legs, random_maze, random_outlines, nearest_foot,
   notched, nudged_grid_point, points, random_cave, random_cells, random_polygon, ring, slit, square,
 }
-import ./trimming { expect_same_weights, plain_fit, plain_mix, plain_strength, plain_trim }
+import ./trimming {
+  expect_same_weights, plain_fit, plain_floored, plain_mix, plain_strength, plain_trim,
+}
 
 // One point inside the square, one outside, one on an edge and one on a corner.
 fn sample() -> Binding {
@@ -19,9 +21,10 @@ fn random_binding(
   max_weights: WeightLimit = Int.max_value(),
   margin: F64 = 0.0,
   weighting: Weighting = :whole_outline,
+  floor: F64 = 0.0,
 ) -> Binding {
   cage = Cage(random_polygon(seed).map(cell => cell.point() * 0.3))
-  Binding(cage, all_cells().map(cell => cell.point() * 0.3), max_weights, margin, weighting)
+  Binding(cage, all_cells().map(cell => cell.point() * 0.3), max_weights, margin, weighting, floor)
 }
 
 // The same for a cage of 42 corners.
@@ -315,13 +318,14 @@ fn expect_no_tear_at(
   corners: [Point],
   edit rng: random.Rng,
   weighting: Weighting = :whole_outline,
+  floor: F64 = 0.0,
 ) {
   cage = Cage(corners)
   moved_corners = corners.map(corner => corner + vec2(rng.float(), rng.float()) - 0.5)
   nudged = places.map(place => place + (vec2(rng.float(), rng.float()) - 0.5) * 1e-9)
   for limit in 1..=corners.size {
-    here = Binding(cage, places, limit, 0.0, weighting)
-    beside = Binding(cage, nudged, limit, 0.0, weighting)
+    here = Binding(cage, places, limit, 0.0, weighting, floor)
+    beside = Binding(cage, nudged, limit, 0.0, weighting, floor)
     moved_beside = beside.deform(moved_corners)
     for i, moved in here.deform(moved_corners) {
       if here.outside.has(i) or beside.outside.has(i) { continue }
@@ -346,6 +350,7 @@ fn expect_no_tear_between_corner_sets(
   corners: [Point],
   edit rng: random.Rng,
   weighting: Weighting,
+  floor: F64 = 0.0,
 ) {
   cage = Cage(corners)
   moved_corners = corners.map(corner => corner + vec2(rng.float(), rng.float()) - 0.5)
@@ -354,12 +359,12 @@ fn expect_no_tear_between_corner_sets(
     var ends = List.filled_by(2, _ => vec2(rng.float(), rng.float()) * 8.0)
     for _ in 0..36 {
       middle = (ends[0] + ends[1]) / 2.0
-      kept = Binding(cage, [ends[0], middle], limit, 0.0, weighting).weights
+      kept = Binding(cage, [ends[0], middle], limit, 0.0, weighting, floor).weights
         .map(row => row.map(each => each.corner))
       ends[if kept[0] == kept[1] { 0 } else { 1 }] = middle
     }
 
-    binding = Binding(cage, ends, limit, 0.0, weighting)
+    binding = Binding(cage, ends, limit, 0.0, weighting, floor)
     moved = binding.deform(moved_corners)
     expect not binding.outside.is_empty() or (moved[0] - moved[1]).length() < 1e-6
   }
@@ -754,6 +759,116 @@ test "a point with no weight above the floor stays bound, and goes where the fit
   expect_near(binding.deform(dragged_square()), points([(3.0, 3.0), (5.0, 5.0), (6.0, 4.0)]))
 }
 
+// Some weights on the grid are exactly a quarter or a half, and many points have none above 0.9.
+const floors = [1e-300, 0.01, 0.1, 0.25, 0.5, 0.9]
+
+fn random_floor(edit rng: random.Rng) -> F64 { floors[rng.below(floors.size)] }
+
+test "a floor takes just the corners at or below it from what the limit keeps" (seed: u32) {
+  var rng = random.new(seed)
+  for weighting in Weighting.all {
+    whole = random_binding(seed, Int.max_value(), 0.6, weighting)
+    for limit in [1 + rng.below(6), Int.max_value()] {
+      limited = random_binding(seed, limit, 0.6, weighting)
+      for floor in floors {
+        binding = random_binding(seed, limit, 0.6, weighting, floor)
+        expect binding.outside == whole.outside
+        for i, row in binding.weights {
+          above = corners_of(whole.weights[i].filter(weight => weight.value > floor))
+          if above.is_empty() { continue }
+          expect corners_of(row) == corners_of(limited.weights[i]).filter(k => above.has(k))
+        }
+      }
+    }
+  }
+}
+
+fn expect_positive_mix_in_order(row: [Weight], whole: [Weight]) {
+  expect math.sum_of(row, weight => weight.value).is_near(1.0, 1e-14)
+  pairs = row.map(weight => {
+    before = whole.first_where(other => other.corner == weight.corner) else panic("none is new")
+    (before.value, weight.value)
+  })
+
+  expect pairs.all(((_, after)) => after > 0.0)
+  expect pairs.sorted_by(pair => pair).map(((_, after)) => after).is_sorted()
+}
+
+test "with a floor, weights are positive, keep their order, add up to 1 and match the model" (
+  seed: u32,
+) {
+  var rng = random.new(seed)
+  for weighting in Weighting.all {
+    whole = random_binding(seed, Int.max_value(), 0.6, weighting)
+    for limit in [1 + rng.below(6), Int.max_value()] {
+      floor = random_floor(edit rng)
+      binding = random_binding(seed, limit, 0.6, weighting, floor)
+      for i, row in whole.weights {
+        (weights, strength) = plain_floored(row, limit, floor)
+        expect_same_weights(binding.weights[i], weights)
+        expect binding.strengths[i].is_near(strength, 1e-15)
+        expect binding.follows_fit[i] or binding.weights[i] == row
+        if not row.is_empty() { expect_positive_mix_in_order(binding.weights[i], row) }
+      }
+
+      expect_weighted_sums(binding, edit rng)
+      expect_blends_within_range(binding, edit rng)
+    }
+  }
+}
+
+test "a point whose weights are all at least twice the floor isn't trimmed" {
+  drawing = points([(2.0, 2.0), (4.0, 1.0), (4.0, 4.0), (4.0, 0.75)])
+  binding = Binding(Cage(square()), drawing, floor: 0.12)
+  expect binding.follows_fit == [false, false, false, true]
+  expect binding.weights[..3] == Binding(Cage(square()), drawing).weights[..3]
+}
+
+test "with a floor, a drawing stays put at rest, and follows any affine move" (seed: u32) {
+  var rng = random.new(seed)
+  cells = random_polygon(seed)
+  for unit in [0.3, 1e-300, 1e300] {
+    cage = Cage(cells.map(cell => tilted(cell.point()) * unit))
+    drawing = all_cells().map(cell => tilted(cell.point()) * unit)
+    for weighting in Weighting.all {
+      limit = 1 + rng.below(2 * cells.size)
+      binding = Binding(cage, drawing, limit, 2.0 * unit, weighting, random_floor(edit rng))
+      expect binding.deform(cage.corners) == drawing
+      expect_follows_whole_cage(binding, unit, edit rng)
+    }
+  }
+}
+
+test "with a floor, no move of the corners tears a drawing" (seed: u32) {
+  var rng = random.new(seed)
+  corners = random_polygon(seed).map(cell => cell.point())
+  for weighting in Weighting.all {
+    floor = random_floor(edit rng)
+    expect_no_tear_at(all_cells().map(cell => cell.point()), corners, edit rng, weighting, floor)
+    expect_no_tear_between_corner_sets(corners, edit rng, weighting, floor)
+  }
+}
+
+// Puts the floor on either side of each weight, and of half of it, where the fading begins.
+test "nothing jumps as a weight crosses the floor or starts to fade" (seed: u32) {
+  var rng = random.new(seed)
+  cells = random_polygon(seed)
+  cage = Cage(cells.map(cell => cell.point()))
+  bent = cage.corners.map(corner => corner + vec2(rng.float(), rng.float()))
+  for weighting in Weighting.all {
+    for point in cells_inside(cells, edit rng).first_items(3).map(cell => cell.point()) {
+      limit = 1 + rng.below(2 * cells.size)
+      values = cage.weights_at(point, weighting).map(weight => weight.value)
+      for floor in values + values.map(value => value / 2.0) {
+        if not (1e-9 < floor < 0.99) { continue }
+        below = Binding(cage, [point], limit, 0.0, weighting, floor - 1e-9)
+        above = Binding(cage, [point], limit, 0.0, weighting, floor + 1e-9)
+        expect_near(below.deform(bent), above.deform(bent), 1e-6)
+      }
+    }
+  }
+}
+
 test "a floor that's negative, 1 or more, or not finite is refused, even with no points" {
   cage = Cage(square())
   expect Binding(cage, [], floor: each(-0.01, -1e-300, 1.0, 2.0)) fails :floor_out_of_range
@@ -845,10 +960,11 @@ fn expect_flips_only_if_mirrored(
   limit: WeightLimit = Int.max_value(),
   margin: F64 = 0.0,
   weighting: Weighting = :whole_outline,
+  floor: F64 = 0.0,
 ) {
   cells = all_cells()
   drawing = cells.map(cell => place(cell.point()))
-  binding = Binding(Cage(corners.map(place)), drawing, limit, margin, weighting)
+  binding = Binding(Cage(corners.map(place)), drawing, limit, margin, weighting, floor)
   bound = List.filled_by(cells.size, i => Int(i)).filter(i => not binding.outside.has(i))
   triangles: List<Triangle> = List.filled_by(100, _ => {
     [bound[rng.below(bound.size)], bound[rng.below(bound.size)], bound[rng.below(bound.size)]]
@@ -925,6 +1041,15 @@ test "by sight, moving the whole cage flips triangles only if it's mirrored" (se
         :line_of_sight,
       )
     }
+  }
+}
+
+test "with a floor, moving the whole cage flips triangles only if it's mirrored" (seed: u32) {
+  var rng = random.new(seed)
+  corners = random_polygon(seed).map(cell => cell.point())
+  for weighting in Weighting.all {
+    (limit, floor) = (1 + rng.below(2 * corners.size), random_floor(edit rng))
+    expect_flips_only_if_mirrored(corners, tilted, edit rng, limit, 2.0, weighting, floor)
   }
 }
 

@@ -53,6 +53,7 @@ test "a caller's own renderer can put every point where deform does" {
     max_weights: each(1..=5),
     margin: each(0.0, 0.5),
     weighting: each(Weighting.all),
+    floor: each(0.0, 0.05, 0.6),
   )
   bent = corners.map(corner => vec2(corner.x * corner.y - corner.y, corner.x + 3.0))
   drawn = draw(binding, bent)
