@@ -1,6 +1,6 @@
 // Takes a drawing of a million points through every call, checks the answers and prints the times.
 
-import cage { Binding, Cage, Point, Triangle }
+import cage { Binding, Cage, Point, Triangle, Weighting }
 import math { tau }
 import vectors { vec2 }
 
@@ -109,6 +109,21 @@ fn check_line_of_sight(points: [Point]) {
   }
 }
 
+fn check_floor(what: Str, corners: [Point], points: [Point], weighting: Weighting) {
+  (rest, floor) = (Cage(corners), 0.01)
+  binding = timed(
+    "bind {what} with a floor",
+    () => Binding(rest, points, weighting: weighting, floor: floor),
+  )
+  moved = timed("deform with a floor", () => binding.deform(corners.map(mirror)))
+  check(are_near(moved, points.map(mirror)), "a mirrored cage mirrors points with a floor")
+
+  for i in 0..points.size by 97 {
+    above = rest.weights_at(points[i], weighting).count(weight => weight.value > floor)
+    check(binding.weights[i].size == max(above, 1), "a point keeps what's above the floor, or one")
+  }
+}
+
 fn main() {
   (points, triangles) = (grid(), grid_triangles())
   rest = Cage(star(32))
@@ -156,4 +171,13 @@ fn main() {
   check(is_refused(poked), "a corner can't poke through the far side of a cage")
 
   check_line_of_sight(points)
+  for weighting in Weighting.all {
+    check_floor("to a star of 32 by {weighting.name}", star(32), points, weighting)
+    check_floor(
+      "1,000 points to 10,000 by {weighting.name}",
+      star(10_000),
+      points[..side],
+      weighting,
+    )
+  }
 }
