@@ -11,7 +11,8 @@ import ./fitting { Frame, is_zero, moves_nothing, shift_at }
 import ./plane { first_not_finite, is_not_finite_at, largest_coordinate, thickness, turn }
 import ./polygon { follows, is_shared_by_ends, near_miss, near_miss_weights, relative_tolerance }
 import ./weights {
-  are_finite, has_no_negative, is_in_order, keeps_largest, names_corners, needs_trimming, trim,
+  are_finite, has_no_negative, is_in_order, keeps_above_floor, keeps_largest, names_corners,
+  needs_trimming, trim,
 }
 
 pub type Point = plane.Point
@@ -164,7 +165,25 @@ pub fn Binding.new(
     }
   }
 
-  claim if succeeds and weighting is :line_of_sight {
+  // With a floor, it has those that pass both the floor and the limit.
+  claim if succeeds and floor > 0.0 {
+    every i, row in result.weights {
+      if cage.locate(points[i]) is :outside {
+        keeps_above_floor(row, near_miss_weights(cage, points[i], margin), max_weights, floor)
+      } else {
+        keeps_above_floor(row, cage.weights_at(points[i], weighting), max_weights, floor)
+      }
+    }
+  }
+
+  // A point in the cage that isn't trimmed has its weights unchanged, whatever the floor.
+  claim if succeeds {
+    every i, row in result.weights {
+      if not result.follows_fit[i] { identical(row, cage.weights_at(points[i], weighting)) }
+    }
+  }
+
+  claim if succeeds and (weighting is :line_of_sight or floor > 0.0) {
     every row in result.weights { has_no_negative(row) }
   }
 

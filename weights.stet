@@ -75,6 +75,44 @@ spec fn drops_no_larger(kept: [Weight], whole: [Weight]) -> Bool {
   }
 }
 
+// Whether just the weights that pass both the limit and a floor above 0 were kept. If none is above
+// the floor, one of the largest is kept anyway.
+pub spec fn keeps_above_floor(kept: [Weight], whole: [Weight], limit: Int, floor: F64) -> Bool {
+  above = count_above(whole, floor)
+  if above == 0 {
+    return kept.size == min(whole.size, 1) and drops_no_larger(kept, whole)
+  }
+
+  if above > limit {
+    return keeps_largest(kept, whole, limit) and keeps_none_below(kept, whole, floor)
+  }
+
+  every weight in whole { has_corner(kept, weight.corner) == (weight.value > floor) }
+}
+
+spec fn count_above(weights: [Weight], floor: F64) -> Int {
+  weights.count(weight => weight.value > floor)
+}
+
+spec fn keeps_none_below(kept: [Weight], whole: [Weight], floor: F64) -> Bool {
+  every weight in whole {
+    if has_corner(kept, weight.corner) { weight.value > floor }
+  }
+}
+
+// A corner that's above the floor is kept with the floor exactly when it's kept without it.
+pub proof fn floor_costs_nothing_above_it(whole: List<Weight>, limit: WeightLimit, floor: Floor) {
+  require is_in_order(whole), are_finite(whole)
+
+  claim if trim(whole, limit, floor) returns floored and trim(whole, limit, 0.0) returns unfloored {
+    every weight in whole {
+      if weight.value > floor {
+        has_corner(floored.weights, weight.corner) == has_corner(unfloored.weights, weight.corner)
+      }
+    }
+  }
+}
+
 // The strength is what the kept weights added up to before they were rescaled, up to 1.
 // So it fades to 0 as the largest weights come to tie. It's 1 if nothing was trimmed.
 pub data Trimmed { weights: List<Weight>, strength: F64 }
@@ -82,7 +120,8 @@ pub data Trimmed { weights: List<Weight>, strength: F64 }
 // Whether there are too many weights, or the floor drops or fades one.
 pub fn needs_trimming(weights: [Weight], limit: WeightLimit, floor: Floor) -> Bool {
   weights.size > limit
-    or (floor > 0.0 and weights.any(weight => weight.value < min(2.0 * floor, 1.0)))
+    or (floor > 0.0
+      and weights.any(weight => weight.value <= floor or weight.value < min(2.0 * floor, 1.0)))
 }
 
 // Cuts weights that add up to 1 down to those that pass the limit and the floor, which are positive
@@ -96,17 +135,35 @@ pub fn trim(take weights: List<Weight>, limit: WeightLimit, floor: Floor = 0.0) 
   }
 
   claim result.weights.is_empty() == (old weights).is_empty()
+  claim result.weights.size <= (old weights).size
   claim if floor == 0.0 { keeps_largest(result.weights, old weights, limit) }
-  claim if has_no_negative(old weights) { has_no_negative(result.weights) }
+  claim if floor > 0.0 { keeps_above_floor(result.weights, old weights, limit, floor) }
+  claim if floor > 0.0 or has_no_negative(old weights) { has_no_negative(result.weights) }
   claim 0.0 <= result.strength <= 1.0
   claim if not needs_trimming(old weights, limit, floor) {
     identical(result.weights, old weights) and result.strength == 1.0
   }
 
-  if not needs_trimming(weights, limit, floor) { return Trimmed { weights, strength: 1.0 } }
+  if not needs_trimming(weights, limit, floor) {
+    prove if floor > 0.0 {
+      every weight in weights { weight.value > floor }
+    }
+
+    prove if floor > 0.0 { count_above(weights, floor) == weights.size }
+    return Trimmed { weights, strength: 1.0 }
+  }
 
   // If the limit drops a weight that's above the floor, the floor has nothing left to do.
   if floor == 0.0 or weights.count(weight => weight.value > floor) > limit {
+    prove if floor > 0.0 {
+      every weight in weights {
+        if weight.value <= floor {
+          count_above(weights, weight.value) > limit
+            and count_at_least(weights, weight.value) > limit
+        }
+      }
+    }
+
     return trim_to_limit(weights, limit)
   }
 
@@ -117,6 +174,17 @@ pub fn trim(take weights: List<Weight>, limit: WeightLimit, floor: Floor = 0.0) 
 // keeps the largest.
 fn trim_to_floor(weights: [Weight], limit: WeightLimit, floor: Floor) -> Trimmed {
   proved require is_in_order(weights), are_finite(weights), weights.size > 0
+  proved require count_above(weights, floor) <= limit
+
+  claim 1 <= result.weights.size <= min(weights.size, limit)
+  claim is_in_order(result.weights) and are_finite(result.weights)
+  claim every weight in result.weights {
+    any other in weights { other.corner == weight.corner }
+  }
+
+  claim keeps_above_floor(result.weights, weights, limit, floor)
+  claim has_no_negative(result.weights)
+  claim 0.0 <= result.strength <= 1.0
 
   var kept = weights.filter(weight => weight.value > floor)
   if kept.is_empty() {
@@ -131,11 +199,17 @@ fn trim_to_floor(weights: [Weight], limit: WeightLimit, floor: Floor) -> Trimmed
     0.0
   }
 
-  var lowered_total = 0.0
+  prove 0.0 <= cutoff <= floor
+  prove every weight in kept { weight.value > floor }
+  prove every weight in kept { weight.value - cutoff >= 0.0 }
   for edit weight in kept {
     weight.value = min(weight.value - cutoff, ramp(weight.value, floor))
-    lowered_total += weight.value
   }
+
+  prove has_no_negative(kept)
+
+  var lowered_total = 0.0
+  for weight in kept { lowered_total += weight.value }
 
   normalize(edit kept)
   kept.shrink_to_fit()
@@ -145,7 +219,11 @@ fn trim_to_floor(weights: [Weight], limit: WeightLimit, floor: Floor) -> Trimmed
 // The most that a weight may count for, so that it fades to 0 at the floor and nothing tears there.
 // The ramp catches up with the weight at twice the floor, or at 1 if that's less, so a point on a
 // corner keeps its full strength.
-fn ramp(value: F64, floor: Floor) -> F64 { (value - floor) / min(0.5, 1.0 - floor) }
+fn ramp(value: F64, floor: Floor) -> F64 {
+  claim if value > floor { result > 0.0 }
+
+  (value - floor) / min(0.5, 1.0 - floor)
+}
 
 // Keeps the largest few weights.
 fn trim_to_limit(weights: [Weight], limit: WeightLimit) -> Trimmed {
@@ -157,7 +235,16 @@ fn trim_to_limit(weights: [Weight], limit: WeightLimit) -> Trimmed {
   }
 
   claim not result.weights.is_empty() and keeps_largest(result.weights, weights, limit)
-  claim if has_no_negative(weights) { has_no_negative(result.weights) }
+  claim every weight in weights {
+    if has_corner(result.weights, weight.corner) and count_above(weights, 0.0) > 0 {
+      count_above(weights, weight.value) <= limit
+    }
+  }
+
+  claim if has_no_negative(weights) or count_above(weights, 0.0) > 0 {
+    has_no_negative(result.weights)
+  }
+
   claim 0.0 <= result.strength <= 1.0
 
   var kept = largest(weights, limit + 1)
@@ -177,6 +264,16 @@ fn trim_to_limit(weights: [Weight], limit: WeightLimit) -> Trimmed {
           and weight.value <= kept[0].value
       }
     }
+  }
+
+  // Nothing is above the largest, and the rest of those that are kept make the cut.
+  prove every weight in weights {
+    count_above(weights, weight.value) <= count_at_least(weights, weight.value)
+  }
+
+  prove every weight in weights { weight.value <= kept[0].value }
+  prove every weight in weights {
+    if weight.value >= kept[0].value { count_above(weights, weight.value) == 0 }
   }
 
   spec is_cut = kept[0].value > cutoff
