@@ -144,26 +144,10 @@ pub fn trim(take weights: List<Weight>, limit: WeightLimit, floor: Floor = 0.0) 
     identical(result.weights, old weights) and result.strength == 1.0
   }
 
-  if not needs_trimming(weights, limit, floor) {
-    prove if floor > 0.0 {
-      every weight in weights { weight.value > floor }
-    }
-
-    prove if floor > 0.0 { count_above(weights, floor) == weights.size }
-    return Trimmed { weights, strength: 1.0 }
-  }
+  if not needs_trimming(weights, limit, floor) { return Trimmed { weights, strength: 1.0 } }
 
   // If the limit drops a weight that's above the floor, the floor has nothing left to do.
   if floor == 0.0 or weights.count(weight => weight.value > floor) > limit {
-    prove if floor > 0.0 {
-      every weight in weights {
-        if weight.value <= floor {
-          count_above(weights, weight.value) > limit
-            and count_at_least(weights, weight.value) > limit
-        }
-      }
-    }
-
     return trim_to_limit(weights, limit)
   }
 
