@@ -28,7 +28,7 @@ demo/main.stet bends and colors a fish, and poses a figure with limbs that's bou
 | Call | What it does |
 |-|-|
 | `Cage(corners)` | Makes a cage, which may be concave and may wind either way. Don't repeat the first corner at the end. It fails with a `CageError` if the polygon isn't simple. |
-| `Binding(cage, points)` | Binds the points. Add `max_weights: 6` to trim each point's weights, and `margin: 0.001` to bind points that are that far outside. Add `weighting: :line_of_sight` so that [limbs move separately](#line-of-sight). |
+| `Binding(cage, points)` | Binds the points. Add `max_weights: 6` to trim each point's weights, and `margin: 0.001` to bind points that are that far outside. Add `weighting: :line_of_sight` so that [limbs move separately](#line-of-sight), and `floor: 0.01` so that [tiny weights aren't stored](#a-floor-for-weights). |
 | `binding.outside` | The indexes of the points that are outside by more than the margin, and so are unbound. |
 | `binding.weights[i]` | Point i's weights, each a `corner` and a `value`. They add up to 1. An unbound point has none. |
 | `binding.deform(corners)` | Returns the moved points. Unbound ones stay where they were. |
@@ -37,13 +37,13 @@ demo/main.stet bends and colors a fish, and poses a figure with limbs that's bou
 | `binding.flipped(triangles, moved)` | Returns the indexes of the triangles that now wind the other way. A triangle is three indexes of points. One that's flat, before or after, hasn't flipped. |
 | `cage.locate(point)`, `cage.weights_at(point)` | Say where one point lies, and what its weights are, with no margin. `cage.weights_at(point, :line_of_sight)` gives them by line of sight. |
 
-A binding fails with a `BindingError` on a list of the wrong length, an index that's out of range, a coordinate that isn't finite, a margin that's negative or not finite, or a move that overflows. For a trimmed point or a near miss, that includes stretching the cage by more than about 1e308 times. `blend` doesn't check its values, so a NaN at a corner spreads to every point that has a weight for it.
+A binding fails with a `BindingError` on a list of the wrong length, an index that's out of range, a coordinate that isn't finite, a margin that's negative or not finite, a floor that's negative, 1 or more or not finite, or a move that overflows. For a trimmed point or a near miss, that includes stretching the cage by more than about 1e308 times. `blend` doesn't check its values, so a NaN at a corner spreads to every point that has a weight for it.
 
 - **Edges.** A point that misses an edge only by rounding (1e-14 times the cage's largest coordinate) is on it.
 - **Margin.** A drawing that was saved in 32-bit floats, or to three decimals, misses slanted edges by more than that, so give it a margin, in its own units. A *near miss* is a point that's outside by no more than the margin. It has the weights of the nearest place on the outline, and is trimmed and blended like any other point. It moves by the rule for trimmed points, so it isn't pulled onto the outline. If edges are equally near, the lowest-numbered wins, and edge i starts at corner i. So near misses can part along the middle of a notch. Rounding errors grow with a near miss's distance over the cage's width.
 - **Flat triangles.** A triangle is flat if it's so thin that rounding could have given it its area. That's about 4e-14 times the largest coordinate of the cage or the moved drawing, and more in a cage with many corners or beside a narrow gap. For trimmed points and near misses it's a few times as much, and more for a near miss that's far from the cage. So squashing a drawing to a line flips nothing. But `flipped` doesn't see the moved corners, so it can still report false flips if they're hundreds of times further from the origin than both the cage at rest and the squashed drawing.
-- **Concave cages** give some negative weights, unless you bind by line of sight, so a blended value can overshoot the corners' values. Beside a very narrow gap the weights are large, and rounding errors grow with them.
-- **Trimming** keeps a point's largest positive weights, and fades each one out before another replaces it. So a weight that ties with a dropped one is dropped too, and a point may get fewer than `max_weights`. A trimmed drawing is exact at rest, follows a shift, turn, stretch, shear or mirror of the whole cage, and doesn't tear inside it. One handle moves every trimmed point a little.
+- **Concave cages** give some negative weights, unless you bind by line of sight or with a floor, so a blended value can overshoot the corners' values. Beside a very narrow gap the weights are large, and rounding errors grow with them.
+- **Trimming** to `max_weights` keeps a point's largest positive weights, and fades each one out before another replaces it. So a weight that ties with a dropped one is dropped too, and a point may get fewer than `max_weights`. A trimmed drawing is exact at rest, follows a shift, turn, stretch, shear or mirror of the whole cage, and doesn't tear inside it. One handle moves every trimmed point a little.
 - **Trimmed blended values can still jump** where weights tie: at the center of a square or round cage, or along whole lines if `max_weights` is 1. `blend` uses the weights alone.
 - **Speed.** On four cores, a million points bind to 32 corners in about 0.2 s, and deform in 45 ms, or 12 ms with 6 weights. The fit costs a trimmed point about as much as four more weights, so keeping 6 of 12 halves the time for a large drawing, but saves little for one of a few thousand points. Each weight takes 16 bytes, and each point 9 more for its strength and `follows_fit`. Making a cage compares every pair of edges, which takes 0.7 s for 10,000 corners, or 3.5 s if thousands of them are exactly in line.
 
@@ -55,14 +55,25 @@ By default a point goes by the `:whole_outline`, so a concave cage's handles pul
 - **The weights.** Each ray from the point gives 1 over its length to the ends of the first edge that it meets, shared by where it lands. They're worked out in closed form, and not sampled. None is negative, and only those above 0 are listed, so a point often has far fewer than the cage has corners.
 - **A hidden handle** has no effect on an untrimmed point in the cage, if both of its edges are hidden too. It still has a weight if a stretch of either is in sight, so put a corner partway along a long edge to shorten its reach.
 - **The drawing can crease slightly** where an edge comes into sight, as along the line of a leg where it enters the body. It doesn't tear.
-- **A hidden handle can still move trimmed points and near misses,** because they follow the fit of all the corners. `max_weights` counts only the listed weights, so a point that's within it isn't trimmed. `binding.follows_fit` says which points are affected.
+- **A hidden handle can still move trimmed points and near misses,** because they follow the fit of all the corners. `max_weights` counts only the listed weights, so a point that's within it isn't trimmed, except by a floor. `binding.follows_fit` says which points are affected.
 - **The rest is the same either way:** points on the outline, near misses and points outside, and how you move, blend, find flips and draw in your own renderer.
 - **Binding takes two or three times as long.** On four cores, that's about 0.4 s for a million points in 32 corners, and 0.1 to 0.2 s for 1,000 points in a spiral or a star of 10,000.
+
+## A floor for weights
+With `Binding(cage, points, floor: 0.01)`, each point drops the corners whose untrimmed weights are at or below 0.01, including negative ones. Unlike `max_weights`, that leaves more weights to the points that need more. It works with either weighting, and on the outline and for near misses too. With a limit as well, a point keeps the corners that pass both. The default of 0 drops nothing.
+
+On a figure with two legs, 300 tall and bound by line of sight, a floor of 0.01 drops 40% of the weights, and changes a kick of 60 by less than 1. Binding a million points to 32 corners takes about a sixth longer with a floor.
+
+- **The rule.** Each kept weight `w` is lowered to `min(w - cutoff, (w - floor) / min(0.5, 1 - floor))`. The cutoff is the largest positive weight beyond the first `max_weights` in order of size, or 0 if there's none. The strength is the sum of the lowered weights, up to 1, and then they're rescaled to add up to 1. They stay positive and in order of size.
+- **So a weight fades out** between twice the floor (or 1, if that's less) and the floor, which keeps the drawing from tearing. A point that has a weight in that range is trimmed and follows the fit, even if it drops nothing. One whose weights are all above that range, and within the limit, is left as it is.
+- **If no weight is above the floor,** the point keeps its largest anyway, or the lowest-numbered of those that tie, so that it stays bound. That weight is 1 and the strength is 0, so the point goes where the fit takes it, but its blended value is that one corner's, and jumps where the largest changes. A floor that's below 1 over the number of corners never does this.
+- **By line of sight,** hidden handles move the points that a floor trims, through the fit. The more weight a point loses, the more they can.
+- **By the whole outline,** even a tiny floor drops every negative weight, and beside a narrow gap those are large. So it can change the drawing noticeably there.
 
 ## In your own renderer
 Weights alone don't say where a trimmed point or a near miss goes. `deform` follows this rule, and you can too:
 - The **fit** is the affine map that takes the corners nearest to their moved places, by least squares. A corner's **leftover** is its moved place less where the fit takes it.
-- A point's **strength** is the sum of its kept weights after each is lowered by the largest one dropped, and before they're rescaled. It's at most 1, is 0 if the largest weights all tie, and is 1 if the point wasn't trimmed.
+- A point's **strength** is the sum of its kept weights after each is lowered, and before they're rescaled. With no floor, they're lowered by the largest one dropped. It's at most 1, is 0 if more than `max_weights` tie for the largest or none is above the floor, and is 1 if the point wasn't trimmed.
 - The point goes where the fit takes it, plus its strength times its weights' mix of the leftovers.
 
 ```stet
@@ -95,25 +106,30 @@ Each of these holds for cages and drawings of any size, with either weighting, i
 **Weights**
 - A point's weights are for the cage's corners, in order of corner and without repeats.
 - A point that's exactly on a corner has one weight, which is 1, for that corner.
-- A point that's found to be on an edge, or to be a near miss of one, has weights only for that edge's two ends. Unless it's trimmed to one, it has both, and they're positive and add up to 1 within 1e-15.
+- A point that's found to be on an edge, or to be a near miss of one, has weights only for that edge's two ends. With no floor and a limit above 1, it has both, and they're positive and add up to 1 within 1e-15.
 - The points that are found to be outside and not to be near misses, and no others, have no weights and are reported, once each and in order. They never move, and get no blended value.
 - With a margin of 0 there are no near misses. A near miss has at most two weights, and the margin has no say in any other point's. Finding the nearest place, and whether it's within the margin, are only tested.
-- No point has more than `max_weights` weights, and trimming never takes a point's last one. A point that's within the limit, and isn't a near miss, has exactly the weights that `weights_at` gives it.
-- A point that's over the limit keeps exactly the corners whose weights are positive, and among the largest `max_weights` however ties are broken. If there are none, as when the largest all tie, it keeps `max_weights` corners. No weight is dropped for a smaller one. The kept weights' values are only tested.
+- No point has more than `max_weights` weights, and trimming never takes a point's last one. A point that doesn't follow the fit has exactly the weights that `weights_at` gives it. With no floor, that's every point that's within the limit and isn't a near miss.
+- With no floor, a point that's over the limit keeps exactly the corners whose weights are positive, and among the largest `max_weights` however ties are broken. If there are none, as when the largest all tie, it keeps `max_weights` corners. No weight is dropped for a smaller one. The kept weights' values are only tested.
 - A strength is from 0 to 1, and is 1 for a point that wasn't trimmed. Its value for a trimmed point is only tested.
 
+**A floor above 0**
+- A point keeps exactly the corners whose untrimmed weights are above the floor, if there are from 1 to `max_weights` of them. If there are more, it keeps the largest as it would with no floor, and none that's at or below the floor. So the floor never costs a point a corner that's above it.
+- A bound point with no weight above the floor keeps exactly one corner, and no larger weight is dropped.
+- No weight is negative. That none is 0, their order and values, and which points are trimmed by fading are only tested.
+
 **Line of sight**
-- No weight is negative, whatever the limit and the margin, and `weights_at` lists only weights above 0.
+- No weight is negative, whatever the limit, the floor and the margin, and `weights_at` lists only weights above 0.
 - A point inside has weights only for the ends of edges that are found to be in sight. Finding them, that each of their ends gets a weight, and the weights' values are only tested.
 - A corner that a point has no weight for has no effect at all on its blended value. Nor does it affect where the point goes, unless the point is trimmed or is a near miss.
 
 **Moving and blending**
-- For an unmoved cage, `deform` always succeeds, and returns exactly the original points, whatever the limit and the margin. That's because it works with the corners' shifts, so it doesn't show that the weights or the fit are right. It relies on the weights' being finite, which is checked at run time.
+- For an unmoved cage, `deform` always succeeds, and returns exactly the original points, whatever the limit, the floor and the margin. That's because it works with the corners' shifts, so it doesn't show that the weights or the fit are right. It relies on the weights' being finite, which is checked at run time.
 - `deform` puts a point that's exactly on a corner on the moved corner. It moves a trimmed point or a near miss by the fit, plus its strength times its weights' mix of the leftovers, and any other bound point by its weights' mix of the corners' shifts. Finding the fit and applying it are only tested. `blend` returns the sum of the weights times their corners' values. These sums are in floats, with no proved limit on rounding, and scaling and adding a `Blendable` are only tested.
 - `flipped` lists each triangle that's found to have reversed its winding and not to be flat, once and in order, and no other. Finding a triangle's winding, and whether it's flat, are only tested.
 
 **Refusals**
-- `Binding` fails exactly when a point isn't finite or the margin is negative or not finite, and `blend` exactly when it isn't given one value for each corner. `deform` fails exactly when the moved corners are the wrong number or not finite, or working out a point's new place overflows, and `fit` likewise, or when working out the fit overflows. `flipped` fails exactly when the moved points are the wrong number or not finite, or a triangle names a point that doesn't exist.
+- `Binding` fails exactly when a point isn't finite, the margin is negative or not finite, or the floor is negative, 1 or more or not finite, and `blend` exactly when it isn't given one value for each corner. `deform` fails exactly when the moved corners are the wrong number or not finite, or working out a point's new place overflows, and `fit` likewise, or when working out the fit overflows. `flipped` fails exactly when the moved points are the wrong number or not finite, or a triangle names a point that doesn't exist.
 - An error's counts are right, and the corner, pair, point or triangle that it names is one that's found to be at fault.
 - No index or integer sum in the package goes out of range.
 
@@ -121,12 +137,12 @@ Each of these holds for cages and drawings of any size, with either weighting, i
 - The weights' values: against the textbook formula, and that they add up to 1 and give the point back, even beside edges and hairline gaps.
 - Which stretches of the outline are in sight, and the weights that they give, against a model that casts rays in whole numbers. The cages include mazes and spikes with many corners in line, wound either way, in units from 1e-300 to 1e300.
 - That by line of sight, a blended value stays within the corners' range, and no move of the corners tears a drawing where an edge comes into sight, at any limit.
-- That an affine move of the whole cage does the same to every bound point, at any limit and with a margin, in units from 1e-300 to 1e300, and to trimmed points in very thin cages.
+- That an affine move of the whole cage does the same to every bound point, at any limit and with a margin or a floor, in units from 1e-300 to 1e300, and to trimmed points in very thin cages.
 - Whether two corners coincide, whether two edges meet, and where a point lies, against plain models in units from 1e-300 to 1e300. A single flaw is refused in cages of hundreds of corners, and in one of 10,000.
 - How three points wind, against arithmetic on whole numbers, from the smallest floats to the largest.
-- That shifting, turning, stretching or squashing a whole cage flips no triangle, with or without trimming and a margin, and that mirroring it flips all that have an area.
-- The values of trimmed weights and strengths, which corners win a tie, and the fit, against plain models.
-- That no move of the corners tears a trimmed drawing: at ties, at the outline, or where the kept corners change.
+- That shifting, turning, stretching or squashing a whole cage flips no triangle, with or without a limit, a floor and a margin, and that mirroring it flips all that have an area.
+- The values of trimmed weights and strengths, with or without a floor, which corners win a tie, and the fit, against plain models.
+- That no move of the corners tears a trimmed drawing: at ties, at the outline, where the kept corners change, or where a weight crosses the floor or starts to fade.
 - Which points are within a margin, where the nearest place is and which edge wins a tie, against a model in whole numbers.
 - That the renderer above agrees with `deform`.
 - The errors' messages.
