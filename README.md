@@ -99,6 +99,8 @@ The weights and strengths never change, so upload them once. `fit.apply(p)` is `
 ## What's proved
 Each of these holds for cages and drawings of any size, with either weighting, in every call that returns.
 
+The proofs cover which corners a point has weights for, how the weights are used, and what's refused. The geometry is [only tested](#whats-only-tested). That includes the weights' values for a point that's inside or trimmed, and that they add up to 1. Where a rule says that something is *found*, it's proved that the package acts on that finding, and only tested that the finding is right.
+
 **Cages**
 - `Cage` accepts a polygon exactly when it has three or more corners, all finite, and no two corners are found to coincide and no two edges to meet. No pair is skipped. Judging one pair is only tested.
 - A point is on the outline exactly when it's a corner, or is near the cage and is found to touch an edge. Any other point near the cage is inside exactly when a ray from it is found to cross an odd number of edges, and the rest are outside. No edge is skipped. Judging one edge, choosing the nearest, and what counts as near are only tested.
@@ -108,19 +110,20 @@ Each of these holds for cages and drawings of any size, with either weighting, i
 - A point that's exactly on a corner has one weight, which is 1, for that corner.
 - A point that's found to be on an edge, or to be a near miss of one, has weights only for that edge's two ends. With no floor and a limit above 1, it has both, and they're positive and add up to 1 within 1e-15.
 - The points that are found to be outside and not to be near misses, and no others, have no weights and are reported, once each and in order. They never move, and get no blended value.
-- With a margin of 0 there are no near misses. A near miss has at most two weights, and the margin has no say in any other point's. Finding the nearest place, and whether it's within the margin, are only tested.
-- No point has more than `max_weights` weights, and trimming never takes a point's last one. A point that doesn't follow the fit has exactly the weights that `weights_at` gives it. With no floor, that's every point that's within the limit and isn't a near miss.
-- With no floor, a point that's over the limit keeps exactly the corners whose weights are positive, and among the largest `max_weights` however ties are broken. If there are none, as when the largest all tie, it keeps `max_weights` corners. No weight is dropped for a smaller one. The kept weights' values are only tested.
+- With a margin of 0 there are no near misses. A near miss has at most two weights. Finding the nearest place, and whether it's within the margin, are only tested.
+- No point has more than `max_weights` weights, and trimming never takes a point's last one.
+- A point that's neither trimmed nor a near miss has exactly the weights that `weights_at` gives it, whatever the margin. With no floor, only points that are over the limit are trimmed.
+- With no floor, a point that's over the limit keeps the corners of its `max_weights` largest weights, except any that aren't positive or that tie with a dropped one. If that would leave none, as when the largest all tie, it keeps `max_weights` corners. No weight is dropped for a smaller one.
 - A strength is from 0 to 1, and is 1 for a point that wasn't trimmed. Its value for a trimmed point is only tested.
 
 **A floor above 0**
-- A point keeps exactly the corners whose untrimmed weights are above the floor, if there are from 1 to `max_weights` of them. If there are more, it keeps the largest as it would with no floor, and none that's at or below the floor. So the floor never costs a point a corner that's above it.
-- A bound point with no weight above the floor keeps exactly one corner, and no larger weight is dropped.
-- No weight is negative. That none is 0, their order and values, and which points are trimmed by fading are only tested.
+- Of its untrimmed weights, a point keeps exactly those that are above the floor, if it has some and they fit within `max_weights`. If there are too many, it keeps the largest as it would with no floor, and none that's at or below the floor. So the floor never costs a point a corner that's above it.
+- A bound point with no weight above the floor keeps exactly one corner, and no weight is dropped for a smaller one.
+- No weight is negative. It's only tested that none is 0, that they keep their order of size, and that the floor leaves a point alone if none of its weights needs to fade.
 
 **Line of sight**
 - No weight is negative, whatever the limit, the floor and the margin, and `weights_at` lists only weights above 0.
-- A point inside has weights only for the ends of edges that are found to be in sight. Finding them, that each of their ends gets a weight, and the weights' values are only tested.
+- Before trimming, a point inside has weights only for the ends of edges that are found to be in sight. It's only tested that each of those ends gets one, and that a trimmed point gains no other corner.
 - A corner that a point has no weight for has no effect at all on its blended value. Nor does it affect where the point goes, unless the point is trimmed or is a near miss.
 
 **Moving and blending**
@@ -129,7 +132,10 @@ Each of these holds for cages and drawings of any size, with either weighting, i
 - `flipped` lists each triangle that's found to have reversed its winding and not to be flat, once and in order, and no other. Finding a triangle's winding, and whether it's flat, are only tested.
 
 **Refusals**
-- `Binding` fails exactly when a point isn't finite, the margin is negative or not finite, or the floor is negative, 1 or more or not finite, and `blend` exactly when it isn't given one value for each corner. `deform` fails exactly when the moved corners are the wrong number or not finite, or working out a point's new place overflows, and `fit` likewise, or when working out the fit overflows. `flipped` fails exactly when the moved points are the wrong number or not finite, or a triangle names a point that doesn't exist.
+- `Binding` fails exactly when a point, the margin or the floor isn't finite, the margin or the floor is negative, or the floor is 1 or more.
+- `blend` fails exactly when it isn't given one value for each corner.
+- `deform` and `fit` fail exactly when the moved corners are the wrong number or not finite, or the answer that they work out isn't finite, which they report as an overflow. It's only tested that an ordinary move gives a finite answer, and so is accepted.
+- `flipped` fails exactly when the moved points are the wrong number or not finite, or a triangle names a point that doesn't exist.
 - An error's counts are right, and the corner, pair, point or triangle that it names is one that's found to be at fault.
 - No index or integer sum in the package goes out of range.
 
