@@ -1,5 +1,36 @@
 # Reviews
 
+## 2027-01-07, at cefc973 (a second look at the same code)
+**One bug found, a minor one.**
+
+### Bug: a flat triangle is reported as flipped if two of its points are unbound and far from the cage
+The cage is the square (0, 0), (4, 0), (4, 4), (0, 4), with the default options. In both cases the triangle is `[0, 1, 2]`, points 0 and 2 are outside, and `flipped` is given what `deform` returned.
+
+| Flat | Points | Move | Right answer | `flipped` gave |
+|-|-|-|-|-|
+| At rest | (-353.1, -141.24), (1.6, 0.64), (478.7, 191.48), which are all on y = 0.4x | Every corner by (0, -1) | `[]` | `[0]` |
+| Afterward | (-290.2, -203.14), (2.5, 0.75), (280.1, 196.07), which the move puts on y = 0.7x | Every corner by (0, 1) | `[]` | `[0]` |
+
+**Why it's wrong.** Rule 6 of NOTES.md says that a triangle that's flat up to rounding, before or after, hasn't flipped. README.md puts that at about 4e-14 times the largest coordinate of the cage or the moved drawing. The first triangle is exactly flat as written, and 2.2e-15 thick as floats, which is under the bound even by the cage's coordinates alone. README.md's exception is for moved corners that are far away, and these aren't.
+
+**Who meets it.** Someone with a small cage near the origin, on a detail of a large drawing that has slivers. Of 2,000 random triangles like the first, each shifted up and down, none was reported with its ends at 50 to 100 along x, 141 were at 250 to 500, and 893 at 1,000 to 2,000.
+
+### What was tried
+Everything ran through separate programs that import the package. Nothing but the bug above was wrong.
+- **Every simple polygon of up to 8 corners on a 4 by 4 grid,** wound both ways, and 12 million that aren't simple. An independent model checked which are accepted, which points are bound, and the weights by line of sight at 85 million points inside.
+- **The same for tangled cages:** 27,700 of 16 to 120 corners that are crowded onto small grids, and 1,400 swirled ones of 150 to 360.
+- **Flips in meshes,** against plain areas: 15 million triangles in 1,200 wild poses, with mixed limits, floors, margins and weightings. The meshes ran past the cage, and half were at map coordinates in the millions.
+- **Reversing the cage and starting it at another corner,** with random limits and floors, and blending 32-bit colors across 10,000 corners.
+- **Other hosts.** A caller that was built for JavaScript, WebAssembly and Python gave the same bits in each, in units from 1e-300 to 1e300.
+- **Whether a floor saves memory.** For 3 million points on the legs (given in the review below) by line of sight, a floor of 0.01 took the peak from 794 MB to 418.
+
+### For the owner to decide
+These follow from README.md's rules, so they aren't bugs. The seven gaps in the review below still stand.
+
+1. **A limit spoils blended values across a round cage, and not just at a tie.** Take a regular cage of 32 corners and radius 100 around the origin, and blend the corners' x. With README.md's `max_weights: 6`, both (5, 0) and (50, 0) get 97. README.md warns only of a jump at the center.
+2. **Beside a thin cage, a near miss can move further than any handle.** The cage is (0, 0), (100, 0), (100, 1), (0, 1), with a margin of 5. Raising corner 2 by 10 takes (0, -5) to (0, -30), though the corner beside it and both of that corner's edges stay still.
+3. **`max_weights: 0` panics,** where a bad margin or floor is refused with the reason. A program that passes on a user's setting can't handle it with `catch`.
+
 ## 2027-01-07, at 1598839 (after the floor was added)
 **No bug found.**
 
