@@ -721,10 +721,9 @@ test "a floor drops negative weights, unless it's 0" {
   expect binding.follows_fit == [false]
 }
 
-test "the weights that a floor leaves add up to 1, and are all that's blended" {
+test "the weights that a floor leaves add up to 1" {
   binding = Binding(Cage(square()), [vec2(2.0, 0.1)], floor: 0.05)
   expect_rounded(binding.weights[0], [(0, 0.5), (1, 0.5)])
-  expect binding.blend([0.0, 8.0, 100.0, 100.0]) is [some(value)] and value.is_near(4.0, 1e-14)
 }
 
 test "a floor trims points on the outline and near misses, and a corner's point still goes with it" {
@@ -894,6 +893,41 @@ test "blending the corners themselves gives back the points" (seed: u32) {
     expect (blended is none) == binding.outside.has(i)
     if blended is some(point) { expect (point - binding.points[i]).length() < 1e-13 }
   }
+}
+
+test "a gradient across a round cage survives a limit or a floor" {
+  (count, limit, floor) = each((32, 6, 0.0), (64, 64, 0.01), (99, 99, 0.01), (128, 128, 0.01))
+  cage = Cage(ring(count).map(corner => corner * 100.0))
+  drawing = points([(-0.01, 0.0), (0.01, 0.0), (5.0, 0.0), (50.0, 0.0)])
+  binding = Binding(cage, drawing, limit, 0.0, each(Weighting.all), floor)
+  expect_blends(binding, cage.corners.map(corner => corner.x), [-0.01, 0.01, 5.0, 50.0], 1e-12)
+}
+
+fn expect_blends(binding: Binding, corner_values: [F64], expected: [F64], error: F64) {
+  found = binding.blend(corner_values).filter_map(value => value)
+  expect found.size == expected.size
+  for i, value in found { expect (value - expected[i]).abs() <= error }
+}
+
+test "a trimmed blend doesn't jump at the center of a square, where the weights tie" {
+  binding = Binding(Cage(square()), points([(1.999, 1.999), (2.0, 2.0), (2.001, 2.001)]), 3)
+  expect_blends(binding, [0.0, 0.0, 100.0, 0.0], [24.97501, 25.0, 25.02501], 5e-6)
+}
+
+test "the corners that a floor drops are still blended, inside, on an edge and for a near miss" {
+  drawing = points([(2.0, 0.1), (0.1, 0.0), (0.1, -0.1), (4.0, 4.0), (9.0, 9.0)])
+  binding = Binding(Cage(square()), drawing, margin: 0.5, floor: 0.05)
+  values = [0.0, 8.0, 100.0, 100.0]
+  expect_blends(binding, values, [6.4, 0.2, 0.2, 100.0], 1e-14)
+  expect binding.blend(values)[4] is none
+}
+
+test "trimmed legs blend as whole ones do, and so overshoot by the whole outline" {
+  drawing = points([(35.0, 85.0), (65.0, 70.0), (70.0, 180.0)])
+  marks = List.filled_by(14, corner => if 5 <= corner <= 8 { 1.0 } else { 0.0 })
+  by_sight = Binding(Cage(legs()), drawing, 2, weighting: :line_of_sight)
+  expect_blends(by_sight, marks, [0.0, 0.98135, 0.24101], 5e-6)
+  expect_blends(Binding(Cage(legs()), drawing, 2), marks, [-0.34906, 1.30765, 0.31977], 5e-6)
 }
 
 // Four triangles around the square's center, which is point 4. The last winds the other way.
