@@ -462,6 +462,24 @@ pub fn Binding.blend<T: Blendable>(self, corner_values: [T]) -> List<T?> fails B
   parallel.map(@weights, row => mix(row, corner_values))
 }
 
+// The limit and the floor change no blended value.
+pub proof fn trimming_changes_no_blend<T: Blendable>(
+  cage: Cage,
+  points: [Point],
+  max_weights: WeightLimit,
+  margin: F64,
+  weighting: Weighting,
+  floor: F64,
+  corner_values: [T],
+) {
+  require corner_values.size == cage.corners.size
+
+  claim if Binding(cage, points, max_weights, margin, weighting, floor) returns trimmed
+      and Binding(cage, points, Int.max_value(), margin, weighting, 0.0) returns whole {
+    identical(trimmed.blend(corner_values), whole.blend(corner_values))
+  }
+}
+
 // Takes the points that deform returned, and returns the indexes of the triangles that now wind the
 // other way, in order. One that's flat up to rounding, at rest or now, hasn't flipped.
 pub fn Binding.flipped(self, triangles: [Triangle], moved: [Point]) -> List<Int>

@@ -930,6 +930,29 @@ test "trimmed legs blend as whole ones do, and so overshoot by the whole outline
   expect_blends(Binding(Cage(legs()), drawing, 2), marks, [-0.34906, 1.30765, 0.31977], 5e-6)
 }
 
+// Bits are compared so that a NaN matches itself.
+fn blended_bits(binding: Binding, corner_values: [F64]) -> List<u64?> {
+  binding.blend(corner_values).map(blended => blended.map(value => value.bits()))
+}
+
+test "no limit or floor changes a blended value, or where a NaN spreads" (seed: u32) {
+  var rng = random.new(seed)
+  for weighting in Weighting.all {
+    margin = 0.3 * F64(rng.below(3))
+    whole = random_binding(seed, Int.max_value(), margin, weighting)
+    values = whole.corners.map(_ => rng.float())
+    var spoiled = copy values
+    spoiled[rng.below(values.size)] = F64.nan()
+    for limit in [1, 2 + rng.below(5), Int.max_value()] {
+      for floor in [0.0, random_floor(edit rng)] {
+        trimmed = random_binding(seed, limit, margin, weighting, floor)
+        expect blended_bits(trimmed, values) == blended_bits(whole, values)
+        expect blended_bits(trimmed, spoiled) == blended_bits(whole, spoiled)
+      }
+    }
+  }
+}
+
 // Four triangles around the square's center, which is point 4. The last winds the other way.
 const fan: List<Triangle> = [[0, 1, 4], [1, 2, 4], [2, 3, 4], [0, 3, 4]]
 
