@@ -19,6 +19,7 @@
 12. By line of sight, however I move the corners, the drawing doesn't tear inside the cage, even where an edge comes into sight, with any limit on weights and any floor.
 13. The floor never costs a point a corner whose untrimmed weight is above it.
 14. A floor of 0, which is the default, changes no answer and costs no time.
+15. The limit on weights and the floor never change a blended value, up to rounding.
 
 ## Other rules
 - A floor above 0 drops each corner whose untrimmed weight is at or below it. With a limit too, a point keeps the corners that pass both. Its remaining weights are positive, keep their order of size and add up to 1.
@@ -26,5 +27,6 @@
 - A cage that comes within rounding (1e-14 times its largest coordinate) of touching itself is refused, as one that touches is.
 - If a point's largest weights all tie, trimming shares it equally among the lowest-numbered of those corners, provided that they're above the floor. They have to tie exactly, so at the center of a round cage, rounding usually picks the corners.
 - A triangle with an unbound point is judged as it's drawn, with that point unmoved.
+- Bindings with different margins or weightings aren't equal, even if their weights are, since blending uses both settings.
 - With a margin, distances that differ only by rounding count as equal: against the margin, between two edges, and between a corner and the nearest place on its edge.
 - A sliver that's in sight only by rounding may give a weight of about 1e-16, which counts toward the limit on weights like any other. A floor drops it, and so trims the point.

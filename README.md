@@ -33,19 +33,20 @@ demo/main.stet bends and colors a fish, and poses a figure with limbs that's bou
 | `binding.weights[i]` | Point i's weights, each a `corner` and a `value`. They add up to 1. An unbound point has none. |
 | `binding.deform(corners)` | Returns the moved points. Unbound ones stay where they were. |
 | `binding.fit(corners)`, `binding.strengths[i]` | Give what `deform` uses for a trimmed point or a near miss, so that [your own renderer](#in-your-own-renderer) can do the same. |
-| `binding.blend(values)` | Takes a value for each corner, and returns one for each point, or none if it's unbound. It takes floats, `Vec2`, `Vec3`, `Vec4` and any type of yours that is `Blendable` (see tests/user.tests). |
+| `binding.blend(values)` | Takes a value for each corner, and returns one for each point, or none if it's unbound. The limit and the floor don't change the answers. It takes floats, `Vec2`, `Vec3`, `Vec4` and any type of yours that is `Blendable` (see tests/user.tests). |
 | `binding.flipped(triangles, moved)` | Returns the indexes of the triangles that now wind the other way. A triangle is three indexes of points. One that's flat, before or after, hasn't flipped. |
 | `cage.locate(point)`, `cage.weights_at(point)` | Say where one point lies, and what its weights are, with no margin. `cage.weights_at(point, :line_of_sight)` gives them by line of sight. |
 
-A binding fails with a `BindingError` on a list of the wrong length, an index that's out of range, a coordinate that isn't finite, a margin that's negative or not finite, a floor that's negative, 1 or more or not finite, or a move that overflows. For a trimmed point or a near miss, that includes stretching the cage by more than about 1e308 times. `blend` doesn't check its values, so a NaN at a corner spreads to every point that has a weight for it.
+A binding fails with a `BindingError` on a list of the wrong length, an index that's out of range, a coordinate that isn't finite, a margin that's negative or not finite, a floor that's negative, 1 or more or not finite, or a move that overflows. For a trimmed point or a near miss, that includes stretching the cage by more than about 1e308 times. `blend` doesn't check its values, so a NaN at a corner spreads to every point that has an untrimmed weight for it.
 
 - **Edges.** A point that misses an edge only by rounding (1e-14 times the cage's largest coordinate) is on it.
 - **Margin.** A drawing that was saved in 32-bit floats, or to three decimals, misses slanted edges by more than that, so give it a margin, in its own units. A *near miss* is a point that's outside by no more than the margin. It has the weights of the nearest place on the outline, and is trimmed and blended like any other point. It moves by the rule for trimmed points, so it isn't pulled onto the outline. If edges are equally near, the lowest-numbered wins, and edge i starts at corner i. So near misses can part along the middle of a notch. Rounding errors grow with a near miss's distance over the cage's width.
 - **Flat triangles.** A triangle is flat if it's so thin that rounding could have given it its area. That's about 4e-14 times the largest coordinate of the cage or the moved drawing, and more in a cage with many corners or beside a narrow gap. For trimmed points and near misses it's a few times as much, and more for a near miss that's far from the cage. So squashing a drawing to a line flips nothing. But `flipped` doesn't see the moved corners, so it can still report false flips if they're hundreds of times further from the origin than both the cage at rest and the squashed drawing.
-- **Concave cages** give some negative weights, unless you bind by line of sight or with a floor, so a blended value can overshoot the corners' values. Beside a very narrow gap the weights are large, and rounding errors grow with them.
+- **Concave cages** give some negative weights, unless you bind by line of sight, so a blended value can overshoot the corners' values. Trimming drops those weights, but the blend still overshoots. Beside a very narrow gap the weights are large, and rounding errors grow with them.
 - **Trimming** to `max_weights` keeps a point's largest positive weights, and fades each one out before another replaces it. So a weight that ties with a dropped one is dropped too, and a point may get fewer than `max_weights`. A trimmed drawing is exact at rest, follows a shift, turn, stretch, shear or mirror of the whole cage, and doesn't tear inside it. One handle moves every trimmed point a little.
-- **Trimmed blended values can still jump** where weights tie: at the center of a square or round cage, or along whole lines if `max_weights` is 1. `blend` uses the weights alone.
-- **Speed.** On four cores, a million points bind to 32 corners in about 0.2 s, and deform in 45 ms, or 12 ms with 6 weights. The fit costs a trimmed point about as much as four more weights, so keeping 6 of 12 halves the time for a large drawing, but saves little for one of a few thousand points. Each weight takes 16 bytes, and each point 9 more for its strength and `follows_fit`. Making a cage compares every pair of edges, which takes 0.7 s for 10,000 corners, or 3.5 s if thousands of them are exactly in line.
+- **Blending trimmed points** gives exactly what it would untrimmed, with the same weighting and margin. Each call of `blend` works out their untrimmed weights again, so it takes about as long as binding them did: 0.13 s for a million points in 32 corners, against 20 ms untrimmed. It only holds one point's weights at a time on each core, so trimming still saves its memory. To blend several values for the cost of one, put them in a vector or a `Blendable` of your own.
+- **Mixing the trimmed weights yourself is quick, but can be far off,** and jumps where weights tie. In a round cage of 32 corners and radius 100, mixing the corners' x by 6 weights gives 97 at (5, 0), and -97 at (-0.01, 0).
+- **Speed.** On four cores, a million points bind to 32 corners in about 0.2 s, and deform in 45 ms, or 12 ms with 6 weights. The fit costs a trimmed point about as much as four more weights, so keeping 6 of 12 halves the time for a large drawing, but saves little for one of a few thousand points. Each weight takes 16 bytes, and each point 10 more for its strength and flags. A binding also keeps a copy of the cage. Making a cage compares every pair of edges, which takes 0.7 s for 10,000 corners, or 3.5 s if thousands of them are exactly in line.
 
 ## Line of sight
 By default a point goes by the `:whole_outline`, so a concave cage's handles pull across its gaps, and kicking one leg drags the other. With `Binding(cage, points, weighting: :line_of_sight)`, each point inside goes only by the outline that it can see.
@@ -66,7 +67,7 @@ On a figure with two legs, 300 tall and bound by line of sight, a floor of 0.01 
 
 - **The rule.** Each kept weight `w` is lowered to `min(w - cutoff, (w - floor) / min(0.5, 1 - floor))`. The cutoff is the largest positive weight beyond the first `max_weights` in order of size, or 0 if there's none. The strength is the sum of the lowered weights, up to 1, and then they're rescaled to add up to 1. They stay positive and in order of size.
 - **So a weight fades out** between twice the floor (or 1, if that's less) and the floor, which keeps the drawing from tearing. A point that has a weight in that range is trimmed and follows the fit, even if it drops nothing. One whose weights are all above that range, and within the limit, is left as it is.
-- **If no weight is above the floor,** the point keeps its largest anyway, or the lowest-numbered of those that tie, so that it stays bound. That weight is 1 and the strength is 0, so the point goes where the fit takes it, but its blended value is that one corner's, and jumps where the largest changes. A floor that's below 1 over the number of corners never does this.
+- **If no weight is above the floor,** the point keeps its largest anyway, or the lowest-numbered of those that tie, so that it stays bound. That weight is 1 and the strength is 0, so the point goes where the fit takes it. A floor that's below 1 over the number of corners never does this.
 - **By line of sight,** hidden handles move the points that a floor trims, through the fit. The more weight a point loses, the more they can.
 - **By the whole outline,** even a tiny floor drops every negative weight, and beside a narrow gap those are large. So it can change the drawing noticeably there.
 
@@ -124,11 +125,12 @@ The proofs cover which corners a point has weights for, how the weights are used
 **Line of sight**
 - No weight is negative, whatever the limit, the floor and the margin, and `weights_at` lists only weights above 0.
 - Before trimming, a point inside has weights only for the ends of edges that are found to be in sight. It's only tested that each of those ends gets one, and that a trimmed point gains no other corner.
-- A corner that a point has no weight for has no effect at all on its blended value. Nor does it affect where the point goes, unless the point is trimmed or is a near miss.
+- A corner that a point has no untrimmed weight for has no effect at all on its blended value. Nor does it affect where the point goes, unless the point is trimmed or is a near miss.
 
 **Moving and blending**
 - For an unmoved cage, `deform` always succeeds, and returns exactly the original points, whatever the limit, the floor and the margin. That's because it works with the corners' shifts, so it doesn't show that the weights or the fit are right. It relies on the weights' being finite, which is checked at run time.
-- `deform` puts a point that's exactly on a corner on the moved corner. It moves a trimmed point or a near miss by the fit, plus its strength times its weights' mix of the leftovers, and any other bound point by its weights' mix of the corners' shifts. Finding the fit and applying it are only tested. `blend` returns the sum of the weights times their corners' values. These sums are in floats, with no proved limit on rounding, and scaling and adding a `Blendable` are only tested.
+- `deform` puts a point that's exactly on a corner on the moved corner. It moves a trimmed point or a near miss by the fit, plus its strength times its weights' mix of the leftovers, and any other bound point by its weights' mix of the corners' shifts. Finding the fit and applying it are only tested. `blend` returns the sum of a point's untrimmed weights times their corners' values. These sums are in floats, with no proved limit on rounding, and scaling and adding a `Blendable` are only tested.
+- The limit and the floor change no blended value at all, near misses included.
 - `flipped` lists each triangle that's found to have reversed its winding and not to be flat, once and in order, and no other. Finding a triangle's winding, and whether it's flat, are only tested.
 
 **Refusals**
@@ -151,6 +153,7 @@ The proofs cover which corners a point has weights for, how the weights are used
 - That no move of the corners tears a trimmed drawing: at ties, at the outline, where the kept corners change, or where a weight crosses the floor or starts to fade.
 - Which points are within a margin, where the nearest place is and which edge wins a tie, against a model in whole numbers.
 - That the renderer above agrees with `deform`.
+- That trimming saves memory, even while blending.
 - The errors' messages.
 
 ## What's checked at run time

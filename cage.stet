@@ -84,12 +84,26 @@ pub type Binding {
 
   // The indexes of the points that are outside by more than the margin, and so weren't bound.
   pub readonly outside: List<Int>,
-} where corners.size >= 3, weights.size == follows_fit.size == strengths.size == points.size
+
+  // To blend a trimmed point, its untrimmed weights are worked out again from these.
+  is_trimmed: List<Bool>,
+  cage: Cage,
+  margin: F64,
+  weighting: Weighting,
+}
+  where corners.size == cage.corners.size >= 3,
+    weights.size == follows_fit.size == strengths.size == is_trimmed.size == points.size
   claim every row in @weights { names_corners(row, @corners.size) and is_in_order(row) }
   claim is_ascending(@outside)
   claim @corners.all(corner => corner.is_finite()) and @points.all(point => point.is_finite())
   claim every row in @weights { are_finite(row) }
   claim every strength in @strengths { 0.0 <= strength <= 1.0 }
+  claim every i, row in @weights {
+    whole = untrimmed(@cage, @points[i], @margin, @weighting).weights
+    if @is_trimmed[i] { not row.is_empty() and not whole.is_empty() } else { identical(row, whole) }
+  }
+
+Binding is Equal
 
 // Whether the indexes are in order, with none repeated.
 spec fn is_ascending(indexes: [Int]) -> Bool {
@@ -126,6 +140,10 @@ pub fn Binding.new(
 
   claim if succeeds {
     identical(result.points, points) and identical(result.corners, cage.corners)
+  }
+
+  claim if succeeds {
+    identical((result.cage, result.margin, result.weighting), (cage, margin, weighting))
   }
 
   // A point is reported, and has no weights, exactly when it's outside and isn't a near miss.
@@ -198,6 +216,13 @@ pub fn Binding.new(
     }
   }
 
+  claim if succeeds {
+    every i, is_trimmed in result.is_trimmed {
+      is_trimmed
+        == needs_trimming(untrimmed(cage, points[i], margin, weighting).weights, max_weights, floor)
+    }
+  }
+
   // Each strength is the one that trim gives, and so is 1 if nothing was trimmed.
   claim if succeeds {
     every i, strength in result.strengths {
@@ -236,19 +261,46 @@ pub fn Binding.new(
 
   var rows = parallel.filled_by(points.size, _ => List<Weight>())
   var follows_fit = List.filled(points.size, false), strengths = List.filled(points.size, 0.0)
+  var is_trimmed = List.filled(points.size, false)
   parallel.each_index(points.size, i => {
-    var whole = cage.weights_at(points[i], weighting)
-    is_outside = whole.is_empty()
-    if is_outside { whole = near_miss_weights(cage, points[i], margin) }
-    follows_fit[i] =
-      needs_trimming(whole, max_weights, floor) or (is_outside and not whole.is_empty())
-    trimmed = trim(whole, max_weights, floor)
+    whole = untrimmed(cage, points[i], margin, weighting)
+    is_trimmed[i] = needs_trimming(whole.weights, max_weights, floor)
+    follows_fit[i] = is_trimmed[i] or whole.is_near_miss
+    trimmed = trim(whole.weights, max_weights, floor)
     strengths[i] = trimmed.strength
     rows[i] = trimmed.weights
   })
 
   outside = indexes_where(rows.map(row => row.is_empty()))
-  Binding { corners: cage.corners, points, weights: rows, follows_fit, strengths, outside }
+  Binding {
+    corners: cage.corners,
+    points,
+    weights: rows,
+    follows_fit,
+    strengths,
+    outside,
+    is_trimmed,
+    cage,
+    margin,
+    weighting,
+  }
+}
+
+data Untrimmed { weights: List<Weight>, is_near_miss: Bool }
+
+// Returns a point's weights before the limit and the floor. One that's left unbound has none.
+fn untrimmed(cage: Cage, point: Point, margin: F64, weighting: Weighting) -> Untrimmed {
+  claim if cage.locate(point) is :outside {
+    identical(result.weights, near_miss_weights(cage, point, margin))
+  } else {
+    identical(result.weights, cage.weights_at(point, weighting))
+  }
+
+  own = cage.weights_at(point, weighting)
+  if not own.is_empty() { return Untrimmed { weights: own, is_near_miss: false } }
+
+  nearest = near_miss_weights(cage, point, margin)
+  Untrimmed { is_near_miss: not nearest.is_empty(), weights: nearest }
 }
 
 // The place whose weights a point gets. The margin only matters to a point that's outside.
@@ -442,7 +494,7 @@ fn mix_shifts(row: [Weight], shifts: [Point]) -> Point {
 }
 
 // Takes a value for each corner, and returns each point's mix of them, or none for an unbound
-// point.
+// point. It goes by the untrimmed weights, so a trimmed point costs about what binding it did.
 pub fn Binding.blend<T: Blendable>(self, corner_values: [T]) -> List<T?> fails BindingError {
   claim fails == (corner_values.size != @corners.size)
   claim if fails {
@@ -455,11 +507,25 @@ pub fn Binding.blend<T: Blendable>(self, corner_values: [T]) -> List<T?> fails B
   }
 
   claim if succeeds {
-    every i, row in @weights { identical(result[i], weighted_mix(row, corner_values)) }
+    every i, point in @points {
+      whole = untrimmed(@cage, point, @margin, @weighting).weights
+      identical(result[i], weighted_mix(whole, corner_values))
+    }
+  }
+
+  claim if succeeds {
+    every i, row in @weights {
+      if not @is_trimmed[i] { identical(result[i], weighted_mix(row, corner_values)) }
+    }
   }
 
   @check_corner_count(corner_values.size)
-  parallel.map(@weights, row => mix(row, corner_values))
+  parallel.filled_by(@points.size, i => {
+    if not @is_trimmed[i] { return mix(@weights[i], corner_values) }
+
+    // Storing these weights would take back the memory that trimming saves.
+    mix(untrimmed(@cage, @points[i], @margin, @weighting).weights, corner_values)
+  })
 }
 
 // The limit and the floor change no blended value.
@@ -472,11 +538,11 @@ pub proof fn trimming_changes_no_blend<T: Blendable>(
   floor: F64,
   corner_values: [T],
 ) {
-  require corner_values.size == cage.corners.size
-
   claim if Binding(cage, points, max_weights, margin, weighting, floor) returns trimmed
-      and Binding(cage, points, Int.max_value(), margin, weighting, 0.0) returns whole {
-    identical(trimmed.blend(corner_values), whole.blend(corner_values))
+      and Binding(cage, points, Int.max_value(), margin, weighting, 0.0) returns whole
+      and trimmed.blend(corner_values) returns found
+      and whole.blend(corner_values) returns expected {
+    identical(found, expected)
   }
 }
 

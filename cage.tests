@@ -256,8 +256,9 @@ fn fitted_shift(corners: [Point], shifts: [Point], point: Point) -> Point {
   plain_fit(cells[..corners.size], shifts, cells[corners.size])
 }
 
-// Gives each corner a shift of its own, so that a wrong weight or a wrong corner shows.
-fn expect_weighted_sums(binding: Binding, edit rng: random.Rng) {
+// Gives each corner a shift of its own, so that a wrong weight or a wrong corner shows. The same
+// drawing, untrimmed, says how it should blend.
+fn expect_weighted_sums(binding: Binding, whole: Binding, edit rng: random.Rng) {
   corners = binding.corners
   shifts = List.filled_by(corners.size, _ => vec2(rng.float(), rng.float()) - 0.5)
   moved = binding.deform(List.filled_by(shifts.size, i => corners[i] + shifts[i]))
@@ -276,7 +277,8 @@ fn expect_weighted_sums(binding: Binding, edit rng: random.Rng) {
     if row.is_empty() {
       expect blended[i] is none
     } else {
-      expect blended[i] is some(shift) and (shift - plain_mix(row, shifts)).length() < 1e-13
+      expect blended[i] is some(shift)
+        and (shift - plain_mix(whole.weights[i], shifts)).length() < 1e-13
     }
   }
 }
@@ -284,11 +286,14 @@ fn expect_weighted_sums(binding: Binding, edit rng: random.Rng) {
 test "points move and blend as the model says, trimmed or not" (seed: u32) {
   var rng = random.new(seed)
   for limit in [1, 2, 3, 4, 6, Int.max_value()] {
-    expect_weighted_sums(random_binding(seed, limit), edit rng)
-    expect_weighted_sums(random_binding(seed, limit, margin: 0.6), edit rng)
+    for margin in [0.0, 0.6] {
+      whole = random_binding(seed, margin: margin)
+      expect_weighted_sums(random_binding(seed, limit, margin), whole, edit rng)
+    }
   }
 
-  expect_weighted_sums(large_binding(seed, 1 + rng.below(42)), edit rng)
+  large = large_binding(seed, 1 + rng.below(42))
+  expect_weighted_sums(large, large_binding(seed, Int.max_value()), edit rng)
 }
 
 // Drags a corner, and measures a circle of points that crosses each line where the kept corners
@@ -810,8 +815,8 @@ test "with a floor, weights are positive, keep their order, add up to 1 and matc
         if not row.is_empty() { expect_positive_mix_in_order(binding.weights[i], row) }
       }
 
-      expect_weighted_sums(binding, edit rng)
-      expect_blends_within_range(binding, edit rng)
+      expect_weighted_sums(binding, whole, edit rng)
+      if weighting is :line_of_sight { expect_blends_within_range(binding, edit rng) }
     }
   }
 }

@@ -43,6 +43,8 @@ pub type Cage {
   claim @corners.all(corner => corner.is_finite())
   claim joins_corners(@edges, @corners, @exponent)
 
+Cage is Equal
+
 data Edge { from: Point, to: Point, length: F64 }
 
 // Whether edge i runs from corner i to the next.

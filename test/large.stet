@@ -144,6 +144,8 @@ fn main() {
   check(are_near(mirrored, points.map(mirror)), "a mirrored cage mirrors trimmed points")
   reversed = timed("find flips with 6 weights", () => trimmed.flipped(triangles, mirrored))
   check(reversed.size == triangles.size, "a mirror flips every trimmed triangle")
+  remixed = timed("blend with 6 weights", () => trimmed.blend(rest.corners))
+  check(remixed == blended, "trimming changes no blended value")
 
   // Nearly all of the grid is outside this cage, whose outline is 0.08 to 0.1 from the origin.
   small = Cage(star(32).map(corner => corner * 0.1))

@@ -22,6 +22,13 @@ test "a caller's own type can be blended" {
   expect blended == [Brush { width: 3.0, opacity: 0.75 }]
 }
 
+test "a caller can compare bindings" {
+  triangle = Cage([vec2(0.0, 0.0), vec2(4.0, 0.0), vec2(0.0, 4.0)])
+  binding = Binding(triangle, [vec2(1.0, 1.0)])
+  expect binding == Binding(triangle, binding.points)
+  expect binding != Binding(triangle, binding.points, max_weights: 2)
+}
+
 // This is the README's renderer.
 fn draw(binding: Binding, moved_corners: [Point]) -> List<Point> {
   // Once for each frame.
