@@ -1174,6 +1174,24 @@ test "an unbound point that's far away hides no flip" {
   expect binding.flipped([[0, 1, 2], [0, 1, 3], [3, 0, 1]], moved) == [0, 1, 2]
 }
 
+// Takes the square up or down, and asks about the triangle of the first three points.
+fn flips_when_raised(drawing: [Point], rise: F64) -> Bool {
+  binding = Binding(Cage(square()), drawing)
+  moved = binding.deform(square().map(corner => corner + vec2(0.0, rise)))
+  binding.flipped([[0, 1, 2]], moved) == [0]
+}
+
+test "a triangle with two distant unbound points hasn't flipped if it's flat, before or after" {
+  expect not flips_when_raised(points([(-353.1, -141.24), (1.6, 0.64), (478.7, 191.48)]), -1.0)
+  expect not flips_when_raised(points([(-290.2, -203.14), (2.5, 0.75), (280.1, 196.07)]), 1.0)
+}
+
+test "a thin triangle with two distant unbound points can flip, whatever else is in the drawing" {
+  var drawing = points([(-353.1, -141.24), (1.6, 0.640001), (478.7, 191.48)])
+  if each(false, true) { drawing.push(vec2(1e15, 1e15)) }
+  expect flips_when_raised(drawing, -1.0) and not flips_when_raised(drawing, 1.0)
+}
+
 test "a near miss that's far away hides no flip" {
   drawing = points([(1.0, 1.0), (1.0, 3.0), (3.0, 1.0), (each(9.0, 1e20, 1e300), 0.0)])
   binding = Binding(Cage(square()), drawing, each(2, 4), margin: F64.max_value())
