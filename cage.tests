@@ -1192,6 +1192,62 @@ test "a thin triangle with two distant unbound points can flip, whatever else is
   expect flips_when_raised(drawing, -1.0) and not flips_when_raised(drawing, 1.0)
 }
 
+// Returns a number from 1 to 1e100, which is below 1,000 about half of the time.
+fn random_factor(edit rng: random.Rng) -> F64 { 10.0.pow(rng.float() * [3.0, 100.0][rng.below(2)]) }
+
+// Tilting makes the second of these level, apart from its rounding.
+fn random_direction(edit rng: random.Rng) -> Point {
+  angle = math.tau * rng.float()
+  [vec2(angle.cos(), angle.sin()), vec2(0.8, -0.6)][rng.below(2)]
+}
+
+// Tilts and scales a triangle and the square, and adds a distant point that's no part of either.
+fn expect_flip(is_flipped: Bool, triangle: [Point], moved_square: [Point], edit rng: random.Rng) {
+  unit = [1.0, 1e-300, 1e100][rng.below(3)]
+  drawing = triangle + [vec2(9.0, 9.0) * random_factor(edit rng)]
+  cage = Cage(square().map(corner => tilted(corner) * unit))
+  binding = Binding(cage, drawing.map(point => tilted(point) * unit), 1 + rng.below(8))
+  moved = binding.deform(moved_square.map(corner => tilted(corner) * unit))
+  found = binding.flipped([[0, 1, 2], [1, 2, 0], [1, 0, 2]], moved)
+  expect found.size == if is_flipped { 3 } else { 0 }
+}
+
+// The bound point is on the line through the other two or a hair to one side, before and after.
+test "a triangle with two unbound points, however distant, flips only if it really turns over" (
+  seed: u32,
+) {
+  var rng = random.new(seed)
+  for before in [-1.0, 0.0, 1.0] {
+    for after in [-1.0, 0.0, 1.0] {
+      (bound, along) = (vec2(rng.float(), rng.float()) + 1.5, random_direction(edit rng))
+      near = 10.0 * random_factor(edit rng)
+      far = near * random_factor(edit rng) * [-2.0, 2.0][rng.below(2)]
+      hair = quarter_turn(along) * 1e-12 * near
+      on_line = bound - hair * before
+      triangle = [bound, on_line + along * near, on_line + along * far]
+      shifted_square = square().map(corner => corner + hair * (after - before))
+      expect_flip(before * after < 0.0, triangle, shifted_square, edit rng)
+    }
+  }
+}
+
+// The two bound points aim at the third or a hair to one side, before and after.
+test "a triangle with one unbound point, however distant, flips only if it really turns over" (
+  seed: u32,
+) {
+  var rng = random.new(seed)
+  for before in [-1.0, 0.0, 1.0] {
+    for after in [-1.0, 0.0, 1.0] {
+      (pivot, along) = (vec2(rng.float(), rng.float()) + 1.5, random_direction(edit rng))
+      aim = along.rotate(vec2(1.0, 1e-11 * before))
+      triangle = [pivot, pivot + aim, pivot + along * 10.0 * random_factor(edit rng)]
+      swing = vec2(1.0, 1e-11 * (after - before))
+      turned_square = square().map(corner => pivot + (corner - pivot).rotate(swing))
+      expect_flip(before * after < 0.0, triangle, turned_square, edit rng)
+    }
+  }
+}
+
 test "a near miss that's far away hides no flip" {
   drawing = points([(1.0, 1.0), (1.0, 3.0), (3.0, 1.0), (each(9.0, 1e20, 1e300), 0.0)])
   binding = Binding(Cage(square()), drawing, each(2, 4), margin: F64.max_value())
