@@ -644,18 +644,36 @@ fn Binding.is_flat(self, triangle: Triangle, moved: [Point], scales: Scales) -> 
   proved require moved.size == @points.size, triangle.all(index => 0 <= index < moved.size)
 
   var rest_error = 0.0, moved_error = 0.0
-  for i in triangle {
-    error = @rounding(i, scales.frame)
-    rest_error += error * scales.rest
-    moved_error += error * max(scales.moved, moved[i].max_abs_component())
+  [a, b, c] = triangle
+  for (i, j, k) in [(a, b, c), (b, c, a), (c, a, b)] {
+    if @weights[i].is_empty() {
+      rest_error += unbound_rounding(@points[i], @points[j], @points[k])
+      moved_error += unbound_rounding(moved[i], moved[j], moved[k])
+    } else {
+      error = @rounding(i, scales.frame)
+      rest_error += error * scales.rest
+      moved_error += error * max(scales.moved, moved[i].max_abs_component())
+    }
   }
 
-  [a, b, c] = triangle
   thickness(@points[a], @points[b], @points[c]) <= rest_error
     or thickness(moved[a], moved[b], moved[c]) <= moved_error
 }
 
-// How far point i may be from where it belongs, as a fraction of the largest coordinate.
+// How much the rounding of an unbound point may change the thickness of its triangle. It's relative
+// to the point's own coordinates, but counts for little if the opposite side is short. Otherwise a
+// single distant point would hide a real flip of two that are near the cage.
+fn unbound_rounding(point: Point, from: Point, to: Point) -> F64 {
+  opposite = half_span(from, to)
+  longest = max(opposite, max(half_span(point, from), half_span(point, to)))
+  share = if opposite < longest { opposite / longest } else { 1.0 }
+  relative_tolerance * point.max_abs_component() * share
+}
+
+// Two points can be further apart than the largest float, but their halves can't.
+fn half_span(a: Point, b: Point) -> F64 { (a / 2.0 - b / 2.0).max_abs_component() }
+
+// How far bound point i may be from where it belongs, as a fraction of the largest coordinate.
 fn Binding.rounding(self, i: Int, frame: Frame) -> F64 {
   proved require 0 <= i < @points.size
 
