@@ -29,6 +29,20 @@ test "a caller can compare bindings" {
   expect binding != Binding(triangle, binding.points, max_weights: 2)
 }
 
+// What a program would show an animator who typed in a limit.
+fn try_limit(setting: Str, drawing: [Point]) -> Text {
+  limit = setting.to_int() else return "not a number"
+  triangle = Cage([vec2(0.0, 0.0), vec2(4.0, 0.0), vec2(0.0, 4.0)])
+  binding = Binding(triangle, drawing, max_weights: limit) catch reason { return "{reason}" }
+  "weights: {binding.weights.sum(row => row.size)}"
+}
+
+test "a limit below 1 is refused with the reason, even with no points, and the caller goes on" {
+  drawing = List.filled(each(0, 2), vec2(1.0, 1.0))
+  expect try_limit(each("0", "-1"), drawing) == "the limit on weights has to be at least 1"
+  expect try_limit("1", drawing) == "weights: {drawing.size}"
+}
+
 // This is the README's renderer.
 fn draw(binding: Binding, moved_corners: [Point]) -> List<Point> {
   // Once for each frame.
