@@ -884,6 +884,29 @@ test "a floor that's negative, 1 or more, or not finite is refused, even with no
   expect Binding(cage, [], floor: 1.0 - F64.epsilon() / 2.0) succeeds
 }
 
+// Each setting is tried alone too, since a generated one is often bad and would hide the rest.
+test "any limit, margin and floor either bind, or are refused for a reason that's true" (
+  any_limit: Int,
+  any_margin: F64,
+  any_floor: F64,
+  weighting: Weighting,
+) {
+  (limit, margin, floor) = (each(any_limit, 3), each(any_margin, 0.0), each(any_floor, 0.0))
+  var reasons = List<BindingError>()
+  if margin < 0.0 { reasons.push(:margin_negative) }
+  if not margin.is_finite() { reasons.push(:margin_not_finite) }
+  if floor < 0.0 or floor >= 1.0 { reasons.push(:floor_out_of_range) }
+  if not floor.is_finite() { reasons.push(:floor_not_finite) }
+
+  (cage, drawing) = (Cage(square()), sample().points)
+  _ = Binding(cage, drawing, limit, margin, weighting, floor) catch reason {
+    expect reasons.has(reason) or (limit < 1 and "{reason}".contains("limit"))
+    return
+  }
+
+  expect reasons.is_empty() and limit >= 1
+}
+
 test "numbers and vectors are blended, and an unbound point gets nothing" {
   heights = [0.0, 4.0, 8.0, 0.0]
   expect sample().blend(heights) == [3.0, none, 5.0, 8.0]
