@@ -11,7 +11,7 @@
 4. A point is reported and left alone exactly when it's outside by more than my margin, up to rounding. Every other point is bound.
 5. Trimming leaves no point with more weights than I asked for, and none with no weights, whatever the floor.
 6. I'm told of every triangle that flipped over, and of no other. One that's flat up to rounding, before or after, hasn't flipped, wherever its unbound points are. The one exception is that a squashed drawing can have false flips if the moved corners are hundreds of times further from the origin than both it and the cage at rest.
-7. A cage that isn't a simple polygon, a margin that's negative or not finite, a floor that's negative, 1 or more or not finite, or input that doesn't fit the binding, is refused with the reason.
+7. A cage that isn't a simple polygon, a limit on weights that's below 1, a margin that's negative or not finite, a floor that's negative, 1 or more or not finite, or input that doesn't fit the binding, is refused with the reason, and never stops my program.
 8. If I shift, turn, stretch, shear or mirror the whole cage, every bound point does the same up to rounding, whatever the limit on weights, the floor and the margin.
 9. However I move the corners, trimming doesn't tear the drawing inside the cage, even where weights tie or cross the floor.
 10. By line of sight, a handle has no effect at all on an untrimmed point in the cage from which both of its edges are hidden.

@@ -37,7 +37,7 @@ demo/main.stet bends and colors a fish, and poses a figure with limbs that's bou
 | `binding.flipped(triangles, moved)` | Returns the indexes of the triangles that now wind the other way. A triangle is three indexes of points. One that's flat, before or after, hasn't flipped. |
 | `cage.locate(point)`, `cage.weights_at(point)` | Say where one point lies, and what its weights are, with no margin. `cage.weights_at(point, :line_of_sight)` gives them by line of sight. |
 
-A binding fails with a `BindingError` on a list of the wrong length, an index that's out of range, a coordinate that isn't finite, a margin that's negative or not finite, a floor that's negative, 1 or more or not finite, or a move that overflows. For a trimmed point or a near miss, that includes stretching the cage by more than about 1e308 times. `blend` doesn't check its values, so a NaN at a corner spreads to every point that has an untrimmed weight for it.
+A binding fails with a `BindingError` on a list of the wrong length, an index that's out of range, a coordinate that isn't finite, a `max_weights` below 1, a margin that's negative or not finite, a floor that's negative, 1 or more or not finite, or a move that overflows. For a trimmed point or a near miss, that includes stretching the cage by more than about 1e308 times. `blend` doesn't check its values, so a NaN at a corner spreads to every point that has an untrimmed weight for it.
 
 - **Edges.** A point that misses an edge only by rounding (1e-14 times the cage's largest coordinate) is on it.
 - **Margin.** A drawing that was saved in 32-bit floats, or to three decimals, misses slanted edges by more than that, so give it a margin, in its own units. A *near miss* is a point that's outside by no more than the margin. It has the weights of the nearest place on the outline, and is trimmed and blended like any other point. It moves by the rule for trimmed points, so it isn't pulled onto the outline. If edges are equally near, the lowest-numbered wins, and edge i starts at corner i. So near misses can part along the middle of a notch. Rounding errors grow with a near miss's distance over the cage's width.
@@ -134,7 +134,7 @@ The proofs cover which corners a point has weights for, how the weights are used
 - `flipped` lists each triangle that's found to have reversed its winding and not to be flat, once and in order, and no other. Finding a triangle's winding, and whether it's flat, are only tested.
 
 **Refusals**
-- `Binding` fails exactly when a point, the margin or the floor isn't finite, the margin or the floor is negative, or the floor is 1 or more.
+- `Binding` fails exactly when `max_weights` is below 1, a point, the margin or the floor isn't finite, the margin or the floor is negative, or the floor is 1 or more.
 - `blend` fails exactly when it isn't given one value for each corner.
 - `deform` and `fit` fail exactly when the moved corners are the wrong number or not finite, or the answer that they work out isn't finite, which they report as an overflow. It's only tested that an ordinary move gives a finite answer, and so is accepted.
 - `flipped` fails exactly when the moved points are the wrong number or not finite, or a triangle names a point that doesn't exist.
@@ -155,7 +155,8 @@ The proofs cover which corners a point has weights for, how the weights are used
 - Which points are within a margin, where the nearest place is and which edge wins a tie, against a model in whole numbers.
 - That the renderer above agrees with `deform`.
 - That trimming saves memory, even while blending.
+- That no limit, margin or floor makes binding panic.
 - The errors' messages.
 
 ## What's checked at run time
-Each of these would panic. `max_weights` has to be at least 1. Weights are checked to be finite whenever they're trimmed, or made for a point inside the cage, and the exact winding test checks two of its own assumptions. By line of sight, the search for what a point sees is checked to find a first edge, to keep it in sight and to end on it, and the point is checked to have some weight. No input is known to fail any check but the first.
+Each of these would panic. Weights are checked to be finite whenever they're trimmed, or made for a point inside the cage, and the exact winding test checks two of its own assumptions. By line of sight, the search for what a point sees is checked to find a first edge, to keep it in sight and to end on it, and the point is checked to have some weight. No input is known to fail any of them.

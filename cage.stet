@@ -30,6 +30,7 @@ pub type Triangle = [Int; 3]
 
 // What's wrong with the input to a binding. A number on its own is an index in that input.
 pub type BindingError =
+  | limit_too_small
   | margin_not_finite
   | margin_negative
   | floor_not_finite
@@ -51,6 +52,7 @@ spec fn Mismatch.tells(self, expected: Int, given: Int) -> Bool {
 BindingError is Shown {
   fn text(self) -> Text {
     match self {
+      :limit_too_small => "the limit on weights has to be at least 1"
       :margin_not_finite => "the margin isn't finite"
       :margin_negative => "the margin is negative"
       :floor_not_finite => "the floor isn't finite"
@@ -118,20 +120,22 @@ spec fn is_ascending(indexes: [Int]) -> Bool {
 pub fn Binding.new(
   cage: Cage,
   points: [Point],
-  max_weights: WeightLimit = Int.max_value(),
+  max_weights: Int = Int.max_value(),
   margin: F64 = 0.0,
   weighting: Weighting = :whole_outline,
   floor: F64 = 0.0,
 ) -> Binding fails BindingError {
   claim succeeds
-    == (margin.is_finite()
+    == (max_weights >= 1
+      and margin.is_finite()
       and margin >= 0.0
       and 0.0 <= floor < 1.0
       and points.all(point => point.is_finite()))
 
   // The reason for a refusal is true.
   claim if fails {
-    (fails :margin_not_finite and not margin.is_finite())
+    (fails :limit_too_small and max_weights < 1)
+      or (fails :margin_not_finite and not margin.is_finite())
       or (fails :margin_negative and margin < 0.0)
       or (fails :floor_not_finite and not floor.is_finite())
       or (fails :floor_out_of_range and (floor < 0.0 or floor >= 1.0))
@@ -253,6 +257,7 @@ pub fn Binding.new(
     }
   }
 
+  if max_weights < 1 { fail :limit_too_small }
   if not margin.is_finite() { fail :margin_not_finite }
   if margin < 0.0 { fail :margin_negative }
   if not floor.is_finite() { fail :floor_not_finite }
@@ -532,7 +537,7 @@ pub fn Binding.blend<T: Blendable>(self, corner_values: [T]) -> List<T?> fails B
 pub proof fn trimming_changes_no_blend<T: Blendable>(
   cage: Cage,
   points: [Point],
-  max_weights: WeightLimit,
+  max_weights: Int,
   margin: F64,
   weighting: Weighting,
   floor: F64,

@@ -893,6 +893,7 @@ test "any limit, margin and floor either bind, or are refused for a reason that'
 ) {
   (limit, margin, floor) = (each(any_limit, 3), each(any_margin, 0.0), each(any_floor, 0.0))
   var reasons = List<BindingError>()
+  if limit < 1 { reasons.push(:limit_too_small) }
   if margin < 0.0 { reasons.push(:margin_negative) }
   if not margin.is_finite() { reasons.push(:margin_not_finite) }
   if floor < 0.0 or floor >= 1.0 { reasons.push(:floor_out_of_range) }
@@ -900,11 +901,11 @@ test "any limit, margin and floor either bind, or are refused for a reason that'
 
   (cage, drawing) = (Cage(square()), sample().points)
   _ = Binding(cage, drawing, limit, margin, weighting, floor) catch reason {
-    expect reasons.has(reason) or (limit < 1 and "{reason}".contains("limit"))
+    expect reasons.has(reason)
     return
   }
 
-  expect reasons.is_empty() and limit >= 1
+  expect reasons.is_empty()
 }
 
 test "numbers and vectors are blended, and an unbound point gets nothing" {
@@ -1321,6 +1322,7 @@ test "a move that overflows is refused" {
 
 test "a refusal says what's wrong" {
   count = Mismatch { expected: 4, given: 3 }
+  expect "{BindingError.limit_too_small}" == "the limit on weights has to be at least 1"
   expect "{BindingError.margin_not_finite}" == "the margin isn't finite"
   expect "{BindingError.margin_negative}" == "the margin is negative"
   expect "{BindingError.floor_not_finite}" == "the floor isn't finite"
