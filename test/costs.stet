@@ -42,7 +42,24 @@ fn check_trimmed_blends(round: Cage, points: [Point]) {
   check(peak_bytes() < 100 * megabyte, "trimming saves memory, even while blending")
 }
 
+// Returns how far a new binding raises the peak. It's kept, so the next can't reuse its memory.
+fn bytes_to_keep<E>(edit kept: List<Binding>, bind: fn() -> Binding fails E) -> Int fails E {
+  before = peak_bytes()
+  kept.push(bind())
+  peak_bytes() - before
+}
+
+fn check_weightings_take_the_same(round: Cage, points: [Point], edit kept: List<Binding>) {
+  whole = bytes_to_keep(edit kept, () => Binding(round, points))
+  by_sight = bytes_to_keep(edit kept, () => Binding(round, points, weighting: :line_of_sight))
+  Console.print("whole outline: {whole / megabyte} MB, line of sight: {by_sight / megabyte} MB")
+  check((by_sight - whole).abs() <= whole / 10, "the same weights take the same memory")
+}
+
 fn main() {
   (round, points) = (round_cage(), grid())
   check_trimmed_blends(round, points)
+
+  var kept = List<Binding>()
+  check_weightings_take_the_same(round, points, edit kept)
 }
