@@ -1,4 +1,4 @@
-// Measures what binding and blending cost in a cage of 10,000 corners, against what README.md says.
+// Measures what binding and blending cost in large cages, against what README.md says.
 
 import cage { Binding, Cage, Point, Weighting }
 import math { tau }
@@ -7,11 +7,18 @@ import vectors { vec2 }
 
 const megabyte = 1_000_000
 
-fn round_cage() -> Cage {
-  Cage(List.filled_by(10_000, i => {
-    angle = tau * F64(i) / 10_000.0
+fn round_cage(count: Size) -> Cage {
+  Cage(List.filled_by(count, i => {
+    angle = tau * F64(i) / F64(count)
     vec2(angle.cos(), angle.sin()) * 100.0
   }))
+}
+
+// Nearly all the corners are on the far wall of a slit, and so are hidden or have negative weights.
+fn slit_cage() -> Cage {
+  wall = List.filled_by(600, i => vec2(70.0, 100.0 - F64(i) / 4.0))
+  near_side: List<Point> = [vec2(60.0, -50.0), vec2(60.0, 100.0), vec2(-100.0, 100.0)]
+  Cage(wall + near_side + [vec2(-100.0, -100.0), vec2(100.0, -100.0), vec2(100.0, 100.0)])
 }
 
 fn grid() -> List<Point> {
@@ -49,6 +56,23 @@ fn bytes_to_keep<E>(edit kept: List<Binding>, bind: fn() -> Binding fails E) -> 
   peak_bytes() - before
 }
 
+fn check_bytes_per_weight(what: Str, rest: Cage, points: [Point], edit kept: List<Binding>) {
+  count = rest.corners.size
+  for weighting in Weighting.all {
+    for limit in [count / 4, count - 1, count] {
+      for floor in [0.0, 0.003] {
+        bytes = bytes_to_keep(edit kept, () => Binding(rest, points, limit, 0.0, weighting, floor))
+        promised = 16 * kept[kept.size - 1].weights.sum(row => row.size)
+        settings = "{what} by {weighting.name}, limit {limit}, floor {floor}"
+        Console.print("{settings}: {bytes / megabyte} MB for {promised / megabyte} MB of weights")
+
+        // The allocator rounds each row's size up, and gives each core some room to work in.
+        check(bytes <= promised + promised / 4 + 8 * megabyte, "a weight takes about 16 bytes")
+      }
+    }
+  }
+}
+
 fn check_weightings_take_the_same(round: Cage, points: [Point], edit kept: List<Binding>) {
   whole = bytes_to_keep(edit kept, () => Binding(round, points))
   by_sight = bytes_to_keep(edit kept, () => Binding(round, points, weighting: :line_of_sight))
@@ -57,9 +81,11 @@ fn check_weightings_take_the_same(round: Cage, points: [Point], edit kept: List<
 }
 
 fn main() {
-  (round, points) = (round_cage(), grid())
+  (round, points) = (round_cage(10_000), grid())
   check_trimmed_blends(round, points)
 
   var kept = List<Binding>()
+  check_bytes_per_weight("round", round_cage(280), points, edit kept)
+  check_bytes_per_weight("slit", slit_cage(), points, edit kept)
   check_weightings_take_the_same(round, points, edit kept)
 }
