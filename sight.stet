@@ -50,9 +50,12 @@ fn weights_in_sight(edges: [Edge], at: Point) -> List<Weight> {
   }
 
   normalize(edit totals)
-  found = totals.filter(weight => weight.value > 0.0)
-  if found.is_empty() { panic("some edge is in sight") }
-  found
+  totals.retain(weight => weight.value > 0.0)
+  if totals.is_empty() { panic("some edge is in sight") }
+
+  // A binding keeps this list, along with any spare room in it.
+  totals.shrink_to_fit()
+  totals
 }
 
 // Returns 1 over the length of a ray that stops at the edge, shared between the edge's start and

@@ -285,6 +285,7 @@ fn trim_to_limit(weights: [Weight], limit: WeightLimit) -> Trimmed {
     has_corner(kept, weight.corner) == has_corner(chosen, weight.corner)
   }
 
+  kept.shrink_to_fit()
   Trimmed { weights: kept, strength: min(lowered_total, 1.0) }
 }
 
