@@ -80,6 +80,27 @@ fn check_weightings_take_the_same(round: Cage, points: [Point], edit kept: List<
   check((by_sight - whole).abs() <= whole / 10, "the same weights take the same memory")
 }
 
+// Unlike the clock, this leaves out the time that goes to other programs.
+fn cpu_micros() -> Int {
+  :ok(user, system, _) = Process.resource_usage() else panic("the system reports what's used")
+  user + system
+}
+
+fn micros_to_bind(rest: Cage, points: [Point], limit: Int) -> Int {
+  start = cpu_micros()
+  check(Binding(rest, points, limit).outside.is_empty(), "every point is bound")
+  cpu_micros() - start
+}
+
+fn check_limits_are_quick(what: Str, rest: Cage, points: [Point], limits: [Int]) {
+  unlimited = micros_to_bind(rest, points, Int.max_value())
+  for limit in limits {
+    ratio = F64(micros_to_bind(rest, points, limit)) / F64(unlimited)
+    Console.print("{what}, limit {limit}: {ratio.to_fixed(1)} times as long as with none")
+    check(ratio <= 10.0, "no limit makes binding more than ten times as slow")
+  }
+}
+
 fn main() {
   (round, points) = (round_cage(10_000), grid())
   check_trimmed_blends(round, points)
@@ -88,4 +109,7 @@ fn main() {
   check_bytes_per_weight("round", round_cage(280), points, edit kept)
   check_bytes_per_weight("slit", slit_cage(), points, edit kept)
   check_weightings_take_the_same(round, points, edit kept)
+  kept.clear()
+
+  check_limits_are_quick("round", round, points, [5_000, 9_999])
 }
