@@ -2,15 +2,18 @@
 
 import cage { Binding, Cage, Point, Weighting }
 import math { tau }
+import random
 import unix
 import vectors { vec2 }
 
 const megabyte = 1_000_000
 
-fn round_cage(count: Size) -> Cage {
+// Roughness moves each corner outward at random, so that a point's weights come in no order.
+fn round_cage(count: Size, roughness: F64 = 0.0) -> Cage {
+  var rng = random.new(1)
   Cage(List.filled_by(count, i => {
     angle = tau * F64(i) / F64(count)
-    vec2(angle.cos(), angle.sin()) * 100.0
+    vec2(angle.cos(), angle.sin()) * (100.0 + roughness * rng.float())
   }))
 }
 
@@ -86,17 +89,25 @@ fn cpu_micros() -> Int {
   user + system
 }
 
-fn micros_to_bind(rest: Cage, points: [Point], limit: Int) -> Int {
+fn micros_to_bind(rest: Cage, points: [Point], limit: Int, floor: F64) -> Int {
   start = cpu_micros()
-  check(Binding(rest, points, limit).outside.is_empty(), "every point is bound")
+  check(Binding(rest, points, limit, floor: floor).outside.is_empty(), "every point is bound")
   cpu_micros() - start
 }
 
-fn check_limits_are_quick(what: Str, rest: Cage, points: [Point], limits: [Int]) {
-  unlimited = micros_to_bind(rest, points, Int.max_value())
-  for limit in limits {
-    ratio = F64(micros_to_bind(rest, points, limit)) / F64(unlimited)
-    Console.print("{what}, limit {limit}: {ratio.to_fixed(1)} times as long as with none")
+// Tries limits of every size, from just under the number of corners down to 1.
+fn check_limits_are_quick(what: Str, rest: Cage, points: [Point]) {
+  count = rest.corners.size
+  for floor in [0.0, 1.0 / F64(count)] {
+    unlimited = micros_to_bind(rest, points, Int.max_value(), floor)
+    var slowest = 0, limit = count - 1
+    while limit >= 1 {
+      slowest = max(slowest, micros_to_bind(rest, points, limit, floor))
+      limit /= 2
+    }
+
+    ratio = F64(slowest) / F64(unlimited)
+    Console.print("{what}, floor {floor}: a limit takes up to {ratio.to_fixed(1)} times as long")
     check(ratio <= 10.0, "no limit makes binding more than ten times as slow")
   }
 }
@@ -111,5 +122,6 @@ fn main() {
   check_weightings_take_the_same(round, points, edit kept)
   kept.clear()
 
-  check_limits_are_quick("round", round, points, [5_000, 9_999])
+  check_limits_are_quick("round", round, points)
+  check_limits_are_quick("jagged", round_cage(4_000, roughness: 0.1), points)
 }
