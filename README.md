@@ -46,7 +46,7 @@ A binding fails with a `BindingError` on a list of the wrong length, an index th
 - **Trimming** to `max_weights` keeps a point's largest positive weights, and fades each one out before another replaces it. So a weight that ties with a dropped one is dropped too, and a point may get fewer than `max_weights`. A trimmed drawing is exact at rest, follows a shift, turn, stretch, shear or mirror of the whole cage, and doesn't tear inside it. One handle moves every trimmed point a little.
 - **Blending trimmed points** gives exactly what it would untrimmed, with the same weighting and margin. Each call of `blend` works out their untrimmed weights again, so it takes about as long as binding them did: 0.13 s for a million points in 32 corners, against 20 ms untrimmed. It only holds one point's weights at a time on each core, so trimming still saves its memory. To blend several values for the cost of one, put them in a vector or a `Blendable` of your own.
 - **Mixing the trimmed weights yourself is quick, but can be far off,** and jumps where weights tie. In a round cage of 32 corners and radius 100, mixing the corners' x by 6 weights gives 97 at (5, 0), and -97 at (-0.01, 0).
-- **Speed.** On four cores, a million points bind to 32 corners in about 0.2 s, and deform in 45 ms, or 12 ms with 6 weights. The fit costs a trimmed point about as much as four more weights, so keeping 6 of 12 halves the time for a large drawing, but saves little for one of a few thousand points. Each weight takes 16 bytes by either weighting, though the allocator can round a point's share up by a quarter. Each point takes about 50 more. A binding also keeps a copy of the cage. Making a cage compares every pair of edges, which takes 0.7 s for 10,000 corners, or 3.5 s if thousands of them are exactly in line.
+- **Speed.** On four cores, a million points bind to 32 corners in about 0.2 s, and deform in 45 ms, or 12 ms with 6 weights. The fit costs a trimmed point about as much as four more weights, so keeping 6 of 12 halves the time for a large drawing, but saves little for one of a few thousand points. A small limit adds little to the time to bind, and one that's near the number of corners makes it up to about five times as long. Each weight takes 16 bytes by either weighting, though the allocator can round a point's share up by a quarter. Each point takes about 50 more. A binding also keeps a copy of the cage. Making a cage compares every pair of edges, which takes 0.7 s for 10,000 corners, or 3.5 s if thousands of them are exactly in line.
 
 ## Line of sight
 By default a point goes by the `:whole_outline`, so a concave cage's handles pull across its gaps, and kicking one leg drags the other. With `Binding(cage, points, weighting: :line_of_sight)`, each point inside goes only by the outline that it can see.
@@ -155,6 +155,7 @@ The proofs cover which corners a point has weights for, how the weights are used
 - Which points are within a margin, where the nearest place is and which edge wins a tie, against a model in whole numbers.
 - That the renderer above agrees with `deform`.
 - That a weight takes about 16 bytes by either weighting, and that trimming saves memory, even while blending.
+- That no limit makes binding more than ten times as slow.
 - That no limit, margin or floor makes binding panic.
 - The errors' messages.
 

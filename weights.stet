@@ -314,6 +314,14 @@ fn largest(weights: [Weight], count: Size) -> List<Weight> {
     count_at_least(result, value) == min(count, count_at_least(weights, value))
   }
 
+  // Each insertion below may move all the best so far, so for more than a few, sorting is quicker.
+  if count > min(16 + weights.size / 16, 500) {
+    var ranked = copy weights
+    ranked.sort_with((a, b) => a.value > b.value)
+    ranked.truncate(count)
+    return ranked
+  }
+
   var best = List<Weight>()
   best.reserve(count)
   for seen, weight in weights {

@@ -1,4 +1,5 @@
 import math
+import random
 import ./trimming { expect_same_weights, plain_floored, plain_strength, plain_trim }
 
 fn numbered(values: [F64]) -> List<Weight> {
@@ -125,5 +126,22 @@ test "a floor agrees with a plain model at every limit" (eighths: List<Eighths>)
       expect_same_weights(found.weights, weights)
       expect found.strength.is_near(strength, 1e-15)
     }
+  }
+}
+
+// A large limit has the weights sorted, and a small one has them picked out.
+test "long lists with many ties are trimmed as the models say, at small and large limits" (
+  seed: u32,
+) {
+  var rng = random.new(seed)
+  levels = 1 + rng.below(40)
+  var values = List.filled_by(20 + rng.below(60), _ => F64(8 - rng.below(levels)) / 64.0)
+  values.push(1.0 - math.sum(values))
+  whole = numbered(values)
+  for limit in 1..=values.size {
+    found = trim(whole, limit)
+    expect_same_weights(found.weights, plain_trim(whole, limit))
+    expect found.strength == plain_strength(whole, limit)
+    expect_same_weights(trim(whole, limit, 0.1).weights, plain_floored(whole, limit, 0.1).0)
   }
 }
