@@ -1,8 +1,7 @@
 # Notes
 
 ## Open questions
-- **What should a point keep if none of its weights is above the floor?** The ticket would drop them all, but rule 5 forbids that. For now it keeps its largest, as below.
-- **May the floor trim a point that drops nothing?** The ticket doesn't say. If it couldn't, the drawing would tear wherever a weight crosses the floor, against rules 9 and 12. So for now a weight fades out between twice the floor and the floor, and a point with such a weight is trimmed. It follows the fit, so rule 10 doesn't cover it.
+None.
 
 ## Rules that must always hold
 1. If I don't move the cage, my drawing doesn't move.

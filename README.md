@@ -40,7 +40,7 @@ demo/main.stet bends and colors a fish, and poses a figure with limbs that's bou
 A binding fails with a `BindingError` on a list of the wrong length, an index that's out of range, a coordinate that isn't finite, a `max_weights` below 1, a margin that's negative or not finite, a floor that's negative, 1 or more or not finite, or a move that overflows. For a trimmed point or a near miss, that includes stretching the cage by more than about 1e308 times. `blend` doesn't check its values, so a NaN at a corner spreads to every point that has an untrimmed weight for it.
 
 - **Edges.** A point that misses an edge only by rounding (1e-14 times the cage's largest coordinate) is on it.
-- **Margin.** A drawing that was saved in 32-bit floats, or to three decimals, misses slanted edges by more than that, so give it a margin, in its own units. A *near miss* is a point that's outside by no more than the margin. It has the weights of the nearest place on the outline, and is trimmed and blended like any other point. It moves by the rule for trimmed points, so it isn't pulled onto the outline. If edges are equally near, the lowest-numbered wins, and edge i starts at corner i. So near misses can part along the middle of a notch. Rounding errors grow with a near miss's distance over the cage's width.
+- **Margin.** A drawing that was saved in 32-bit floats, or to three decimals, misses slanted edges by more than that, so give it a margin, in its own units. A *near miss* is a point that's outside by no more than the margin. It has the weights of the nearest place on the outline, and is trimmed and blended like any other point. It moves by the rule for trimmed points, so it isn't pulled onto the outline. If edges are equally near, the lowest-numbered wins, and edge i starts at corner i. So near misses can part along the middle of a notch. Beside a thin cage, a near miss can move further than any handle. Rounding errors grow with a near miss's distance over the cage's width.
 - **Flat triangles.** A triangle is flat if it's so thin that rounding could have given it its area. That's about 4e-14 times the largest coordinate of the cage or the bound points once moved, and more in a cage with many corners or beside a narrow gap. For trimmed points and near misses it's a few times as much, and more for a near miss that's far from the cage. An unbound point adds 1e-14 times its own largest coordinate, scaled by the opposite side's length over the longest side's, and only to the triangles that it's in. So squashing a drawing to a line flips nothing. But `flipped` doesn't see the moved corners, so it can still report false flips if they're hundreds of times further from the origin than both the cage at rest and the squashed drawing.
 - **Concave cages** give some negative weights, unless you bind by line of sight, so a blended value can overshoot the corners' values. Trimming drops those weights, but the blend still overshoots. Beside a very narrow gap the weights are large, and rounding errors grow with them.
 - **Trimming** to `max_weights` keeps a point's largest positive weights, and fades each one out before another replaces it. So a weight that ties with a dropped one is dropped too, and a point may get fewer than `max_weights`. A trimmed drawing is exact at rest, follows a shift, turn, stretch, shear or mirror of the whole cage, and doesn't tear inside it. One handle moves every trimmed point a little.
@@ -68,6 +68,7 @@ On a figure with two legs, 300 tall and bound by line of sight, a floor of 0.01 
 - **The rule.** Each kept weight `w` is lowered to `min(w - cutoff, (w - floor) / min(0.5, 1 - floor))`. The cutoff is the largest positive weight beyond the first `max_weights` in order of size, or 0 if there's none. The strength is the sum of the lowered weights, up to 1, and then they're rescaled to add up to 1. They stay positive and in order of size.
 - **So a weight fades out** between twice the floor (or 1, if that's less) and the floor, which keeps the drawing from tearing. A point that has a weight in that range is trimmed and follows the fit, even if it drops nothing. One whose weights are all above that range, and within the limit, is left as it is.
 - **If no weight is above the floor,** the point keeps its largest anyway, or the lowest-numbered of those that tie, so that it stays bound. That weight is 1 and the strength is 0, so the point goes where the fit takes it. A floor that's below 1 over the number of corners never does this.
+- **A floor can move a point off an edge that hasn't moved,** since a trimmed point on the outline follows the fit too. So two cages that share an edge can open a seam.
 - **By line of sight,** hidden handles move the points that a floor trims, through the fit. The more weight a point loses, the more they can.
 - **By the whole outline,** even a tiny floor drops every negative weight, and beside a narrow gap those are large. So it can change the drawing noticeably there.
 
