@@ -105,6 +105,7 @@ pub type Binding {
     if @is_trimmed[i] { not row.is_empty() and not whole.is_empty() } else { identical(row, whole) }
   }
 
+// Its private fields would otherwise stop callers from comparing bindings.
 Binding is Equal
 
 // Whether the indexes are in order, with none repeated.
@@ -220,6 +221,7 @@ pub fn Binding.new(
     }
   }
 
+  // Blending has to work out again only the weights that were trimmed.
   claim if succeeds {
     every i, is_trimmed in result.is_trimmed {
       is_trimmed

@@ -250,12 +250,14 @@ fn trim_to_limit(weights: [Weight], limit: WeightLimit) -> Trimmed {
     }
   }
 
-  // Nothing is above the largest, and the rest of those that are kept make the cut.
+  // A weight that makes the cut has at most limit above it.
   prove every weight in weights {
     count_above(weights, weight.value) <= count_at_least(weights, weight.value)
   }
 
   prove every weight in weights { weight.value <= kept[0].value }
+
+  // Any other that's kept ties for the largest, and so has none above it.
   prove every weight in weights {
     if weight.value >= kept[0].value { count_above(weights, weight.value) == 0 }
   }
