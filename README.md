@@ -41,7 +41,8 @@ A binding fails with a `BindingError` on a list of the wrong length, an index th
 
 - **Edges.** A point that misses an edge only by rounding (1e-14 times the cage's largest coordinate) is on it.
 - **Margin.** A drawing that was saved in 32-bit floats, or to three decimals, misses slanted edges by more than that, so give it a margin, in its own units. A *near miss* is a point that's outside by no more than the margin. It has the weights of the nearest place on the outline, and is trimmed and blended like any other point. It moves by the rule for trimmed points, so it isn't pulled onto the outline. If edges are equally near, the lowest-numbered wins, and edge i starts at corner i. So near misses can part along the middle of a notch. Beside a thin cage, a near miss can move further than any handle. Rounding errors grow with a near miss's distance over the cage's width.
-- **Flat triangles.** A triangle is flat if it's so thin that rounding could have given it its area. That's about 4e-14 times the largest coordinate of the cage or the bound points once moved, and more in a cage with many corners or beside a narrow gap. For trimmed points and near misses it's a few times as much, and more for a near miss that's far from the cage. An unbound point adds 1e-14 times its own largest coordinate, scaled by the opposite side's length over the longest side's, and only to the triangles that it's in. So squashing a drawing to a line flips nothing. But `flipped` doesn't see the moved corners, so it can still report false flips if they're hundreds of times further from the origin than both the cage at rest and the squashed drawing.
+- **Flat triangles.** A triangle is flat if it's so thin that rounding could have given it its area. That's about 4e-14 times the largest coordinate of the cage or the bound points once moved, and more in a cage with many corners or beside a narrow gap. For trimmed points and near misses it's a few times as much, and more for a near miss that's far from the cage. So squashing a drawing to a line flips nothing. But `flipped` doesn't see the moved corners, so it can still report false flips if they're hundreds of times further from the origin than both the cage at rest and the squashed drawing.
+- **An unbound point's rounding** only counts for the triangles that it's in. It's 1e-14 times the point's largest coordinate, scaled by the opposite side's length over the longest side's. So one distant point doesn't hide the flip of two that are in the cage.
 - **Concave cages** give some negative weights, unless you bind by line of sight, so a blended value can overshoot the corners' values. Trimming drops those weights, but the blend still overshoots. Beside a very narrow gap the weights are large, and rounding errors grow with them.
 - **Trimming** to `max_weights` keeps a point's largest positive weights, and fades each one out before another replaces it. So a weight that ties with a dropped one is dropped too, and a point may get fewer than `max_weights`. A trimmed drawing is exact at rest, follows a shift, turn, stretch, shear or mirror of the whole cage, and doesn't tear inside it. One handle moves every trimmed point a little.
 - **Blending trimmed points** gives exactly what it would untrimmed, with the same weighting and margin. Each call of `blend` works out their untrimmed weights again, so it takes about as long as binding them did: 0.13 s for a million points in 32 corners, against 20 ms untrimmed. It only holds one point's weights at a time on each core, so trimming still saves its memory. To blend several values for the cost of one, put them in a vector or a `Blendable` of your own.
