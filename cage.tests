@@ -3,8 +3,9 @@ import random
 import vectors { vec2, vec3, vec4 }
 import ./seeing { expect_rounded, plain_wedges }
 import ./shapes {
-  all_cells, area, cave_width, cells_inside, legs, random_maze, random_outlines, nearest_foot,
-  notched, nudged_grid_point, points, random_cave, random_cells, random_polygon, ring, slit, square,
+  all_cells, area, cave_width, cells_inside, kicked_legs, legs, random_maze, random_outlines,
+  nearest_foot, notched, nudged_grid_point, points, random_cave, random_cells, random_polygon, ring,
+  slit, square,
 }
 import ./trimming {
   expect_same_weights, plain_fit, plain_floored, plain_mix, plain_strength, plain_trim,
@@ -53,6 +54,30 @@ test "the outside points are listed once each, in order" (seed: u32) {
 test "dragging a corner pulls each point by its share, and leaves an unbound one" {
   moved = sample().deform(points([(0.0, 0.0), (4.0, 0.0), (8.0, 12.0), (0.0, 4.0)]))
   expect moved == points([(3.0, 4.0), (9.0, 9.0), (5.0, 3.0), (8.0, 12.0)])
+}
+
+test "the moved corners needn't make a simple polygon" {
+  drawing = points([(2.0, 2.0), (4.0, 1.0), (1.0, 4.0), (9.0, 9.0)])
+  bow_tie = points([(0.0, 0.0), (4.0, 0.0), (0.0, 4.0), (4.0, 4.0)])
+  twisted = Binding(Cage(square()), drawing).deform(bow_tie)
+  expect_near(twisted, points([(2.0, 2.0), (3.0, 1.0), (3.0, 4.0), (9.0, 9.0)]))
+
+  spot = vec2(7.0, 7.0)
+  collapsed = Binding(Cage(square()), drawing, max_weights: 1).deform(List.filled(4, spot))
+  expect_near(collapsed, [spot, spot, spot, drawing[3]])
+}
+
+test "a handle may sit on a straight side" {
+  var corners = points([(0.0, 0.0), (2.0, 0.0), (4.0, 0.0), (4.0, 4.0), (0.0, 4.0)])
+  drawing = points([(2.0, 2.0), (1.0, 0.0)])
+  binding = Binding(Cage(corners), drawing, weighting: each(Weighting.all))
+  expected = [(0, 0.176777), (1, 0.146447), (2, 0.176777), (3, 0.25), (4, 0.25)]
+  expect_rounded(binding.weights[0], expected)
+
+  corners[1] = vec2(2.0, -1.0)
+  moved = binding.deform(corners)
+  expect_near(moved[..1], [vec2(2.0, 1.853553)], 5e-7)
+  expect_near(moved[1..], [vec2(1.0, -0.5)])
 }
 
 test "a drawing may be empty" {
@@ -517,6 +542,20 @@ test "a near miss between two edges goes to the nearer, or to the first if they 
   expect weights_of(binding, 1) == [(5, 0.25), (6, 0.75)]
 }
 
+test "beside a thin cage, a near miss moves further than any handle" {
+  var corners = points([(0.0, 0.0), (100.0, 0.0), (100.0, 1.0), (0.0, 1.0)])
+  binding = Binding(Cage(corners), [vec2(0.0, -5.0)], margin: 5.0)
+  corners[2] = vec2(100.0, 11.0)
+  expect_near(binding.deform(corners), [vec2(0.0, -30.0)])
+}
+
+test "near misses part along the middle of a notch" {
+  drawing = points([(49.0, 50.0), (50.0, 50.0), (51.0, 50.0)])
+  binding = Binding(Cage(legs()), drawing, margin: 5.0, weighting: each(Weighting.all))
+  expected = points([(49.98263, 50.0), (51.22829, 50.0), (95.01737, 50.0)])
+  expect_near(binding.deform(kicked_legs()), expected, 5e-6)
+}
+
 test "a point is reported and left alone exactly when it's beyond the margin" (seed: u32) {
   cells = random_polygon(seed)
   without = random_binding(seed)
@@ -740,6 +779,15 @@ test "a floor trims points on the outline and near misses, and a corner's point 
   expect moved[2..] == points([(9.0, 9.0), (5.0, 7.0)])
 }
 
+test "a floor moves a point off an edge that hasn't moved" {
+  drawing = points([(0.1, 0.0), (1.0, 0.0)])
+  dragged = points([(0.0, 0.0), (4.0, 0.0), (5.0, 7.0), (0.0, 4.0)])
+  floored = Binding(Cage(square()), drawing, floor: 0.05)
+  expect floored.strengths[0].is_near(0.975, 1e-15)
+  expect_near(floored.deform(dragged), points([(0.10625, 0.01875), (1.0, 0.0)]))
+  expect Binding(Cage(square()), drawing).deform(dragged) == drawing
+}
+
 test "a floor of 0.01 drops two fifths of a figure's weights, and hardly changes a kick" {
   [whole, floored] = [0.0, 0.01].map(
     floor => Binding(Cage(legs()), legs_grid(), weighting: :line_of_sight, floor: floor)
@@ -884,6 +932,14 @@ test "a floor that's negative, 1 or more, or not finite is refused, even with no
   expect Binding(cage, [], floor: 1.0 - F64.epsilon() / 2.0) succeeds
 }
 
+test "a refusal names the limit first, then the margin, then the floor, and then a point" {
+  (cage, bad) = (Cage(square()), [vec2(F64.nan(), 1.0)])
+  expect Binding(cage, bad, max_weights: 0, margin: -1.0, floor: 2.0) fails :limit_too_small
+  expect Binding(cage, bad, margin: -1.0, floor: 2.0) fails :margin_negative
+  expect Binding(cage, bad, floor: 2.0) fails :floor_out_of_range
+  expect Binding(cage, bad) fails :point_not_finite(0)
+}
+
 // Each setting is tried alone too, since a generated one is often bad and would hide the rest.
 test "any limit, margin and floor either bind, or are refused for a reason that's true" (
   any_limit: Int,
@@ -999,6 +1055,14 @@ test "a mirror flips every triangle, and a half turn or a flattening flips none"
   expect fan_flips(square().map(corner => vec2(-corner.x, corner.y))) == [0, 1, 2, 3]
   expect fan_flips(square().map(corner => -corner)) == []
   expect fan_flips(square().map(corner => vec2(corner.x, 0.0))) == []
+}
+
+test "a triangle flips each time that it's listed, unless it repeats a point or is all unbound" {
+  drawing = points([(1.0, 1.0), (3.0, 1.0), (1.0, 3.0), (9.0, 9.0), (12.0, 9.0), (9.0, 12.0)])
+  binding = Binding(Cage(square()), drawing)
+  moved = binding.deform(square().map(corner => vec2(4.0 - corner.x, corner.y)))
+  triangles: List<Triangle> = [[0, 1, 2], [0, 0, 1], [3, 4, 5], [0, 1, 2], [2, 1, 0]]
+  expect binding.flipped(triangles, moved) == [0, 3, 4]
 }
 
 // A square's corners and center move exactly, but these points are rounded.

@@ -194,6 +194,16 @@ pub fn legs() -> List<Point> {
     + points([(0.0, 300.0), (0.0, 200.0), (0.0, 100.0)])
 }
 
+// The right leg's foot goes right by 60, and its knee by 30.
+pub fn kicked_legs() -> List<Point> {
+  var corners = legs()
+  for (corner, distance) in [(5, 30.0), (6, 60.0), (7, 60.0), (8, 30.0)] {
+    corners[corner].x += distance
+  }
+
+  corners
+}
+
 // A regular polygon around the origin, with its corners at a distance of 1.
 pub fn ring(count: Size) -> List<Point> {
   List.filled_by(count, i => {

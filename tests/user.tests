@@ -2,6 +2,7 @@
 
 import cage { Binding, Blendable, Cage, Point, Weighting }
 import vectors { vec2 }
+import ../shapes { square }
 
 data Brush { width: F64, opacity: F64 }
 
@@ -27,6 +28,20 @@ test "a caller can compare bindings" {
   binding = Binding(triangle, [vec2(1.0, 1.0)])
   expect binding == Binding(triangle, binding.points)
   expect binding != Binding(triangle, binding.points, max_weights: 2)
+}
+
+test "a margin or a weighting makes bindings differ, but not a limit or a floor that trims nothing" {
+  (rest, drawing) = (Cage(square()), [vec2(4.0, 1.0)])
+  binding = Binding(rest, drawing)
+  expect binding == Binding(rest, drawing, max_weights: 2)
+  expect binding == Binding(rest, drawing, floor: 0.01)
+  expect binding != Binding(rest, drawing, margin: 0.5)
+  expect binding != Binding(rest, drawing, weighting: :line_of_sight)
+}
+
+test "cages are equal if they have the same corners in the same order" {
+  expect Cage(square()) == Cage(square())
+  expect Cage(square()) != Cage(square().reversed())
 }
 
 // What a program would show an animator who typed in a limit.
