@@ -1,15 +1,16 @@
 import math
 import random
 import vectors { vec2, vec3, vec4 }
-import ./seeing { expect_rounded, plain_wedges }
-import ./shapes {
-  all_cells, area, cave_width, cells_inside, kicked_legs, legs, random_maze, random_outlines,
-  nearest_foot, notched, nudged_grid_point, points, random_cave, random_cells, random_polygon, ring,
-  slit, square,
+import ./tests/support/comparing {
+  corners_of, expect_near, expect_rounded, expect_same_weights, pairs_of, values_of,
 }
-import ./trimming {
-  expect_same_weights, plain_fit, plain_floored, plain_mix, plain_strength, plain_trim,
+import ./tests/support/seeing { plain_wedges }
+import ./tests/support/shapes {
+  all_cells, area, cave_width, cells_inside, dragged_square, kick_marks, kicked_legs, legs,
+  legs_grid, quarter_turn, tilted, random_maze, random_outlines, nearest_foot, notched,
+  nudged_grid_point, points, random_cave, random_cells, random_polygon, ring, slit, square,
 }
+import ./tests/support/trimming { plain_fit, plain_floored, plain_mix, plain_strength, plain_trim }
 
 // One point inside the square, one outside, one on an edge and one on a corner.
 fn sample() -> Binding {
@@ -52,7 +53,7 @@ test "the outside points are listed once each, in order" (seed: u32) {
 }
 
 test "dragging a corner pulls each point by its share, and leaves an unbound one" {
-  moved = sample().deform(points([(0.0, 0.0), (4.0, 0.0), (8.0, 12.0), (0.0, 4.0)]))
+  moved = sample().deform(dragged_square(8.0, 12.0))
   expect moved == points([(3.0, 4.0), (9.0, 9.0), (5.0, 3.0), (8.0, 12.0)])
 }
 
@@ -133,7 +134,7 @@ test "a point on a corner lands exactly on the moved corner" (seed: u32) {
 }
 
 test "the fit of a dragged square is the nearest that an affine map can come" {
-  fit = sample().fit(points([(0.0, 0.0), (4.0, 0.0), (8.0, 8.0), (0.0, 4.0)]))
+  fit = sample().fit(dragged_square(8.0, 8.0))
   for i, place in points([(-1.0, -1.0), (5.0, 1.0), (7.0, 7.0), (1.0, 5.0)]) {
     expect (fit.apply(square()[i]) - place).length() < 1e-14
   }
@@ -429,15 +430,6 @@ test "by sight, a drawing doesn't tear below a hairline slit, where its walls co
   expect_no_tear_at(places, slit(width).map(tilted), edit rng, :line_of_sight)
 }
 
-fn expect_near(found: [Point], expected: [Point], error: F64 = 1e-12) {
-  expect found.size == expected.size
-  for i, point in found { expect (point - expected[i]).length() <= error }
-}
-
-fn quarter_turn(point: Point) -> Point { vec2(-point.y, point.x) }
-
-fn dragged_square() -> List<Point> { points([(0.0, 0.0), (4.0, 0.0), (8.0, 8.0), (0.0, 4.0)]) }
-
 fn round_cage() -> Cage { Cage(ring(12).map(corner => corner * 200.0)) }
 
 // A grid with spacing 5 over the round cage, and those of its triangles that are bound.
@@ -474,7 +466,8 @@ test "a gentle bend with 6 weights is near the untrimmed one, and nothing flips"
 
 test "dragging a square doesn't tear it at the center, where the weights tie" {
   around = ring(8).map(offset => offset * 1e-9 + 2.0)
-  moved = Binding(Cage(square()), [vec2(2.0, 2.0)] + around, each(1, 2, 3)).deform(dragged_square())
+  moved = Binding(Cage(square()), [vec2(2.0, 2.0)] + around, each(1, 2, 3))
+    .deform(dragged_square(8.0, 8.0))
   expect_near(moved[..1], [vec2(3.0, 3.0)])
   expect_near(moved[1..], List.filled(8, vec2(3.0, 3.0)), 1e-8)
 }
@@ -486,27 +479,24 @@ test "a trimmed point goes where the fit takes it, plus its share of the leftove
     Weight { corner: 2, value: 0.5 },
   ])
   expect binding.strengths[0].is_near(0.5, 1e-15)
-  expect_near(binding.deform(dragged_square()), points([(4.5, 3.5), (5.0, 2.0)]))
+  expect_near(binding.deform(dragged_square(8.0, 8.0)), points([(4.5, 3.5), (5.0, 2.0)]))
 }
 
 test "beside a notch, lowered weights that add up to more than 1 have a strength of 1" {
   corners = notched(2.9, 3.1)
   binding = Binding(Cage(corners), [vec2(2.5, 4.0)], 2)
-  expect binding.weights[0].map(weight => Int(weight.corner)) == [5, 6]
+  expect corners_of(binding.weights[0]) == [5, 6]
   expect binding.strengths == [1.0]
 
   moved = corners.map(corner => if corner.y == 6.0 { corner + vec2(2.0, 0.0) } else { corner })
   expect_near(binding.deform(moved), [vec2(3.52035, 4.0)], 5e-6)
 }
 
-fn weights_of(binding: Binding, i: Size) -> List<(Int, F64)> {
-  binding.weights[i].map(weight => (Int(weight.corner), weight.value))
-}
-
 test "a near miss has the weights of the nearest place, and isn't pulled onto it" {
   drawing = points([(2.0, -0.5), (-0.25, -0.25), (2.0, 0.25), (-0.4, -0.4), (2.0, -0.75)])
   binding = Binding(Cage(square()), drawing, margin: 0.5)
-  expect weights_of(binding, 0) == [(0, 0.5), (1, 0.5)] and weights_of(binding, 1) == [(0, 1.0)]
+  expect pairs_of(binding.weights[0]) == [(0, 0.5), (1, 0.5)]
+    and pairs_of(binding.weights[1]) == [(0, 1.0)]
   expect binding.weights[2].size == 4
     and binding.weights[2] == Cage(square()).weights_at(drawing[2])
   expect binding.outside == [3, 4]
@@ -515,16 +505,16 @@ test "a near miss has the weights of the nearest place, and isn't pulled onto it
 
   turned = binding.deform(square().map(quarter_turn))
   expect_near(turned[..2], points([(0.5, 2.0), (0.25, -0.25)]))
-  expect_near(binding.deform(dragged_square())[..2], points([(1.75, -0.75), (-0.5, -0.5)]))
+  expect_near(binding.deform(dragged_square(8.0, 8.0))[..2], points([(1.75, -0.75), (-0.5, -0.5)]))
   expect turned[3..] == drawing[3..]
 }
 
 test "a near miss is trimmed like any other point" {
   binding = Binding(Cage(square()), points([(3.0, -0.5), (2.0, -0.5), (-0.25, -0.25)]), 1, 0.5)
-  expect List.filled_by(3, i => weights_of(binding, i)) == [[(1, 1.0)], [(0, 1.0)], [(0, 1.0)]]
+  expect binding.weights.map(row => pairs_of(row)) == [[(1, 1.0)], [(0, 1.0)], [(0, 1.0)]]
   expect binding.strengths == [0.5, 0.0, 1.0]
   expect_near(
-    binding.deform(dragged_square()),
+    binding.deform(dragged_square(8.0, 8.0)),
     points([(2.75, -0.75), (1.75, -0.75), (-0.5, -0.5)]),
   )
 }
@@ -538,8 +528,8 @@ test "a margin binds a slanted edge's points that were saved in 32-bit floats" {
 
 test "a near miss between two edges goes to the nearer, or to the first if they tie" {
   binding = Binding(Cage(notched(2.0, 4.0)), points([(3.0, 5.0), (2.5, 5.0)]), margin: 1.0)
-  expect weights_of(binding, 0) == [(3, 0.75), (4, 0.25)]
-  expect weights_of(binding, 1) == [(5, 0.25), (6, 0.75)]
+  expect pairs_of(binding.weights[0]) == [(3, 0.75), (4, 0.25)]
+  expect pairs_of(binding.weights[1]) == [(5, 0.25), (6, 0.75)]
 }
 
 test "beside a thin cage, a near miss moves further than any handle" {
@@ -639,34 +629,25 @@ test "by sight, a point follows a quarter turn at any limit" {
 test "by sight, a near miss still follows the fit, and a point on the outline its edge" {
   drawing = points([(2.0, 5.0), (2.25, 5.0), (3.0, 5.0)])
   binding = in_u(drawing, margin: 0.5)
-  expect weights_of(binding, each(0, 1)) == [(5, 0.25), (6, 0.75)] and binding.outside == [2]
+  expect pairs_of(binding.weights[each(0, 1)]) == [(5, 0.25), (6, 0.75)] and binding.outside == [2]
 
   moved = binding.deform(opened_u())
   expect moved[0] == drawing[0] and moved[2] == drawing[2]
   expect_near(moved[1..2], [vec2(2.325, 5.0)])
 }
 
-fn legs_grid() -> List<Point> {
-  List.filled_by(21 * 61, i => vec2(F64(i % 21), F64(i / 21)) * 5.0)
-}
-
 test "by sight, kicking one leg leaves the other where it is, and its values out of the other" {
   grid = legs_grid()
   binding = Binding(Cage(legs()), grid, weighting: :line_of_sight)
-  var kicked = legs(), marks = List.filled(14, 0.0)
-  for (corner, distance) in [(5, 30.0), (6, 60.0), (7, 60.0), (8, 30.0)] {
-    kicked[corner].x += distance
-    marks[corner] = 1.0
-  }
-
-  (moved, blended) = (binding.deform(kicked), binding.blend(marks))
+  (moved, blended) = (binding.deform(kicked_legs()), binding.blend(kick_marks()))
   for i, point in grid {
     if point.x <= 45.0 and point.y < 200.0 { expect moved[i] == point and blended[i] == 0.0 }
     if blended[i] is some(mark) { expect 0.0 <= mark <= 1.0 + 1e-15 }
   }
 
   shin = vec2(35.0, 45.0)
-  expect (Binding(Cage(legs()), [shin]).deform(kicked)[0] - shin).length().round_to(1) == 13.9
+  expect (Binding(Cage(legs()), [shin]).deform(kicked_legs())[0] - shin).length().round_to(1)
+    == 13.9
 }
 
 test "by sight, a handle whose edges are both hidden has no effect, however far it's moved" (
@@ -734,8 +715,6 @@ test "the weighting matters only to the points that are inside" (seed: u32) {
   }
 }
 
-fn corners_of(row: [Weight]) -> List<Int> { row.map(weight => Int(weight.corner)) }
-
 fn floored_in_u(floor: F64, weighting: Weighting, limit: WeightLimit = Int.max_value()) -> Binding {
   Binding(Cage(notched(2.0, 4.0)), [vec2(1.0, 5.0)], limit, 0.0, weighting, floor)
 }
@@ -744,7 +723,7 @@ test "by sight, a point keeps the corners that are above the floor, and follows 
   (low, high) = (floored_in_u(0.01, :line_of_sight), floored_in_u(0.15, :line_of_sight))
   expect corners_of(low.weights[0]) == [0, 5, 6, 7] and corners_of(high.weights[0]) == [6, 7]
   for binding in [low, high] {
-    values = binding.weights[0].map(weight => weight.value)
+    values = values_of(binding.weights[0])
     expect binding.follows_fit == [true] and math.sum(values).is_near(1.0, 1e-15)
     for i in 1..values.size { expect 0.0 < values[i - 1] < values[i] }
   }
@@ -773,15 +752,15 @@ test "the weights that a floor leaves add up to 1" {
 test "a floor trims points on the outline and near misses, and a corner's point still goes with it" {
   drawing = points([(0.1, 0.0), (0.1, -0.1), (9.0, 9.0), (4.0, 4.0)])
   binding = Binding(Cage(square()), drawing, margin: 0.5, floor: 0.05)
-  expect weights_of(binding, each(0, 1)) == [(0, 1.0)] and binding.outside == [2]
+  expect pairs_of(binding.weights[each(0, 1)]) == [(0, 1.0)] and binding.outside == [2]
 
-  moved = binding.deform(points([(0.0, 0.0), (4.0, 0.0), (5.0, 7.0), (0.0, 4.0)]))
+  moved = binding.deform(dragged_square(5.0, 7.0))
   expect moved[2..] == points([(9.0, 9.0), (5.0, 7.0)])
 }
 
 test "a floor moves a point off an edge that hasn't moved" {
   drawing = points([(0.1, 0.0), (1.0, 0.0)])
-  dragged = points([(0.0, 0.0), (4.0, 0.0), (5.0, 7.0), (0.0, 4.0)])
+  dragged = dragged_square(5.0, 7.0)
   floored = Binding(Cage(square()), drawing, floor: 0.05)
   expect floored.strengths[0].is_near(0.975, 1e-15)
   expect_near(floored.deform(dragged), points([(0.10625, 0.01875), (1.0, 0.0)]))
@@ -795,20 +774,17 @@ test "a floor of 0.01 drops two fifths of a figure's weights, and hardly changes
   expect floored.points.size - floored.outside.size == 1_241
   expect whole.weights.sum(row => row.size) == 9_820
   expect floored.weights.sum(row => row.size) == 5_938
-
-  var kicked = legs()
-  for (corner, distance) in [(5, 30.0), (6, 60.0), (7, 60.0), (8, 30.0)] {
-    kicked[corner].x += distance
-  }
-
-  expect_near(floored.deform(kicked), whole.deform(kicked), 1.0)
+  expect_near(floored.deform(kicked_legs()), whole.deform(kicked_legs()), 1.0)
 }
 
 test "a point with no weight above the floor stays bound, and goes where the fit takes it" {
   binding = Binding(Cage(square()), points([(2.0, 2.0), (3.0, 3.0), (4.0, 2.0)]), floor: 0.9)
-  expect List.filled_by(3, i => weights_of(binding, i)) == [[(0, 1.0)], [(2, 1.0)], [(1, 1.0)]]
+  expect binding.weights.map(row => pairs_of(row)) == [[(0, 1.0)], [(2, 1.0)], [(1, 1.0)]]
   expect binding.outside == [] and binding.strengths == [0.0, 0.0, 0.0]
-  expect_near(binding.deform(dragged_square()), points([(3.0, 3.0), (5.0, 5.0), (6.0, 4.0)]))
+  expect_near(
+    binding.deform(dragged_square(8.0, 8.0)),
+    points([(3.0, 3.0), (5.0, 5.0), (6.0, 4.0)]),
+  )
 }
 
 // Some weights on the grid are exactly a quarter or a half, and many points have none above 0.9.
@@ -980,39 +956,45 @@ test "blending the corners themselves gives back the points" (seed: u32) {
   }
 }
 
+// Blends the values, and leaves out the unbound points.
+fn bound_values(binding: Binding, corner_values: [F64]) -> List<F64> {
+  binding.blend(corner_values).filter_map(value => value)
+}
+
 test "a gradient across a round cage survives a limit or a floor" {
   (count, limit, floor) = each((32, 6, 0.0), (64, 64, 0.01), (99, 99, 0.01), (128, 128, 0.01))
   cage = Cage(ring(count).map(corner => corner * 100.0))
   drawing = points([(-0.01, 0.0), (0.01, 0.0), (5.0, 0.0), (50.0, 0.0)])
   binding = Binding(cage, drawing, limit, 0.0, each(Weighting.all), floor)
-  expect_blends(binding, cage.corners.map(corner => corner.x), [-0.01, 0.01, 5.0, 50.0], 1e-12)
-}
-
-fn expect_blends(binding: Binding, corner_values: [F64], expected: [F64], error: F64) {
-  found = binding.blend(corner_values).filter_map(value => value)
-  expect found.size == expected.size
-  for i, value in found { expect (value - expected[i]).abs() <= error }
+  expect_near(
+    bound_values(binding, cage.corners.map(corner => corner.x)),
+    [-0.01, 0.01, 5.0, 50.0],
+    1e-12,
+  )
 }
 
 test "a trimmed blend doesn't jump at the center of a square, where the weights tie" {
   binding = Binding(Cage(square()), points([(1.999, 1.999), (2.0, 2.0), (2.001, 2.001)]), 3)
-  expect_blends(binding, [0.0, 0.0, 100.0, 0.0], [24.97501, 25.0, 25.02501], 5e-6)
+  expect_near(bound_values(binding, [0.0, 0.0, 100.0, 0.0]), [24.97501, 25.0, 25.02501], 5e-6)
 }
 
 test "the corners that a floor drops are still blended, inside, on an edge and for a near miss" {
   drawing = points([(2.0, 0.1), (0.1, 0.0), (0.1, -0.1), (4.0, 4.0), (9.0, 9.0)])
   binding = Binding(Cage(square()), drawing, margin: 0.5, floor: 0.05)
   values = [0.0, 8.0, 100.0, 100.0]
-  expect_blends(binding, values, [6.4, 0.2, 0.2, 100.0], 1e-14)
+  expect_near(bound_values(binding, values), [6.4, 0.2, 0.2, 100.0], 1e-14)
   expect binding.blend(values)[4] is none
 }
 
 test "trimmed legs blend as whole ones do, and so overshoot by the whole outline" {
   drawing = points([(35.0, 85.0), (65.0, 70.0), (70.0, 180.0)])
-  marks = List.filled_by(14, corner => if 5 <= corner <= 8 { 1.0 } else { 0.0 })
   by_sight = Binding(Cage(legs()), drawing, 2, weighting: :line_of_sight)
-  expect_blends(by_sight, marks, [0.0, 0.98135, 0.24101], 5e-6)
-  expect_blends(Binding(Cage(legs()), drawing, 2), marks, [-0.34906, 1.30765, 0.31977], 5e-6)
+  expect_near(bound_values(by_sight, kick_marks()), [0.0, 0.98135, 0.24101], 5e-6)
+  expect_near(
+    bound_values(Binding(Cage(legs()), drawing, 2), kick_marks()),
+    [-0.34906, 1.30765, 0.31977],
+    5e-6,
+  )
 }
 
 // Bits are compared so that a NaN matches itself.
@@ -1047,8 +1029,8 @@ fn fan_flips(moved_corners: [Point]) -> List<Int> {
 }
 
 test "dragging a corner through the drawing flips the triangles that it passes" {
-  expect fan_flips(points([(0.0, 0.0), (4.0, 0.0), (3.0, 3.0), (0.0, 4.0)])) == []
-  expect fan_flips(points([(0.0, 0.0), (4.0, 0.0), (1.0, 1.0), (0.0, 4.0)])) == [1, 2]
+  expect fan_flips(dragged_square(3.0, 3.0)) == []
+  expect fan_flips(dragged_square(1.0, 1.0)) == [1, 2]
 }
 
 test "a mirror flips every triangle, and a half turn or a flattening flips none" {
@@ -1137,8 +1119,6 @@ fn expect_flips_only_if_mirrored(
     expect binding.flipped(triangles, moved) == expected
   }
 }
-
-fn tilted(point: Point) -> Point { point.rotate(vec2(0.8, 0.6)) }
 
 test "moving the whole cage flips triangles only if it's mirrored, in any units" (seed: u32) {
   var rng = random.new(seed)

@@ -1,6 +1,8 @@
 import random
-import ./shapes { Cell, all_cells, points, random_cave, random_cells, random_polygon, ring, square }
-import ./trimming { plain_fit }
+import ./tests/support/shapes {
+  Cell, all_cells, points, random_cave, random_cells, random_polygon, ring, square,
+}
+import ./tests/support/trimming { plain_fit }
 
 fn fit_of(corners: [Point], moved: [Point]) -> Fit {
   Frame(corners).fit(List.filled_by(corners.size, i => moved[i] - corners[i]))

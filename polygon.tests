@@ -1,11 +1,12 @@
 import math
 import random
 import vectors { vec2 }
-import ./seeing { expect_rounded, plain_sight_weights, plain_wedges, spread }
-import ./shapes {
+import ./tests/support/comparing { corners_of, expect_near, expect_rounded, values_of }
+import ./tests/support/seeing { plain_sight_weights, plain_wedges, spread }
+import ./tests/support/shapes {
   Cell, all_cells, cave_width, cells_inside, random_outlines, is_between, is_simple, nearest_foot,
   notched, nudged_grid_point, points, random_cave, random_cells, random_polygon, ring, slit, square,
-  winds_around,
+  tilted, winds_around,
 }
 
 test "a cage keeps its corners as they were given" {
@@ -201,7 +202,7 @@ test "a near miss is placed as a model in whole numbers says, in any units" (see
   cells = random_polygon(seed)
   for unit in [1.0, 0.1, 1e-300, 1e300] {
     expect_model_near_misses(cells, all_cells(), point => point, unit)
-    expect_model_near_misses(cells, all_cells(), point => point.rotate(vec2(0.8, 0.6)), unit)
+    expect_model_near_misses(cells, all_cells(), tilted, unit)
   }
 
   expect_model_near_misses(random_cave(seed), all_cells(cave_width), point => point, 0.1)
@@ -245,8 +246,6 @@ test "a margin may be the largest float, around a cage of any size" {
   expect near_miss(cage, vec2(-most, most) * 0.8, most) == :outside
 }
 
-fn values(found: [Weight]) -> List<F64> { found.map(weight => weight.value) }
-
 test "a corner has one weight, an edge has two, and the outside has none" {
   cage = Cage.new(square())
   expect cage.weights_at(vec2(4.0, 0.0)) == [Weight { corner: 1, value: 1.0 }]
@@ -258,7 +257,7 @@ test "a corner has one weight, an edge has two, and the outside has none" {
 }
 
 test "a square's center is shared equally, and a triangle's weights are barycentric" {
-  expect values(Cage.new(square()).weights_at(vec2(2.0, 2.0))) == [0.25, 0.25, 0.25, 0.25]
+  expect values_of(Cage.new(square()).weights_at(vec2(2.0, 2.0))) == [0.25, 0.25, 0.25, 0.25]
   found = Cage.new(points([(0.0, 0.0), (1.0, 0.0), (0.0, 1.0)])).weights_at(vec2(0.2, 0.3))
   for corner, value in [0.5, 0.2, 0.3] { expect found[corner].value.is_near(value, 1e-15) }
 }
@@ -305,7 +304,7 @@ test "a point on any edge of a large cage is shared by that edge's ends, in orde
   for from in 0..100 {
     to = (from + 1) % 100
     found = cage.weights_at(corners[from] * 0.75 + corners[to] * 0.25)
-    expect found.map(weight => Int(weight.corner)) == [min(from, to), max(from, to)]
+    expect corners_of(found) == [min(from, to), max(from, to)]
     for weight in found {
       expect weight.value.is_near(if weight.corner == from { 0.75 } else { 0.25 }, 1e-13)
     }
@@ -326,7 +325,7 @@ fn mixes_into(found: [Weight], cage: Cage, point: Point) -> Bool {
   }
 
   magnitude.is_finite()
-    and math.sum(values(found)).is_near(1.0, 1e-14 * magnitude)
+    and math.sum(values_of(found)).is_near(1.0, 1e-14 * magnitude)
     and (mixed - point).length() <= 1e-13 * magnitude
 }
 
@@ -348,10 +347,9 @@ test "weights give the point back, however near it is to an edge or a corner" (s
 }
 
 test "weights give the point back beside a hairline slit" {
-  tilt = vec2(0.8, 0.6)
-  cage = Cage.new(slit(each(1e-3, 1e-9, 1e-13)).map(corner => corner.rotate(tilt)))
+  cage = Cage.new(slit(each(1e-3, 1e-9, 1e-13)).map(tilted))
   for digits in 0..17 {
-    expect gives_back(cage, vec2(2.0 - 10.0.powi(-digits), 3.1).rotate(tilt))
+    expect gives_back(cage, tilted(vec2(2.0 - 10.0.powi(-digits), 3.1)))
   }
 }
 
@@ -412,11 +410,6 @@ fn by_sight(corners: [Point], point: Point) -> List<Weight> {
   Cage.new(corners).weights_at(point, :line_of_sight)
 }
 
-fn expect_close(found: [F64], expected: [F64], error: F64) {
-  expect found.size == expected.size
-  for i, value in found { expect value.is_near(expected[i], error) }
-}
-
 test "by sight, a hidden corner has a weight if part of one of its edges is in sight" {
   expect_rounded(by_sight(notched(2.0, 4.0), vec2(1.0, 5.0)), [
     (0, 0.091874),
@@ -439,7 +432,7 @@ test "by sight, nothing jumps where a point is in line with two corners" {
   ])
 
   beside = by_sight(notched(2.0, 4.0), vec2(1.0, 2.0 + each(1e-9, -1e-9)))
-  expect_close(spread(beside, 8), spread(found, 8), 1e-8)
+  expect_near(spread(beside, 8), spread(found, 8), 1e-8)
 }
 
 test "by sight, a spiral's weights are the same in any units and either winding" {
@@ -491,9 +484,9 @@ test "every point in a convex cage has the same weights either way" (seed: u32) 
   cage = Cage.new(ring(3 + rng.below(100)).map(corner => corner.times(vec2(1.0, 0.3))))
   for _ in 0..20 {
     point = (vec2(rng.float(), rng.float()) - 0.5).times(vec2(2.0, 0.6))
-    expect_close(
-      values(cage.weights_at(point, :line_of_sight)),
-      values(cage.weights_at(point)),
+    expect_near(
+      values_of(cage.weights_at(point, :line_of_sight)),
+      values_of(cage.weights_at(point)),
       1e-13,
     )
   }
@@ -510,12 +503,10 @@ test "weights by sight are the model's, in any units, and whatever rounding does
       cage = Cage.new(cells.map(cell => cell.point().rotate(place)))
       for i, eye in eyes {
         found = cage.weights_at(eye.point().rotate(place), :line_of_sight)
-        expect_close(spread(found, cells.size), spread(expected[i], cells.size), 1e-12)
+        expect_near(spread(found, cells.size), spread(expected[i], cells.size), 1e-12)
 
         // Where nothing was rounded, not even a sliver may differ.
-        if place.x == 1.0 {
-          expect found.map(each => each.corner) == expected[i].map(each => each.corner)
-        }
+        if place.x == 1.0 { expect corners_of(found) == corners_of(expected[i]) }
       }
     }
   }

@@ -1,13 +1,14 @@
 import math
 import random
-import ./trimming { expect_same_weights, plain_floored, plain_strength, plain_trim }
+import ./tests/support/comparing { expect_same_weights, pairs_of }
+import ./tests/support/trimming { plain_floored, plain_strength, plain_trim }
 
 fn numbered(values: [F64]) -> List<Weight> {
   List.filled_by(values.size, corner => Weight { corner, value: values[corner] })
 }
 
 fn trimmed(values: [F64], limit: WeightLimit, floor: Floor = 0.0) -> List<(Int, F64)> {
-  trim(numbered(values), limit, floor).weights.map(weight => (Int(weight.corner), weight.value))
+  pairs_of(trim(numbered(values), limit, floor).weights)
 }
 
 test "the largest weights are kept, less the largest that's dropped" {

@@ -2,7 +2,7 @@
 
 import cage { Binding, Blendable, Cage, Point, Weighting }
 import vectors { vec2 }
-import ../shapes { square }
+import ./support/shapes { square }
 
 data Brush { width: F64, opacity: F64 }
 

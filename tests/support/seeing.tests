@@ -2,9 +2,9 @@
 // choices are exact, because its floats hold small whole numbers.
 
 import math
-import ./plane { Point }
+import ../../plane { Point }
 import ./shapes { Cell }
-import ./weights { Weight }
+import ../../weights { Weight }
 
 // The rays between two directions, counterclockwise, which all stop at one edge.
 pub data Wedge { edge: Size, from: Point, to: Point }
@@ -47,11 +47,6 @@ pub fn spread(weights: [Weight], corner_count: Size) -> List<F64> {
   var values = List.filled(corner_count, 0.0)
   for weight in weights { values[weight.corner] = weight.value }
   values
-}
-
-// Expects just these corners to be listed, with these weights to six decimals.
-pub fn expect_rounded(found: [Weight], expected: [(Int, F64)]) {
-  expect found.map(weight => (Int(weight.corner), weight.value.round_to(6))) == expected
 }
 
 // Returns the first edge that a ray from the origin meets.

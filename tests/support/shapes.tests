@@ -1,13 +1,23 @@
-// Polygons for the tests, and a plain model of their geometry on a grid of whole numbers.
+// Polygons and moves for the tests, and a plain model of geometry on a grid of whole numbers.
 
 import math { tau }
 import random
 import vectors { vec2 }
-import ./plane { Point }
+import ../../plane { Point }
 
 pub fn points(pairs: [(F64, F64)]) -> List<Point> { pairs.map(((x, y)) => vec2(x, y)) }
 
+// Turns a point about the origin, so that level lines slant and whole numbers are rounded.
+pub fn tilted(point: Point) -> Point { point.rotate(vec2(0.8, 0.6)) }
+
+pub fn quarter_turn(point: Point) -> Point { vec2(-point.y, point.x) }
+
 pub fn square() -> List<Point> { points([(0.0, 0.0), (4.0, 0.0), (4.0, 4.0), (0.0, 4.0)]) }
+
+// The square, with corner 2 moved to (x, y).
+pub fn dragged_square(x: F64, y: F64) -> List<Point> {
+  points([(0.0, 0.0), (4.0, 0.0), (x, y), (0.0, 4.0)])
+}
 
 pub type Coordinate = Int where 0 <= it <= 100
 pub data Cell { x: Coordinate, y: Coordinate }
@@ -202,6 +212,16 @@ pub fn kicked_legs() -> List<Point> {
   }
 
   corners
+}
+
+// A value for each of the legs' corners, which is 1 if the kick moves it and otherwise 0.
+pub fn kick_marks() -> List<F64> {
+  List.filled_by(14, corner => if 5 <= corner <= 8 { 1.0 } else { 0.0 })
+}
+
+// A grid with spacing 5 over the legs.
+pub fn legs_grid() -> List<Point> {
+  List.filled_by(21 * 61, i => vec2(F64(i % 21), F64(i / 21)) * 5.0)
 }
 
 // A regular polygon around the origin, with its corners at a distance of 1.

@@ -2,8 +2,8 @@
 
 import math
 import vectors { Vec3, vec2, vec3 }
-import ./plane { Point }
-import ./weights { Weight, WeightLimit }
+import ../../plane { Point }
+import ../../weights { Weight, WeightLimit }
 
 pub fn plain_trim(weights: [Weight], limit: WeightLimit) -> List<Weight> {
   if weights.size <= limit { return copy weights }
@@ -57,11 +57,6 @@ pub fn plain_floored(weights: [Weight], limit: WeightLimit, floor: F64) -> (List
 
   total = math.sum_of(lowered, weight => weight.value)
   (lowered.map(weight => Weight { ..weight, value: weight.value / total }), min(total, 1.0))
-}
-
-pub fn expect_same_weights(found: [Weight], expected: [Weight]) {
-  expect found.map(weight => weight.corner) == expected.map(weight => weight.corner)
-  for i, weight in found { expect weight.value.is_near(expected[i].value, 1e-15) }
 }
 
 pub fn plain_mix(weights: [Weight], values: [Point]) -> Point {
