@@ -1,43 +1,19 @@
 import math
 import random
 import vectors { vec2, vec3, vec4 }
+import ./tests/support/bindings {
+  Settings, bind, bind_grid, cell_size, in_u, no_limit, random_floor, sample, sample_floors,
+}
 import ./tests/support/comparing {
   corners_of, expect_near, expect_rounded, expect_same_weights, pairs_of, values_of,
 }
 import ./tests/support/seeing { plain_wedges }
 import ./tests/support/shapes {
   all_cells, area, cave_width, cells_inside, dragged_square, kick_marks, kicked_legs, legs,
-  legs_grid, quarter_turn, tilted, random_maze, random_outlines, nearest_foot, notched,
+  legs_grid, quarter_turn, tilted, u_shape, random_maze, random_outlines, nearest_foot, notched,
   nudged_grid_point, points, random_cave, random_cells, random_polygon, ring, slit, square,
 }
 import ./tests/support/trimming { plain_fit, plain_floored, plain_mix, plain_strength, plain_trim }
-
-// One point inside the square, one outside, one on an edge and one on a corner.
-fn sample() -> Binding {
-  Binding(Cage(square()), points([(2.0, 2.0), (9.0, 9.0), (4.0, 1.0), (4.0, 4.0)]))
-}
-
-// A grid of points over a random cage, in units that floats can't hold exactly.
-fn random_binding(
-  seed: u32,
-  max_weights: WeightLimit = Int.max_value(),
-  margin: F64 = 0.0,
-  weighting: Weighting = :whole_outline,
-  floor: F64 = 0.0,
-) -> Binding {
-  cage = Cage(random_polygon(seed).map(cell => cell.point() * 0.3))
-  Binding(cage, all_cells().map(cell => cell.point() * 0.3), max_weights, margin, weighting, floor)
-}
-
-// The same for a cage of 42 corners.
-fn large_binding(
-  seed: u32,
-  max_weights: WeightLimit,
-  weighting: Weighting = :whole_outline,
-) -> Binding {
-  cage = Cage(random_cave(seed).map(cell => cell.point() * 0.3))
-  Binding(cage, all_cells(cave_width).map(cell => cell.point() * 0.3), max_weights, 0.0, weighting)
-}
 
 test "points outside are reported and get no weights" {
   binding = sample()
@@ -46,7 +22,7 @@ test "points outside are reported and get no weights" {
 }
 
 test "the outside points are listed once each, in order" (seed: u32) {
-  binding = large_binding(seed, Int.max_value())
+  binding = bind_grid(random_cave(seed))
   cage = Cage(binding.corners)
   indexes = List.filled_by(binding.points.size, i => Int(i))
   expect binding.outside == indexes.filter(i => cage.locate(binding.points[i]) is :outside)
@@ -87,7 +63,7 @@ test "a drawing may be empty" {
 }
 
 test "an unmoved cage gives back the very same points" (seed: u32) {
-  binding = random_binding(seed)
+  binding = bind_grid(random_polygon(seed))
   expect binding.deform(binding.corners) == binding.points
 }
 
@@ -101,7 +77,7 @@ test "cages that barely miss themselves can be bound and trimmed, in any units" 
       drawing = List.filled_by(50, _ => nudged_grid_point(edit rng) * unit)
       limit = 1 + rng.below(corners.size)
       for weighting in Weighting.all {
-        binding = Binding(cage, drawing, limit, 0.0, weighting)
+        binding = Binding(cage, drawing, max_weights: limit, weighting: weighting)
         expect binding.deform(corners) == drawing
         for row in binding.weights.filter(each => not each.is_empty()) {
           magnitude = math.sum_of(row, weight => weight.value.abs())
@@ -117,7 +93,7 @@ fn shear_and_shift(point: Point) -> Point {
 }
 
 test "turning, stretching or shifting the whole cage does the same to its contents" (seed: u32) {
-  binding = random_binding(seed)
+  binding = bind_grid(random_polygon(seed))
   for i, moved in binding.deform(binding.corners.map(shear_and_shift)) {
     if binding.outside.has(i) {
       expect moved == binding.points[i]
@@ -128,7 +104,7 @@ test "turning, stretching or shifting the whole cage does the same to its conten
 }
 
 test "a point on a corner lands exactly on the moved corner" (seed: u32) {
-  corners = random_binding(seed).corners
+  corners = bind_grid(random_polygon(seed)).corners
   moved = corners.map(shear_and_shift)
   expect Binding(Cage(corners), corners).deform(moved) == moved
 }
@@ -141,9 +117,9 @@ test "the fit of a dragged square is the nearest that an affine map can come" {
 }
 
 test "trimming limits each point's weights, and unbinds none" (seed: u32) {
-  whole = random_binding(seed)
+  whole = bind_grid(random_polygon(seed))
   for limit in 1..6 {
-    binding = random_binding(seed, limit)
+    binding = bind_grid(random_polygon(seed), Settings { limit })
     expect binding.outside == whole.outside
     for i, row in binding.weights {
       expect row.size <= limit
@@ -154,7 +130,11 @@ test "trimming limits each point's weights, and unbinds none" (seed: u32) {
 
 // The point's untrimmed weights are 0.5, 0.125 and 0.375.
 fn in_triangle(max_weights: WeightLimit) -> Binding {
-  Binding(Cage(points([(0.0, 0.0), (8.0, 0.0), (0.0, 8.0)])), [vec2(1.0, 3.0)], max_weights)
+  Binding(
+    Cage(points([(0.0, 0.0), (8.0, 0.0), (0.0, 8.0)])),
+    [vec2(1.0, 3.0)],
+    max_weights: max_weights,
+  )
 }
 
 test "a trimmed binding holds the largest weights, less the largest that's dropped" {
@@ -168,7 +148,7 @@ test "a trimmed binding holds the largest weights, less the largest that's dropp
 test "a point gets all the weights that it's allowed, unless some tie or are negative" {
   cage = Cage(ring(40))
   for limit in 1..=40 {
-    expect Binding(cage, [vec2(0.5, 0.2)], limit).weights[0].size == limit
+    expect Binding(cage, [vec2(0.5, 0.2)], max_weights: limit).weights[0].size == limit
   }
 }
 
@@ -184,19 +164,27 @@ fn expect_model_trimming(binding: Binding, limit: WeightLimit, weighting: Weight
 
 test "a binding holds each point's weights and strength, as the model trims them" (seed: u32) {
   for weighting in Weighting.all {
-    for limit in [1, 2, 3, 4, 6, Int.max_value()] {
-      expect_model_trimming(random_binding(seed, limit, 0.0, weighting), limit, weighting)
+    for limit in [1, 2, 3, 4, 6, no_limit] {
+      expect_model_trimming(
+        bind_grid(random_polygon(seed), Settings { limit, weighting }),
+        limit,
+        weighting,
+      )
     }
 
     limit = 1 + Int(seed) % 42
-    expect_model_trimming(large_binding(seed, limit, weighting), limit, weighting)
+    expect_model_trimming(
+      bind_grid(random_cave(seed), Settings { limit, weighting }),
+      limit,
+      weighting,
+    )
   }
 }
 
 test "a trimmed drawing stays put at rest, and follows a cage that's shifted" (seed: u32) {
   shift = vec2(7.0, -2.0)
   for limit in 1..6 {
-    binding = random_binding(seed, limit)
+    binding = bind_grid(random_polygon(seed), Settings { limit })
     expect binding.deform(binding.corners) == binding.points
     for i, moved in binding.deform(binding.corners.map(corner => corner + shift)) {
       expect binding.outside.has(i) or (moved - binding.points[i] - shift).length() < 1e-12
@@ -229,12 +217,20 @@ test "every bound point follows any affine move of the cage, whatever the limit 
     cage = Cage(cells.map(cell => tilted(cell.point()) * unit))
     drawing = all_cells().map(cell => tilted(cell.point()) * unit)
     for limit in 1..=cells.size {
-      expect_follows_whole_cage(Binding(cage, drawing, limit), unit, edit rng)
-      expect_follows_whole_cage(Binding(cage, drawing, limit, margin: 2.0 * unit), unit, edit rng)
+      expect_follows_whole_cage(Binding(cage, drawing, max_weights: limit), unit, edit rng)
+      expect_follows_whole_cage(
+        Binding(cage, drawing, max_weights: limit, margin: 2.0 * unit),
+        unit,
+        edit rng,
+      )
     }
   }
 
-  expect_follows_whole_cage(large_binding(seed, 1 + rng.below(42)), 1.0, edit rng)
+  expect_follows_whole_cage(
+    bind_grid(random_cave(seed), Settings { limit: 1 + rng.below(42) }),
+    1.0,
+    edit rng,
+  )
 }
 
 test "by sight, every bound point follows any affine move of the cage" (seed: u32) {
@@ -245,19 +241,28 @@ test "by sight, every bound point follows any affine move of the cage" (seed: u3
       cage = Cage(cells.map(cell => tilted(cell.point().times(vec2(1.0, height))) * unit))
       drawing = all_cells().map(cell => tilted(cell.point().times(vec2(1.0, height))) * unit)
       for limit in [1 + rng.below(cells.size), cells.size] {
-        binding = Binding(cage, drawing, limit, 2.0 * height * unit, :line_of_sight)
+        binding = bind(cage, drawing, Settings {
+          limit,
+          margin: 2.0 * height * unit,
+          weighting: :line_of_sight,
+        })
+
         expect_follows_whole_cage(binding, unit, edit rng)
       }
     }
   }
 
-  expect_follows_whole_cage(large_binding(seed, 1 + rng.below(42), :line_of_sight), 1.0, edit rng)
+  expect_follows_whole_cage(
+    bind_grid(random_cave(seed), Settings { limit: 1 + rng.below(42), weighting: :line_of_sight }),
+    1.0,
+    edit rng,
+  )
 }
 
 test "a trimmed drawing follows a shift that dwarfs its cage" {
   corners = ring(each(3..12)).map(corner => corner * 1e-300)
   shift = vec2(0.7e300, -0.1e300)
-  binding = Binding(Cage(corners), [vec2(1e-301, 0.0)], 2)
+  binding = Binding(Cage(corners), [vec2(1e-301, 0.0)], max_weights: 2)
   expect binding.deform(corners.map(corner => corner + shift)) == [shift]
 }
 
@@ -266,7 +271,7 @@ test "a trimmed drawing follows a cage that's thin and slanted" (seed: u32) {
   for height in [1e-4, 1e-8, 1e-11] {
     cage = Cage(random_polygon(seed).map(cell => tilted(cell.point().times(vec2(1.0, height)))))
     drawing = all_cells().map(cell => tilted(cell.point().times(vec2(1.0, height))))
-    expect_follows_whole_cage(Binding(cage, drawing, 1 + rng.below(2)), 1.0, edit rng)
+    expect_follows_whole_cage(Binding(cage, drawing, max_weights: 1 + rng.below(2)), 1.0, edit rng)
   }
 }
 
@@ -278,7 +283,7 @@ test "trimming doesn't change where a triangle's points go" {
 
 // The model of the fit is only accurate for whole numbers, so it's given the points' cells.
 fn fitted_shift(corners: [Point], shifts: [Point], point: Point) -> Point {
-  cells = (corners + [point]).map(place => place.map(x => (x / 0.3).round()))
+  cells = (corners + [point]).map(place => place.map(x => (x / cell_size).round()))
   plain_fit(cells[..corners.size], shifts, cells[corners.size])
 }
 
@@ -311,15 +316,19 @@ fn expect_weighted_sums(binding: Binding, whole: Binding, edit rng: random.Rng) 
 
 test "points move and blend as the model says, trimmed or not" (seed: u32) {
   var rng = random.new(seed)
-  for limit in [1, 2, 3, 4, 6, Int.max_value()] {
+  for limit in [1, 2, 3, 4, 6, no_limit] {
     for margin in [0.0, 0.6] {
-      whole = random_binding(seed, margin: margin)
-      expect_weighted_sums(random_binding(seed, limit, margin), whole, edit rng)
+      whole = bind_grid(random_polygon(seed), Settings { margin })
+      expect_weighted_sums(
+        bind_grid(random_polygon(seed), Settings { limit, margin }),
+        whole,
+        edit rng,
+      )
     }
   }
 
-  large = large_binding(seed, 1 + rng.below(42))
-  expect_weighted_sums(large, large_binding(seed, Int.max_value()), edit rng)
+  large = bind_grid(random_cave(seed), Settings { limit: 1 + rng.below(42) })
+  expect_weighted_sums(large, bind_grid(random_cave(seed)), edit rng)
 }
 
 // Drags a corner, and measures a circle of points that crosses each line where the kept corners
@@ -328,7 +337,7 @@ fn widest_gap(count: Size, limit: WeightLimit) -> F64 {
   circle = ring(count).map(point => point * 0.6)
   var dragged = ring(12)
   dragged[0] += vec2(1.0, 1.0)
-  moved = Binding(Cage(ring(12)), circle, limit).deform(dragged)
+  moved = Binding(Cage(ring(12)), circle, max_weights: limit).deform(dragged)
   var widest = 0.0
   for i, point in moved {
     widest = max(widest, (point - moved[(i + 1) % count]).length())
@@ -355,8 +364,8 @@ fn expect_no_tear_at(
   moved_corners = corners.map(corner => corner + vec2(rng.float(), rng.float()) - 0.5)
   nudged = places.map(place => place + (vec2(rng.float(), rng.float()) - 0.5) * 1e-9)
   for limit in 1..=corners.size {
-    here = Binding(cage, places, limit, 0.0, weighting, floor)
-    beside = Binding(cage, nudged, limit, 0.0, weighting, floor)
+    here = bind(cage, places, Settings { limit, weighting, floor })
+    beside = bind(cage, nudged, Settings { limit, weighting, floor })
     moved_beside = beside.deform(moved_corners)
     for i, moved in here.deform(moved_corners) {
       if here.outside.has(i) or beside.outside.has(i) { continue }
@@ -390,12 +399,12 @@ fn expect_no_tear_between_corner_sets(
     var ends = List.filled_by(2, _ => vec2(rng.float(), rng.float()) * 8.0)
     for _ in 0..36 {
       middle = (ends[0] + ends[1]) / 2.0
-      kept = Binding(cage, [ends[0], middle], limit, 0.0, weighting, floor).weights
+      kept = bind(cage, [ends[0], middle], Settings { limit, weighting, floor }).weights
         .map(row => row.map(each => each.corner))
       ends[if kept[0] == kept[1] { 0 } else { 1 }] = middle
     }
 
-    binding = Binding(cage, ends, limit, 0.0, weighting, floor)
+    binding = bind(cage, ends, Settings { limit, weighting, floor })
     moved = binding.deform(moved_corners)
     expect not binding.outside.is_empty() or (moved[0] - moved[1]).length() < 1e-6
   }
@@ -435,7 +444,7 @@ fn round_cage() -> Cage { Cage(ring(12).map(corner => corner * 200.0)) }
 // A grid with spacing 5 over the round cage, and those of its triangles that are bound.
 fn round_drawing(limit: WeightLimit) -> (Binding, List<Triangle>) {
   grid = List.filled_by(81 * 81, i => vec2(F64(i % 81), F64(i / 81)) * 5.0 - 200.0)
-  binding = Binding(round_cage(), grid, limit)
+  binding = Binding(round_cage(), grid, max_weights: limit)
   var triangles = List<Triangle>()
   for at in 81..grid.size {
     if at % 81 > 0 {
@@ -450,7 +459,7 @@ fn round_drawing(limit: WeightLimit) -> (Binding, List<Triangle>) {
 test "a trimmed drawing follows a quarter turn, and nothing flips" {
   limit = each(1..=12)
   turned = round_cage().corners.map(quarter_turn)
-  two = Binding(round_cage(), points([(50.0, 20.0), (0.0, 0.0)]), limit)
+  two = Binding(round_cage(), points([(50.0, 20.0), (0.0, 0.0)]), max_weights: limit)
   expect_near(two.deform(turned), points([(-20.0, 50.0), (0.0, 0.0)]))
 
   (binding, triangles) = round_drawing(limit)
@@ -466,14 +475,14 @@ test "a gentle bend with 6 weights is near the untrimmed one, and nothing flips"
 
 test "dragging a square doesn't tear it at the center, where the weights tie" {
   around = ring(8).map(offset => offset * 1e-9 + 2.0)
-  moved = Binding(Cage(square()), [vec2(2.0, 2.0)] + around, each(1, 2, 3))
+  moved = Binding(Cage(square()), [vec2(2.0, 2.0)] + around, max_weights: each(1, 2, 3))
     .deform(dragged_square(8.0, 8.0))
   expect_near(moved[..1], [vec2(3.0, 3.0)])
   expect_near(moved[1..], List.filled(8, vec2(3.0, 3.0)), 1e-8)
 }
 
 test "a trimmed point goes where the fit takes it, plus its share of the leftovers" {
-  binding = Binding(Cage(square()), points([(3.0, 2.0), (4.0, 1.0)]), 2)
+  binding = Binding(Cage(square()), points([(3.0, 2.0), (4.0, 1.0)]), max_weights: 2)
   expect_same_weights(binding.weights[0], [
     Weight { corner: 1, value: 0.5 },
     Weight { corner: 2, value: 0.5 },
@@ -484,7 +493,7 @@ test "a trimmed point goes where the fit takes it, plus its share of the leftove
 
 test "beside a notch, lowered weights that add up to more than 1 have a strength of 1" {
   corners = notched(2.9, 3.1)
-  binding = Binding(Cage(corners), [vec2(2.5, 4.0)], 2)
+  binding = Binding(Cage(corners), [vec2(2.5, 4.0)], max_weights: 2)
   expect corners_of(binding.weights[0]) == [5, 6]
   expect binding.strengths == [1.0]
 
@@ -510,7 +519,12 @@ test "a near miss has the weights of the nearest place, and isn't pulled onto it
 }
 
 test "a near miss is trimmed like any other point" {
-  binding = Binding(Cage(square()), points([(3.0, -0.5), (2.0, -0.5), (-0.25, -0.25)]), 1, 0.5)
+  binding = Binding(
+    Cage(square()),
+    points([(3.0, -0.5), (2.0, -0.5), (-0.25, -0.25)]),
+    max_weights: 1,
+    margin: 0.5,
+  )
   expect binding.weights.map(row => pairs_of(row)) == [[(1, 1.0)], [(0, 1.0)], [(0, 1.0)]]
   expect binding.strengths == [0.5, 0.0, 1.0]
   expect_near(
@@ -527,7 +541,7 @@ test "a margin binds a slanted edge's points that were saved in 32-bit floats" {
 }
 
 test "a near miss between two edges goes to the nearer, or to the first if they tie" {
-  binding = Binding(Cage(notched(2.0, 4.0)), points([(3.0, 5.0), (2.5, 5.0)]), margin: 1.0)
+  binding = Binding(Cage(u_shape()), points([(3.0, 5.0), (2.5, 5.0)]), margin: 1.0)
   expect pairs_of(binding.weights[0]) == [(3, 0.75), (4, 0.25)]
   expect pairs_of(binding.weights[1]) == [(5, 0.25), (6, 0.75)]
 }
@@ -548,9 +562,9 @@ test "near misses part along the middle of a notch" {
 
 test "a point is reported and left alone exactly when it's beyond the margin" (seed: u32) {
   cells = random_polygon(seed)
-  without = random_binding(seed)
+  without = bind_grid(random_polygon(seed))
   for margin in 1..4 {
-    binding = random_binding(seed, margin: F64(margin) * 0.3)
+    binding = bind_grid(random_polygon(seed), Settings { margin: F64(margin) * cell_size })
     moved = binding.deform(binding.corners.map(corner => corner + 1.0))
     for i, cell in all_cells() {
       foot = nearest_foot(cells, cell)
@@ -561,8 +575,11 @@ test "a point is reported and left alone exactly when it's beyond the margin" (s
 }
 
 test "a margin changes nothing for a point that's bound without one" (seed: u32) {
-  for limit in [1, 2, 3, Int.max_value()] {
-    (without, binding) = (random_binding(seed, limit), random_binding(seed, limit, margin: 0.6))
+  for limit in [1, 2, 3, no_limit] {
+    (without, binding) = (
+      bind_grid(random_polygon(seed), Settings { limit }),
+      bind_grid(random_polygon(seed), Settings { limit, margin: 0.6 }),
+    )
     bent = binding.corners.map(corner => corner * corner.x)
     moved = binding.deform(bent)
     for i, point in without.deform(bent) {
@@ -575,7 +592,7 @@ test "an unmoved cage of any size gives back a near miss at any distance" {
   unit = each(1e-310, 1.0, 4e307)
   corners = square().map(corner => corner * unit)
   drawing = points([(-1e-300, -1e-300), (-1.0, 1e-310), (-1e308, 1e308)])
-  binding = Binding(Cage(corners), drawing, each(1, 2), margin: F64.max_value())
+  binding = Binding(Cage(corners), drawing, max_weights: each(1, 2), margin: F64.max_value())
   expect binding.outside == [] and binding.deform(corners) == drawing
 }
 
@@ -586,19 +603,15 @@ test "a margin that's negative or not finite is refused, even with no points" {
   expect Binding(cage, [], margin: -0.0) succeeds
 }
 
-fn in_u(drawing: [Point], limit: WeightLimit = Int.max_value(), margin: F64 = 0.0) -> Binding {
-  Binding(Cage(notched(2.0, 4.0)), drawing, limit, margin, :line_of_sight)
-}
-
 fn opened_u() -> List<Point> {
-  var corners = notched(2.0, 4.0)
+  var corners = u_shape()
   for i in [2, 3] { corners[i].x += 3.0 }
   corners
 }
 
 test "by sight, opening a U leaves its other arm alone, if the listed weights are within the limit" {
   point = vec2(1.0, 5.0)
-  binding = in_u([point], each(5, Int.max_value()))
+  binding = in_u(Settings { limit: each(5, no_limit), weighting: :line_of_sight })
   expect_rounded(binding.weights[0], [
     (0, 0.091874),
     (1, 0.004608),
@@ -615,20 +628,20 @@ test "by sight, opening a U leaves its other arm alone, if the listed weights ar
 }
 
 test "by sight, a trimmed point follows the fit of all the corners" {
-  binding = in_u([vec2(1.0, 5.0)], 3)
+  binding = in_u(Settings { limit: 3, weighting: :line_of_sight })
   expect_rounded(binding.weights[0], [(5, 0.021348), (6, 0.460306), (7, 0.518346)])
   expect binding.strengths[0].round_to(6) == 0.627898
   expect_near(binding.deform(opened_u()), [vec2(1.058247, 5.0)], 5e-7)
 }
 
 test "by sight, a point follows a quarter turn at any limit" {
-  binding = in_u([vec2(1.0, 5.0)], each(1..=8))
+  binding = in_u(Settings { limit: each(1..=8), weighting: :line_of_sight })
   expect_near(binding.deform(binding.corners.map(quarter_turn)), [vec2(-5.0, 1.0)])
 }
 
 test "by sight, a near miss still follows the fit, and a point on the outline its edge" {
   drawing = points([(2.0, 5.0), (2.25, 5.0), (3.0, 5.0)])
-  binding = in_u(drawing, margin: 0.5)
+  binding = bind(Cage(u_shape()), drawing, Settings { margin: 0.5, weighting: :line_of_sight })
   expect pairs_of(binding.weights[each(0, 1)]) == [(5, 0.25), (6, 0.75)] and binding.outside == [2]
 
   moved = binding.deform(opened_u())
@@ -666,7 +679,8 @@ test "by sight, a handle whose edges are both hidden has no effect, however far 
       spoiled = List.filled_by(cells.size, k => if seen.has(k) { values[k] } else { F64.nan() })
 
       // This is the lowest limit that leaves the point untrimmed.
-      binding = Binding(cage, [eye.point()], max(seen.size, 1), 0.0, :line_of_sight)
+      binding =
+        Binding(cage, [eye.point()], max_weights: max(seen.size, 1), weighting: :line_of_sight)
       expect binding.deform(flung) == binding.deform(bent)
       expect binding.blend(spoiled) == binding.blend(values)
     }
@@ -684,24 +698,35 @@ test "by sight, every weight is positive, and a blend stays within the corners' 
   seed: u32,
 ) {
   var rng = random.new(seed)
-  for limit in [1 + rng.below(6), Int.max_value()] {
-    expect_blends_within_range(random_binding(seed, limit, 0.6, :line_of_sight), edit rng)
-    expect_blends_within_range(large_binding(seed, limit, :line_of_sight), edit rng)
+  for limit in [1 + rng.below(6), no_limit] {
+    expect_blends_within_range(
+      bind_grid(random_polygon(seed), Settings { limit, margin: 0.6, weighting: :line_of_sight }),
+      edit rng,
+    )
+    expect_blends_within_range(
+      bind_grid(random_cave(seed), Settings { limit, weighting: :line_of_sight }),
+      edit rng,
+    )
     for _ in 0..10 {
       cage = Cage(List.filled_by(3 + rng.below(4), _ => nudged_grid_point(edit rng))) catch _ {
         continue
       }
 
       drawing = List.filled_by(50, _ => nudged_grid_point(edit rng))
-      expect_blends_within_range(Binding(cage, drawing, limit, 0.0, :line_of_sight), edit rng)
+      expect_blends_within_range(
+        Binding(cage, drawing, max_weights: limit, weighting: :line_of_sight),
+        edit rng,
+      )
     }
   }
 }
 
 test "the weighting matters only to the points that are inside" (seed: u32) {
-  for limit in [1, 2, Int.max_value()] {
-    (whole, seen) =
-      (random_binding(seed, limit, 0.4), random_binding(seed, limit, 0.4, :line_of_sight))
+  for limit in [1, 2, no_limit] {
+    (whole, seen) = (
+      bind_grid(random_polygon(seed), Settings { limit, margin: 0.4 }),
+      bind_grid(random_polygon(seed), Settings { limit, margin: 0.4, weighting: :line_of_sight }),
+    )
     expect seen.outside == whole.outside
 
     cage = Cage(whole.corners)
@@ -715,12 +740,11 @@ test "the weighting matters only to the points that are inside" (seed: u32) {
   }
 }
 
-fn floored_in_u(floor: F64, weighting: Weighting, limit: WeightLimit = Int.max_value()) -> Binding {
-  Binding(Cage(notched(2.0, 4.0)), [vec2(1.0, 5.0)], limit, 0.0, weighting, floor)
-}
-
 test "by sight, a point keeps the corners that are above the floor, and follows the fit" {
-  (low, high) = (floored_in_u(0.01, :line_of_sight), floored_in_u(0.15, :line_of_sight))
+  (low, high) = (
+    in_u(Settings { weighting: :line_of_sight, floor: 0.01 }),
+    in_u(Settings { weighting: :line_of_sight, floor: 0.15 }),
+  )
   expect corners_of(low.weights[0]) == [0, 5, 6, 7] and corners_of(high.weights[0]) == [6, 7]
   for binding in [low, high] {
     values = values_of(binding.weights[0])
@@ -730,14 +754,17 @@ test "by sight, a point keeps the corners that are above the floor, and follows 
 }
 
 test "with a floor and a limit, a point keeps the corners that pass both" {
-  expect corners_of(floored_in_u(0.01, :line_of_sight, 3).weights[0]) == [5, 6, 7]
-  expect corners_of(floored_in_u(0.15, :line_of_sight, 3).weights[0]) == [6, 7]
+  expect corners_of(in_u(Settings { limit: 3, weighting: :line_of_sight, floor: 0.01 }).weights[0])
+    == [5, 6, 7]
+  expect corners_of(in_u(Settings { limit: 3, weighting: :line_of_sight, floor: 0.15 }).weights[0])
+    == [6, 7]
 }
 
 test "a floor drops negative weights, unless it's 0" {
-  expect corners_of(floored_in_u(0.01, :whole_outline).weights[0]) == [0, 1, 2, 5, 6, 7]
+  expect corners_of(in_u(Settings { weighting: :whole_outline, floor: 0.01 }).weights[0])
+    == [0, 1, 2, 5, 6, 7]
 
-  binding = floored_in_u(each(0.0, -0.0), :whole_outline)
+  binding = in_u(Settings { weighting: :whole_outline, floor: each(0.0, -0.0) })
   expect binding.weights[0] == Cage(binding.corners).weights_at(binding.points[0])
   expect binding.weights[0][3..5].map(weight => weight.value.round_to(3)) == [-0.038, -0.043]
   expect binding.weights[0].size == 8 and binding.strengths == [1.0]
@@ -787,19 +814,14 @@ test "a point with no weight above the floor stays bound, and goes where the fit
   )
 }
 
-// Some weights on the grid are exactly a quarter or a half, and many points have none above 0.9.
-const floors = [1e-300, 0.01, 0.1, 0.25, 0.5, 0.9]
-
-fn random_floor(edit rng: random.Rng) -> F64 { floors[rng.below(floors.size)] }
-
 test "a floor takes just the corners at or below it from what the limit keeps" (seed: u32) {
   var rng = random.new(seed)
   for weighting in Weighting.all {
-    whole = random_binding(seed, Int.max_value(), 0.6, weighting)
-    for limit in [1 + rng.below(6), Int.max_value()] {
-      limited = random_binding(seed, limit, 0.6, weighting)
-      for floor in floors {
-        binding = random_binding(seed, limit, 0.6, weighting, floor)
+    whole = bind_grid(random_polygon(seed), Settings { margin: 0.6, weighting })
+    for limit in [1 + rng.below(6), no_limit] {
+      limited = bind_grid(random_polygon(seed), Settings { limit, margin: 0.6, weighting })
+      for floor in sample_floors {
+        binding = bind_grid(random_polygon(seed), Settings { limit, margin: 0.6, weighting, floor })
         expect binding.outside == whole.outside
         for i, row in binding.weights {
           above = corners_of(whole.weights[i].filter(weight => weight.value > floor))
@@ -827,10 +849,10 @@ test "with a floor, weights are positive, keep their order, add up to 1 and matc
 ) {
   var rng = random.new(seed)
   for weighting in Weighting.all {
-    whole = random_binding(seed, Int.max_value(), 0.6, weighting)
-    for limit in [1 + rng.below(6), Int.max_value()] {
+    whole = bind_grid(random_polygon(seed), Settings { margin: 0.6, weighting })
+    for limit in [1 + rng.below(6), no_limit] {
       floor = random_floor(edit rng)
-      binding = random_binding(seed, limit, 0.6, weighting, floor)
+      binding = bind_grid(random_polygon(seed), Settings { limit, margin: 0.6, weighting, floor })
       for i, row in whole.weights {
         (weights, strength) = plain_floored(row, limit, floor)
         expect_same_weights(binding.weights[i], weights)
@@ -860,7 +882,13 @@ test "with a floor, a drawing stays put at rest, and follows any affine move" (s
     drawing = all_cells().map(cell => tilted(cell.point()) * unit)
     for weighting in Weighting.all {
       limit = 1 + rng.below(2 * cells.size)
-      binding = Binding(cage, drawing, limit, 2.0 * unit, weighting, random_floor(edit rng))
+      binding = bind(cage, drawing, Settings {
+        limit,
+        margin: 2.0 * unit,
+        weighting,
+        floor: random_floor(edit rng),
+      })
+
       expect binding.deform(cage.corners) == drawing
       expect_follows_whole_cage(binding, unit, edit rng)
     }
@@ -889,8 +917,8 @@ test "nothing jumps as a weight crosses the floor or starts to fade" (seed: u32)
       values = cage.weights_at(point, weighting).map(weight => weight.value)
       for floor in values + values.map(value => value / 2.0) {
         if not (1e-9 < floor < 0.99) { continue }
-        below = Binding(cage, [point], limit, 0.0, weighting, floor - 1e-9)
-        above = Binding(cage, [point], limit, 0.0, weighting, floor + 1e-9)
+        below = bind(cage, [point], Settings { limit, weighting, floor: floor - 1e-9 })
+        above = bind(cage, [point], Settings { limit, weighting, floor: floor + 1e-9 })
         expect_near(below.deform(bent), above.deform(bent), 1e-6)
       }
     }
@@ -932,7 +960,7 @@ test "any limit, margin and floor either bind, or are refused for a reason that'
   if not floor.is_finite() { reasons.push(:floor_not_finite) }
 
   (cage, drawing) = (Cage(square()), sample().points)
-  _ = Binding(cage, drawing, limit, margin, weighting, floor) catch reason {
+  _ = bind(cage, drawing, Settings { limit, margin, weighting, floor }) catch reason {
     expect reasons.has(reason)
     return
   }
@@ -949,7 +977,7 @@ test "numbers and vectors are blended, and an unbound point gets nothing" {
 }
 
 test "blending the corners themselves gives back the points" (seed: u32) {
-  binding = random_binding(seed)
+  binding = bind_grid(random_polygon(seed))
   for i, blended in binding.blend(binding.corners) {
     expect (blended is none) == binding.outside.has(i)
     if blended is some(point) { expect (point - binding.points[i]).length() < 1e-13 }
@@ -965,7 +993,7 @@ test "a gradient across a round cage survives a limit or a floor" {
   (count, limit, floor) = each((32, 6, 0.0), (64, 64, 0.01), (99, 99, 0.01), (128, 128, 0.01))
   cage = Cage(ring(count).map(corner => corner * 100.0))
   drawing = points([(-0.01, 0.0), (0.01, 0.0), (5.0, 0.0), (50.0, 0.0)])
-  binding = Binding(cage, drawing, limit, 0.0, each(Weighting.all), floor)
+  binding = bind(cage, drawing, Settings { limit, weighting: each(Weighting.all), floor })
   expect_near(
     bound_values(binding, cage.corners.map(corner => corner.x)),
     [-0.01, 0.01, 5.0, 50.0],
@@ -974,7 +1002,8 @@ test "a gradient across a round cage survives a limit or a floor" {
 }
 
 test "a trimmed blend doesn't jump at the center of a square, where the weights tie" {
-  binding = Binding(Cage(square()), points([(1.999, 1.999), (2.0, 2.0), (2.001, 2.001)]), 3)
+  binding =
+    Binding(Cage(square()), points([(1.999, 1.999), (2.0, 2.0), (2.001, 2.001)]), max_weights: 3)
   expect_near(bound_values(binding, [0.0, 0.0, 100.0, 0.0]), [24.97501, 25.0, 25.02501], 5e-6)
 }
 
@@ -988,10 +1017,10 @@ test "the corners that a floor drops are still blended, inside, on an edge and f
 
 test "trimmed legs blend as whole ones do, and so overshoot by the whole outline" {
   drawing = points([(35.0, 85.0), (65.0, 70.0), (70.0, 180.0)])
-  by_sight = Binding(Cage(legs()), drawing, 2, weighting: :line_of_sight)
+  by_sight = Binding(Cage(legs()), drawing, max_weights: 2, weighting: :line_of_sight)
   expect_near(bound_values(by_sight, kick_marks()), [0.0, 0.98135, 0.24101], 5e-6)
   expect_near(
-    bound_values(Binding(Cage(legs()), drawing, 2), kick_marks()),
+    bound_values(Binding(Cage(legs()), drawing, max_weights: 2), kick_marks()),
     [-0.34906, 1.30765, 0.31977],
     5e-6,
   )
@@ -1005,14 +1034,14 @@ fn blended_bits(binding: Binding, corner_values: [F64]) -> List<u64?> {
 test "no limit or floor changes a blended value, or where a NaN spreads" (seed: u32) {
   var rng = random.new(seed)
   for weighting in Weighting.all {
-    margin = 0.3 * F64(rng.below(3))
-    whole = random_binding(seed, Int.max_value(), margin, weighting)
+    margin = cell_size * F64(rng.below(3))
+    whole = bind_grid(random_polygon(seed), Settings { margin, weighting })
     values = whole.corners.map(_ => rng.float())
     var spoiled = copy values
     spoiled[rng.below(values.size)] = F64.nan()
-    for limit in [1, 2 + rng.below(5), Int.max_value()] {
+    for limit in [1, 2 + rng.below(5), no_limit] {
       for floor in [0.0, random_floor(edit rng)] {
-        trimmed = random_binding(seed, limit, margin, weighting, floor)
+        trimmed = bind_grid(random_polygon(seed), Settings { limit, margin, weighting, floor })
         expect blended_bits(trimmed, values) == blended_bits(whole, values)
         expect blended_bits(trimmed, spoiled) == blended_bits(whole, spoiled)
       }
@@ -1089,14 +1118,14 @@ fn expect_flips_only_if_mirrored(
   corners: [Point],
   place: fn(Point) -> Point,
   edit rng: random.Rng,
-  limit: WeightLimit = Int.max_value(),
+  limit: WeightLimit = no_limit,
   margin: F64 = 0.0,
   weighting: Weighting = :whole_outline,
   floor: F64 = 0.0,
 ) {
   cells = all_cells()
   drawing = cells.map(cell => place(cell.point()))
-  binding = Binding(Cage(corners.map(place)), drawing, limit, margin, weighting, floor)
+  binding = bind(Cage(corners.map(place)), drawing, Settings { limit, margin, weighting, floor })
   bound = List.filled_by(cells.size, i => Int(i)).filter(i => not binding.outside.has(i))
   triangles: List<Triangle> = List.filled_by(100, _ => {
     [bound[rng.below(bound.size)], bound[rng.below(bound.size)], bound[rng.below(bound.size)]]
@@ -1160,7 +1189,7 @@ test "moving the whole cage flips near misses only if it's mirrored" (seed: u32)
 test "by sight, moving the whole cage flips triangles only if it's mirrored" (seed: u32) {
   var rng = random.new(seed)
   corners = random_polygon(seed).map(cell => cell.point())
-  for limit in [1 + rng.below(corners.size - 1), Int.max_value()] {
+  for limit in [1 + rng.below(corners.size - 1), no_limit] {
     for (unit, shift) in [(0.3, 0.0), (1e-300, 0.0), (1e300, 0.0), (1.0, 5e6)] {
       expect_flips_only_if_mirrored(
         corners,
@@ -1274,7 +1303,7 @@ fn expect_flip(is_flipped: Bool, triangle: [Point], moved_square: [Point], edit 
   unit = [1.0, 1e-300, 1e100][rng.below(3)]
   drawing = triangle + [vec2(9.0, 9.0) * random_factor(edit rng)]
   cage = Cage(square().map(corner => tilted(corner) * unit))
-  binding = Binding(cage, drawing.map(point => tilted(point) * unit), 1 + rng.below(8))
+  binding = Binding(cage, drawing.map(point => tilted(point) * unit), max_weights: 1 + rng.below(8))
   moved = binding.deform(moved_square.map(corner => tilted(corner) * unit))
   found = binding.flipped([[0, 1, 2], [1, 2, 0], [1, 0, 2]], moved)
   expect found.size == if is_flipped { 3 } else { 0 }
@@ -1318,15 +1347,15 @@ test "a triangle with one unbound point, however distant, flips only if it reall
 
 test "a near miss that's far away hides no flip" {
   drawing = points([(1.0, 1.0), (1.0, 3.0), (3.0, 1.0), (each(9.0, 1e20, 1e300), 0.0)])
-  binding = Binding(Cage(square()), drawing, each(2, 4), margin: F64.max_value())
+  binding = Binding(Cage(square()), drawing, max_weights: each(2, 4), margin: F64.max_value())
   moved = binding.deform(square().map(corner => vec2(corner.x, 4.0 - corner.y)))
   expect binding.outside == [] and binding.flipped([[0, 1, 2]], moved) == [0]
 }
 
 test "an unmoved cage flips nothing, not even a sliver" (seed: u32) {
   slivers: List<Triangle> = List.filled_by(61, i => [i, i + 10, i + 20])
-  for limit in [2, Int.max_value()] {
-    binding = random_binding(seed, limit)
+  for limit in [2, no_limit] {
+    binding = bind_grid(random_polygon(seed), Settings { limit })
     expect binding.flipped(slivers, binding.deform(binding.corners)) == []
   }
 }

@@ -6,7 +6,7 @@ import ./tests/support/seeing { plain_sight_weights, plain_wedges, spread }
 import ./tests/support/shapes {
   Cell, all_cells, cave_width, cells_inside, random_outlines, is_between, is_simple, nearest_foot,
   notched, nudged_grid_point, points, random_cave, random_cells, random_polygon, ring, slit, square,
-  tilted, winds_around,
+  tilted, u_shape, winds_around,
 }
 
 test "a cage keeps its corners as they were given" {
@@ -411,7 +411,7 @@ fn by_sight(corners: [Point], point: Point) -> List<Weight> {
 }
 
 test "by sight, a hidden corner has a weight if part of one of its edges is in sight" {
-  expect_rounded(by_sight(notched(2.0, 4.0), vec2(1.0, 5.0)), [
+  expect_rounded(by_sight(u_shape(), vec2(1.0, 5.0)), [
     (0, 0.091874),
     (1, 0.004608),
     (5, 0.105278),
@@ -421,7 +421,7 @@ test "by sight, a hidden corner has a weight if part of one of its edges is in s
 }
 
 test "by sight, nothing jumps where a point is in line with two corners" {
-  found = by_sight(notched(2.0, 4.0), vec2(1.0, 2.0))
+  found = by_sight(u_shape(), vec2(1.0, 2.0))
   expect_rounded(found, [
     (0, 0.455868),
     (1, 0.070803),
@@ -431,7 +431,7 @@ test "by sight, nothing jumps where a point is in line with two corners" {
     (7, 0.192644),
   ])
 
-  beside = by_sight(notched(2.0, 4.0), vec2(1.0, 2.0 + each(1e-9, -1e-9)))
+  beside = by_sight(u_shape(), vec2(1.0, 2.0 + each(1e-9, -1e-9)))
   expect_near(spread(beside, 8), spread(found, 8), 1e-8)
 }
 

@@ -148,6 +148,11 @@ pub fn all_cells(width: Size = 9) -> List<Cell> {
   List.filled_by(9 * width, i => Cell { x: i % width, y: i / width })
 }
 
+// The cells of the grid that a random polygon or cave is drawn on.
+pub fn grid_under(outline: [Cell]) -> List<Cell> {
+  if outline.all(cell => cell.x < 9) { all_cells() } else { all_cells(cave_width) }
+}
+
 // Whether the outline winds around a cell that isn't on it. It adds up angles, and casts no ray.
 pub fn winds_around(cells: [Cell], cell: Cell) -> Bool {
   var angle = 0.0
@@ -196,6 +201,8 @@ pub fn notched(left: F64, right: F64) -> List<Point> {
   points([(0.0, 0.0), (6.0, 0.0), (6.0, 6.0), (right, 6.0), (right, 2.0)])
     + points([(left, 2.0), (left, 6.0), (0.0, 6.0)])
 }
+
+pub fn u_shape() -> List<Point> { notched(2.0, 4.0) }
 
 // Two legs that are 10 apart, from the feet at y = 0 to the hips at y = 200, and a body above them.
 pub fn legs() -> List<Point> {
