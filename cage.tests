@@ -9,9 +9,9 @@ import ./tests/support/comparing {
 }
 import ./tests/support/seeing { plain_wedges }
 import ./tests/support/shapes {
-  all_cells, area, cave_width, cells_inside, dragged_square, kick_marks, kicked_legs, legs,
-  legs_grid, quarter_turn, tilted, u_shape, random_maze, random_outlines, nearest_foot, notched,
-  nudged_grid_point, points, random_cave, random_cells, random_polygon, ring, slit, square,
+  all_cells, area, cells_inside, dragged_square, kick_marks, kicked_legs, legs, legs_grid,
+  nearest_foot, notched, nudged_grid_point, points, quarter_turn, random_cave, random_cells,
+  random_maze, random_outlines, random_polygon, ring, slit, square, tilted, u_shape,
 }
 import ./tests/support/trimming { plain_fit, plain_floored, plain_mix, plain_strength, plain_trim }
 
@@ -28,43 +28,9 @@ test "the outside points are listed once each, in order" (seed: u32) {
   expect binding.outside == indexes.filter(i => cage.locate(binding.points[i]) is :outside)
 }
 
-test "dragging a corner pulls each point by its share, and leaves an unbound one" {
-  moved = sample().deform(dragged_square(8.0, 12.0))
-  expect moved == points([(3.0, 4.0), (9.0, 9.0), (5.0, 3.0), (8.0, 12.0)])
-}
-
-test "the moved corners needn't make a simple polygon" {
-  drawing = points([(2.0, 2.0), (4.0, 1.0), (1.0, 4.0), (9.0, 9.0)])
-  bow_tie = points([(0.0, 0.0), (4.0, 0.0), (0.0, 4.0), (4.0, 4.0)])
-  twisted = Binding(Cage(square()), drawing).deform(bow_tie)
-  expect_near(twisted, points([(2.0, 2.0), (3.0, 1.0), (3.0, 4.0), (9.0, 9.0)]))
-
-  spot = vec2(7.0, 7.0)
-  collapsed = Binding(Cage(square()), drawing, max_weights: 1).deform(List.filled(4, spot))
-  expect_near(collapsed, [spot, spot, spot, drawing[3]])
-}
-
-test "a handle may sit on a straight side" {
-  var corners = points([(0.0, 0.0), (2.0, 0.0), (4.0, 0.0), (4.0, 4.0), (0.0, 4.0)])
-  drawing = points([(2.0, 2.0), (1.0, 0.0)])
-  binding = Binding(Cage(corners), drawing, weighting: each(Weighting.all))
-  expected = [(0, 0.176777), (1, 0.146447), (2, 0.176777), (3, 0.25), (4, 0.25)]
-  expect_rounded(binding.weights[0], expected)
-
-  corners[1] = vec2(2.0, -1.0)
-  moved = binding.deform(corners)
-  expect_near(moved[..1], [vec2(2.0, 1.853553)], 5e-7)
-  expect_near(moved[1..], [vec2(1.0, -0.5)])
-}
-
 test "a drawing may be empty" {
   binding = Binding(Cage(square()), [])
   expect binding.outside == [] and binding.deform(square()) == []
-}
-
-test "an unmoved cage gives back the very same points" (seed: u32) {
-  binding = bind_grid(random_polygon(seed))
-  expect binding.deform(binding.corners) == binding.points
 }
 
 // These are the likeliest to make a weight that isn't finite, which would panic.
@@ -85,34 +51,6 @@ test "cages that barely miss themselves can be bound and trimmed, in any units" 
         }
       }
     }
-  }
-}
-
-fn shear_and_shift(point: Point) -> Point {
-  vec2(0.6 * point.x - 1.7 * point.y + 5.0, 0.9 * point.x + 0.2 * point.y - 3.0)
-}
-
-test "turning, stretching or shifting the whole cage does the same to its contents" (seed: u32) {
-  binding = bind_grid(random_polygon(seed))
-  for i, moved in binding.deform(binding.corners.map(shear_and_shift)) {
-    if binding.outside.has(i) {
-      expect moved == binding.points[i]
-    } else {
-      expect (moved - shear_and_shift(binding.points[i])).length() < 1e-12
-    }
-  }
-}
-
-test "a point on a corner lands exactly on the moved corner" (seed: u32) {
-  corners = bind_grid(random_polygon(seed)).corners
-  moved = corners.map(shear_and_shift)
-  expect Binding(Cage(corners), corners).deform(moved) == moved
-}
-
-test "the fit of a dragged square is the nearest that an affine map can come" {
-  fit = sample().fit(dragged_square(8.0, 8.0))
-  for i, place in points([(-1.0, -1.0), (5.0, 1.0), (7.0, 7.0), (1.0, 5.0)]) {
-    expect (fit.apply(square()[i]) - place).length() < 1e-14
   }
 }
 
@@ -178,100 +116,6 @@ test "a binding holds each point's weights and strength, as the model trims them
       limit,
       weighting,
     )
-  }
-}
-
-test "a trimmed drawing stays put at rest, and follows a cage that's shifted" (seed: u32) {
-  shift = vec2(7.0, -2.0)
-  for limit in 1..6 {
-    binding = bind_grid(random_polygon(seed), Settings { limit })
-    expect binding.deform(binding.corners) == binding.points
-    for i, moved in binding.deform(binding.corners.map(corner => corner + shift)) {
-      expect binding.outside.has(i) or (moved - binding.points[i] - shift).length() < 1e-12
-    }
-  }
-}
-
-// Takes the whole cage through a random affine map, which mirrors it half of the time.
-fn expect_follows_whole_cage(binding: Binding, unit: F64, edit rng: random.Rng) {
-  [x_axis, y_axis, shift] =
-    List.filled_by(3, _ => vec2(rng.float(), rng.float()) * 4.0 - 2.0) else panic("there are three")
-  moved = binding.deform(binding.corners.map(at => x_axis * at.x + y_axis * at.y + shift * unit))
-  for i, at in binding.points {
-    expected = if binding.outside.has(i) {
-      at
-    } else {
-      x_axis * at.x + y_axis * at.y + shift * unit
-    }
-
-    expect (moved[i] - expected).max_abs_component() < 1e-12 * unit
-  }
-}
-
-test "every bound point follows any affine move of the cage, whatever the limit and the margin" (
-  seed: u32,
-) {
-  var rng = random.new(seed)
-  cells = random_polygon(seed)
-  for unit in [0.3, 1e-300, 1e300] {
-    cage = Cage(cells.map(cell => tilted(cell.point()) * unit))
-    drawing = all_cells().map(cell => tilted(cell.point()) * unit)
-    for limit in 1..=cells.size {
-      expect_follows_whole_cage(Binding(cage, drawing, max_weights: limit), unit, edit rng)
-      expect_follows_whole_cage(
-        Binding(cage, drawing, max_weights: limit, margin: 2.0 * unit),
-        unit,
-        edit rng,
-      )
-    }
-  }
-
-  expect_follows_whole_cage(
-    bind_grid(random_cave(seed), Settings { limit: 1 + rng.below(42) }),
-    1.0,
-    edit rng,
-  )
-}
-
-test "by sight, every bound point follows any affine move of the cage" (seed: u32) {
-  var rng = random.new(seed)
-  cells = random_polygon(seed)
-  for unit in [0.3, 1e-300, 1e300] {
-    for height in [1.0, 1e-8] {
-      cage = Cage(cells.map(cell => tilted(cell.point().times(vec2(1.0, height))) * unit))
-      drawing = all_cells().map(cell => tilted(cell.point().times(vec2(1.0, height))) * unit)
-      for limit in [1 + rng.below(cells.size), cells.size] {
-        binding = bind(cage, drawing, Settings {
-          limit,
-          margin: 2.0 * height * unit,
-          weighting: :line_of_sight,
-        })
-
-        expect_follows_whole_cage(binding, unit, edit rng)
-      }
-    }
-  }
-
-  expect_follows_whole_cage(
-    bind_grid(random_cave(seed), Settings { limit: 1 + rng.below(42), weighting: :line_of_sight }),
-    1.0,
-    edit rng,
-  )
-}
-
-test "a trimmed drawing follows a shift that dwarfs its cage" {
-  corners = ring(each(3..12)).map(corner => corner * 1e-300)
-  shift = vec2(0.7e300, -0.1e300)
-  binding = Binding(Cage(corners), [vec2(1e-301, 0.0)], max_weights: 2)
-  expect binding.deform(corners.map(corner => corner + shift)) == [shift]
-}
-
-test "a trimmed drawing follows a cage that's thin and slanted" (seed: u32) {
-  var rng = random.new(seed)
-  for height in [1e-4, 1e-8, 1e-11] {
-    cage = Cage(random_polygon(seed).map(cell => tilted(cell.point().times(vec2(1.0, height)))))
-    drawing = all_cells().map(cell => tilted(cell.point().times(vec2(1.0, height))))
-    expect_follows_whole_cage(Binding(cage, drawing, max_weights: 1 + rng.below(2)), 1.0, edit rng)
   }
 }
 
@@ -439,40 +283,6 @@ test "by sight, a drawing doesn't tear below a hairline slit, where its walls co
   expect_no_tear_at(places, slit(width).map(tilted), edit rng, :line_of_sight)
 }
 
-fn round_cage() -> Cage { Cage(ring(12).map(corner => corner * 200.0)) }
-
-// A grid with spacing 5 over the round cage, and those of its triangles that are bound.
-fn round_drawing(limit: WeightLimit) -> (Binding, List<Triangle>) {
-  grid = List.filled_by(81 * 81, i => vec2(F64(i % 81), F64(i / 81)) * 5.0 - 200.0)
-  binding = Binding(round_cage(), grid, max_weights: limit)
-  var triangles = List<Triangle>()
-  for at in 81..grid.size {
-    if at % 81 > 0 {
-      triangles.extend([[at - 82, at - 81, at], [at - 82, at, at - 1]])
-    }
-  }
-
-  triangles.retain(triangle => triangle.all(i => not binding.weights[i].is_empty()))
-  (binding, triangles)
-}
-
-test "a trimmed drawing follows a quarter turn, and nothing flips" {
-  limit = each(1..=12)
-  turned = round_cage().corners.map(quarter_turn)
-  two = Binding(round_cage(), points([(50.0, 20.0), (0.0, 0.0)]), max_weights: limit)
-  expect_near(two.deform(turned), points([(-20.0, 50.0), (0.0, 0.0)]))
-
-  (binding, triangles) = round_drawing(limit)
-  expect binding.flipped(triangles, binding.deform(turned)) == []
-}
-
-test "a gentle bend with 6 weights is near the untrimmed one, and nothing flips" {
-  bent = round_cage().corners.map(corner => corner + vec2(0.0, corner.x * corner.x / 500.0))
-  (binding, triangles) = round_drawing(6)
-  expect binding.flipped(triangles, binding.deform(bent)) == []
-  expect_near(binding.deform(bent), round_drawing(12).0.deform(bent), 1.5)
-}
-
 test "dragging a square doesn't tear it at the center, where the weights tie" {
   around = ring(8).map(offset => offset * 1e-9 + 2.0)
   moved = Binding(Cage(square()), [vec2(2.0, 2.0)] + around, max_weights: each(1, 2, 3))
@@ -632,11 +442,6 @@ test "by sight, a trimmed point follows the fit of all the corners" {
   expect_rounded(binding.weights[0], [(5, 0.021348), (6, 0.460306), (7, 0.518346)])
   expect binding.strengths[0].round_to(6) == 0.627898
   expect_near(binding.deform(opened_u()), [vec2(1.058247, 5.0)], 5e-7)
-}
-
-test "by sight, a point follows a quarter turn at any limit" {
-  binding = in_u(Settings { limit: each(1..=8), weighting: :line_of_sight })
-  expect_near(binding.deform(binding.corners.map(quarter_turn)), [vec2(-5.0, 1.0)])
 }
 
 test "by sight, a near miss still follows the fit, and a point on the outline its edge" {
@@ -872,27 +677,6 @@ test "a point whose weights are all at least twice the floor isn't trimmed" {
   binding = Binding(Cage(square()), drawing, floor: 0.12)
   expect binding.follows_fit == [false, false, false, true]
   expect binding.weights[..3] == Binding(Cage(square()), drawing).weights[..3]
-}
-
-test "with a floor, a drawing stays put at rest, and follows any affine move" (seed: u32) {
-  var rng = random.new(seed)
-  cells = random_polygon(seed)
-  for unit in [0.3, 1e-300, 1e300] {
-    cage = Cage(cells.map(cell => tilted(cell.point()) * unit))
-    drawing = all_cells().map(cell => tilted(cell.point()) * unit)
-    for weighting in Weighting.all {
-      limit = 1 + rng.below(2 * cells.size)
-      binding = bind(cage, drawing, Settings {
-        limit,
-        margin: 2.0 * unit,
-        weighting,
-        floor: random_floor(edit rng),
-      })
-
-      expect binding.deform(cage.corners) == drawing
-      expect_follows_whole_cage(binding, unit, edit rng)
-    }
-  }
 }
 
 test "with a floor, no move of the corners tears a drawing" (seed: u32) {

@@ -15,6 +15,23 @@ pub data Settings {
   floor: F64 = 0.0,
 }
 
+// Returns every combination of the choices, by both weightings.
+pub fn all_settings(limits: [Int], margins: [F64], floors: [F64]) -> List<Settings> {
+  var found = List<Settings>()
+  for weighting in Weighting.all {
+    for limit in limits {
+      for margin in margins {
+        for floor in floors { found.push(Settings { limit, margin, weighting, floor }) }
+      }
+    }
+  }
+
+  found
+}
+
+// Every limit that makes a difference to that many corners. The last trims nothing.
+pub fn limits_up_to(corner_count: Size) -> List<Int> { List.filled_by(corner_count, i => i + 1) }
+
 // Some weights on the grid are exactly a quarter or a half, and many points have none above 0.9.
 pub const sample_floors = [1e-300, 0.01, 0.1, 0.25, 0.5, 0.9]
 
