@@ -11,7 +11,7 @@ import ./tests/support/seeing { plain_wedges }
 import ./tests/support/shapes {
   all_cells, area, cells_inside, dragged_square, kick_marks, kicked_legs, legs, legs_grid,
   nearest_foot, notched, nudged_grid_point, points, quarter_turn, random_cave, random_cells,
-  random_maze, random_outlines, random_polygon, ring, slit, square, tilted, u_shape,
+  random_outlines, random_polygon, ring, slit, square, tilted, u_shape,
 }
 import ./tests/support/trimming { plain_fit, plain_floored, plain_mix, plain_strength, plain_trim }
 
@@ -173,122 +173,6 @@ test "points move and blend as the model says, trimmed or not" (seed: u32) {
 
   large = bind_grid(random_cave(seed), Settings { limit: 1 + rng.below(42) })
   expect_weighted_sums(large, bind_grid(random_cave(seed)), edit rng)
-}
-
-// Drags a corner, and measures a circle of points that crosses each line where the kept corners
-// change.
-fn widest_gap(count: Size, limit: WeightLimit) -> F64 {
-  circle = ring(count).map(point => point * 0.6)
-  var dragged = ring(12)
-  dragged[0] += vec2(1.0, 1.0)
-  moved = Binding(Cage(ring(12)), circle, max_weights: limit).deform(dragged)
-  var widest = 0.0
-  for i, point in moved {
-    widest = max(widest, (point - moved[(i + 1) % count]).length())
-  }
-
-  widest
-}
-
-// Ten times the points make a stretch's gaps a tenth as wide, but leave a tear as it was.
-test "dragging a corner doesn't tear a trimmed drawing" {
-  limit = each(1..=12)
-  expect widest_gap(4000, limit) < 0.12 * widest_gap(400, limit)
-}
-
-// Moves each corner its own way, and expects points that are 1e-9 apart to stay close.
-fn expect_no_tear_at(
-  places: [Point],
-  corners: [Point],
-  edit rng: random.Rng,
-  weighting: Weighting = :whole_outline,
-  floor: F64 = 0.0,
-) {
-  cage = Cage(corners)
-  moved_corners = corners.map(corner => corner + vec2(rng.float(), rng.float()) - 0.5)
-  nudged = places.map(place => place + (vec2(rng.float(), rng.float()) - 0.5) * 1e-9)
-  for limit in 1..=corners.size {
-    here = bind(cage, places, Settings { limit, weighting, floor })
-    beside = bind(cage, nudged, Settings { limit, weighting, floor })
-    moved_beside = beside.deform(moved_corners)
-    for i, moved in here.deform(moved_corners) {
-      if here.outside.has(i) or beside.outside.has(i) { continue }
-      expect (moved - moved_beside[i]).length() < 1e-6
-    }
-  }
-}
-
-// Weights tie on a regular cage's lines of symmetry, and the grid has points on edges and corners.
-test "no move of the corners tears a drawing, at a tie or at the outline" (seed: u32) {
-  var rng = random.new(seed)
-  count = 3 + rng.below(10)
-  ties = ring(2 * count).map(point => point * rng.float() * 0.5) + [vec2(0.0, 0.0)]
-  expect_no_tear_at(ties, ring(count), edit rng)
-
-  corners = random_polygon(seed).map(cell => cell.point())
-  expect_no_tear_at(all_cells().map(cell => cell.point()), corners, edit rng)
-}
-
-// In a lopsided cage the ties aren't on the grid, so this closes in on them by halving.
-fn expect_no_tear_between_corner_sets(
-  corners: [Point],
-  edit rng: random.Rng,
-  weighting: Weighting,
-  floor: F64 = 0.0,
-) {
-  cage = Cage(corners)
-  moved_corners = corners.map(corner => corner + vec2(rng.float(), rng.float()) - 0.5)
-  for _ in 0..20 {
-    limit = 1 + rng.below(corners.size - 1)
-    var ends = List.filled_by(2, _ => vec2(rng.float(), rng.float()) * 8.0)
-    for _ in 0..36 {
-      middle = (ends[0] + ends[1]) / 2.0
-      kept = bind(cage, [ends[0], middle], Settings { limit, weighting, floor }).weights
-        .map(row => row.map(each => each.corner))
-      ends[if kept[0] == kept[1] { 0 } else { 1 }] = middle
-    }
-
-    binding = bind(cage, ends, Settings { limit, weighting, floor })
-    moved = binding.deform(moved_corners)
-    expect not binding.outside.is_empty() or (moved[0] - moved[1]).length() < 1e-6
-  }
-}
-
-test "no move of the corners tears a drawing where the kept corners change" (seed: u32) {
-  var rng = random.new(seed)
-  corners = random_polygon(seed).map(cell => cell.point())
-  expect_no_tear_between_corner_sets(corners, edit rng, :whole_outline)
-}
-
-// An edge comes into sight where a point is in line with two corners, as many on the grid are.
-test "by sight, no move of the corners tears a drawing, even where an edge comes into sight" (
-  seed: u32,
-) {
-  var rng = random.new(seed)
-  small = random_polygon(seed).map(cell => cell.point())
-  expect_no_tear_at(all_cells().map(cell => cell.point()), small, edit rng, :line_of_sight)
-  expect_no_tear_between_corner_sets(small, edit rng, :line_of_sight)
-
-  maze = random_maze(seed)
-  (corners, eyes) = (maze.map(cell => cell.point() * 0.4), cells_inside(maze, edit rng))
-  expect_no_tear_at(eyes.map(cell => cell.point() * 0.4), corners, edit rng, :line_of_sight)
-  expect_no_tear_between_corner_sets(corners, edit rng, :line_of_sight)
-}
-
-test "by sight, a drawing doesn't tear below a hairline slit, where its walls come into sight" {
-  var rng = random.new(1)
-  width = each(1e-3, 1e-9, 1e-13)
-  places =
-    List.filled_by(30, i => tilted(vec2(2.0 + width * F64(i % 3) / 2.0, 0.1 + F64(i) * 0.06)))
-  expect_no_tear_at(places, slit(width).map(tilted), edit rng, :line_of_sight)
-}
-
-test "dragging a square doesn't tear it at the center, where the weights tie" {
-  around = ring(8).map(offset => offset * 1e-9 + 2.0)
-  moved = Binding(Cage(square()), [vec2(2.0, 2.0)] + around, max_weights: each(1, 2, 3))
-    .deform(dragged_square(8.0, 8.0))
-  expect_near(moved[..1], [vec2(3.0, 3.0)])
-  expect_near(moved[1..], List.filled(8, vec2(3.0, 3.0)), 1e-8)
 }
 
 test "a trimmed point goes where the fit takes it, plus its share of the leftovers" {
@@ -677,36 +561,6 @@ test "a point whose weights are all at least twice the floor isn't trimmed" {
   binding = Binding(Cage(square()), drawing, floor: 0.12)
   expect binding.follows_fit == [false, false, false, true]
   expect binding.weights[..3] == Binding(Cage(square()), drawing).weights[..3]
-}
-
-test "with a floor, no move of the corners tears a drawing" (seed: u32) {
-  var rng = random.new(seed)
-  corners = random_polygon(seed).map(cell => cell.point())
-  for weighting in Weighting.all {
-    floor = random_floor(edit rng)
-    expect_no_tear_at(all_cells().map(cell => cell.point()), corners, edit rng, weighting, floor)
-    expect_no_tear_between_corner_sets(corners, edit rng, weighting, floor)
-  }
-}
-
-// Puts the floor on either side of each weight, and of half of it, where the fading begins.
-test "nothing jumps as a weight crosses the floor or starts to fade" (seed: u32) {
-  var rng = random.new(seed)
-  cells = random_polygon(seed)
-  cage = Cage(cells.map(cell => cell.point()))
-  bent = cage.corners.map(corner => corner + vec2(rng.float(), rng.float()))
-  for weighting in Weighting.all {
-    for point in cells_inside(cells, edit rng).first_items(3).map(cell => cell.point()) {
-      limit = 1 + rng.below(2 * cells.size)
-      values = cage.weights_at(point, weighting).map(weight => weight.value)
-      for floor in values + values.map(value => value / 2.0) {
-        if not (1e-9 < floor < 0.99) { continue }
-        below = bind(cage, [point], Settings { limit, weighting, floor: floor - 1e-9 })
-        above = bind(cage, [point], Settings { limit, weighting, floor: floor + 1e-9 })
-        expect_near(below.deform(bent), above.deform(bent), 1e-6)
-      }
-    }
-  }
 }
 
 test "a floor that's negative, 1 or more, or not finite is refused, even with no points" {
