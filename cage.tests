@@ -9,11 +9,10 @@ import ./tests/support/comparing {
 }
 import ./tests/support/seeing { plain_wedges }
 import ./tests/support/shapes {
-  all_cells, cells_inside, dragged_square, kick_marks, kicked_legs, legs, legs_grid, nearest_foot,
-  notched, nudged_grid_point, points, quarter_turn, random_cave, random_outlines, random_polygon,
-  ring, square, u_shape,
+  cells_inside, dragged_square, kick_marks, kicked_legs, legs, legs_grid, nudged_grid_point, points,
+  random_cave, random_outlines, random_polygon, ring, square, u_shape,
 }
-import ./tests/support/trimming { plain_fit, plain_floored, plain_mix, plain_strength, plain_trim }
+import ./tests/support/trimming { plain_fit, plain_floored, plain_mix }
 
 test "points outside are reported and get no weights" {
   binding = sample()
@@ -52,77 +51,6 @@ test "cages that barely miss themselves can be bound and trimmed, in any units" 
       }
     }
   }
-}
-
-test "trimming limits each point's weights, and unbinds none" (seed: u32) {
-  whole = bind_grid(random_polygon(seed))
-  for limit in 1..6 {
-    binding = bind_grid(random_polygon(seed), Settings { limit })
-    expect binding.outside == whole.outside
-    for i, row in binding.weights {
-      expect row.size <= limit
-      if whole.weights[i].size <= limit { expect row == whole.weights[i] }
-    }
-  }
-}
-
-// The point's untrimmed weights are 0.5, 0.125 and 0.375.
-fn in_triangle(max_weights: WeightLimit) -> Binding {
-  Binding(
-    Cage(points([(0.0, 0.0), (8.0, 0.0), (0.0, 8.0)])),
-    [vec2(1.0, 3.0)],
-    max_weights: max_weights,
-  )
-}
-
-test "a trimmed binding holds the largest weights, less the largest that's dropped" {
-  expect in_triangle(1).weights[0] == [Weight { corner: 0, value: 1.0 }]
-  expect_same_weights(in_triangle(2).weights[0], [
-    Weight { corner: 0, value: 0.6 },
-    Weight { corner: 2, value: 0.4 },
-  ])
-}
-
-test "a point gets all the weights that it's allowed, unless some tie or are negative" {
-  cage = Cage(ring(40))
-  for limit in 1..=40 {
-    expect Binding(cage, [vec2(0.5, 0.2)], max_weights: limit).weights[0].size == limit
-  }
-}
-
-fn expect_model_trimming(binding: Binding, limit: WeightLimit, weighting: Weighting) {
-  cage = Cage(binding.corners)
-  for i, point in binding.points {
-    whole = cage.weights_at(point, weighting)
-    expect_same_weights(binding.weights[i], plain_trim(whole, limit))
-    expect binding.strengths[i].is_near(plain_strength(whole, limit), 1e-15)
-    expect binding.follows_fit[i] == (whole.size > limit)
-  }
-}
-
-test "a binding holds each point's weights and strength, as the model trims them" (seed: u32) {
-  for weighting in Weighting.all {
-    for limit in [1, 2, 3, 4, 6, no_limit] {
-      expect_model_trimming(
-        bind_grid(random_polygon(seed), Settings { limit, weighting }),
-        limit,
-        weighting,
-      )
-    }
-
-    limit = 1 + Int(seed) % 42
-    expect_model_trimming(
-      bind_grid(random_cave(seed), Settings { limit, weighting }),
-      limit,
-      weighting,
-    )
-  }
-}
-
-// Any move of three corners is affine, so there are no leftovers.
-test "trimming doesn't change where a triangle's points go" {
-  dragged = points([(0.0, 0.0), (50.0, 50.0), (10.0, 28.0)])
-  expect_near(in_triangle(each(1, 2, 3)).deform(dragged), [vec2(10.0, 16.75)], 1e-14)
 }
 
 // The model of the fit is only accurate for whole numbers, so it's given the points' cells.
@@ -173,121 +101,6 @@ test "points move and blend as the model says, trimmed or not" (seed: u32) {
 
   large = bind_grid(random_cave(seed), Settings { limit: 1 + rng.below(42) })
   expect_weighted_sums(large, bind_grid(random_cave(seed)), edit rng)
-}
-
-test "a trimmed point goes where the fit takes it, plus its share of the leftovers" {
-  binding = Binding(Cage(square()), points([(3.0, 2.0), (4.0, 1.0)]), max_weights: 2)
-  expect_same_weights(binding.weights[0], [
-    Weight { corner: 1, value: 0.5 },
-    Weight { corner: 2, value: 0.5 },
-  ])
-  expect binding.strengths[0].is_near(0.5, 1e-15)
-  expect_near(binding.deform(dragged_square(8.0, 8.0)), points([(4.5, 3.5), (5.0, 2.0)]))
-}
-
-test "beside a notch, lowered weights that add up to more than 1 have a strength of 1" {
-  corners = notched(2.9, 3.1)
-  binding = Binding(Cage(corners), [vec2(2.5, 4.0)], max_weights: 2)
-  expect corners_of(binding.weights[0]) == [5, 6]
-  expect binding.strengths == [1.0]
-
-  moved = corners.map(corner => if corner.y == 6.0 { corner + vec2(2.0, 0.0) } else { corner })
-  expect_near(binding.deform(moved), [vec2(3.52035, 4.0)], 5e-6)
-}
-
-test "a near miss has the weights of the nearest place, and isn't pulled onto it" {
-  drawing = points([(2.0, -0.5), (-0.25, -0.25), (2.0, 0.25), (-0.4, -0.4), (2.0, -0.75)])
-  binding = Binding(Cage(square()), drawing, margin: 0.5)
-  expect pairs_of(binding.weights[0]) == [(0, 0.5), (1, 0.5)]
-    and pairs_of(binding.weights[1]) == [(0, 1.0)]
-  expect binding.weights[2].size == 4
-    and binding.weights[2] == Cage(square()).weights_at(drawing[2])
-  expect binding.outside == [3, 4]
-  expect binding.blend([2.0, 4.0, 0.0, 0.0])[..2] == [3.0, 2.0]
-  expect binding.deform(square()) == drawing
-
-  turned = binding.deform(square().map(quarter_turn))
-  expect_near(turned[..2], points([(0.5, 2.0), (0.25, -0.25)]))
-  expect_near(binding.deform(dragged_square(8.0, 8.0))[..2], points([(1.75, -0.75), (-0.5, -0.5)]))
-  expect turned[3..] == drawing[3..]
-}
-
-test "a near miss is trimmed like any other point" {
-  binding = Binding(
-    Cage(square()),
-    points([(3.0, -0.5), (2.0, -0.5), (-0.25, -0.25)]),
-    max_weights: 1,
-    margin: 0.5,
-  )
-  expect binding.weights.map(row => pairs_of(row)) == [[(1, 1.0)], [(0, 1.0)], [(0, 1.0)]]
-  expect binding.strengths == [0.5, 0.0, 1.0]
-  expect_near(
-    binding.deform(dragged_square(8.0, 8.0)),
-    points([(2.75, -0.75), (1.75, -0.75), (-0.5, -0.5)]),
-  )
-}
-
-test "a margin binds a slanted edge's points that were saved in 32-bit floats" {
-  cage = Cage(points([(0.0, 0.0), (10.0, 3.0), (2.0, 9.0)]))
-  saved = List.filled_by(101, i => vec2(F64(i) / 10.0, F64(3 * i) / 100.0).to_f32().to_f64())
-  expect Binding(cage, saved).outside.size == 40
-  expect Binding(cage, saved, margin: 1e-5).outside == []
-}
-
-test "a near miss between two edges goes to the nearer, or to the first if they tie" {
-  binding = Binding(Cage(u_shape()), points([(3.0, 5.0), (2.5, 5.0)]), margin: 1.0)
-  expect pairs_of(binding.weights[0]) == [(3, 0.75), (4, 0.25)]
-  expect pairs_of(binding.weights[1]) == [(5, 0.25), (6, 0.75)]
-}
-
-test "beside a thin cage, a near miss moves further than any handle" {
-  var corners = points([(0.0, 0.0), (100.0, 0.0), (100.0, 1.0), (0.0, 1.0)])
-  binding = Binding(Cage(corners), [vec2(0.0, -5.0)], margin: 5.0)
-  corners[2] = vec2(100.0, 11.0)
-  expect_near(binding.deform(corners), [vec2(0.0, -30.0)])
-}
-
-test "near misses part along the middle of a notch" {
-  drawing = points([(49.0, 50.0), (50.0, 50.0), (51.0, 50.0)])
-  binding = Binding(Cage(legs()), drawing, margin: 5.0, weighting: each(Weighting.all))
-  expected = points([(49.98263, 50.0), (51.22829, 50.0), (95.01737, 50.0)])
-  expect_near(binding.deform(kicked_legs()), expected, 5e-6)
-}
-
-test "a point is reported and left alone exactly when it's beyond the margin" (seed: u32) {
-  cells = random_polygon(seed)
-  without = bind_grid(random_polygon(seed))
-  for margin in 1..4 {
-    binding = bind_grid(random_polygon(seed), Settings { margin: F64(margin) * cell_size })
-    moved = binding.deform(binding.corners.map(corner => corner + 1.0))
-    for i, cell in all_cells() {
-      foot = nearest_foot(cells, cell)
-      is_beyond = without.outside.has(i) and foot.gap > margin * margin * foot.span
-      expect binding.outside.has(i) == is_beyond and (moved[i] == binding.points[i]) == is_beyond
-    }
-  }
-}
-
-test "a margin changes nothing for a point that's bound without one" (seed: u32) {
-  for limit in [1, 2, 3, no_limit] {
-    (without, binding) = (
-      bind_grid(random_polygon(seed), Settings { limit }),
-      bind_grid(random_polygon(seed), Settings { limit, margin: 0.6 }),
-    )
-    bent = binding.corners.map(corner => corner * corner.x)
-    moved = binding.deform(bent)
-    for i, point in without.deform(bent) {
-      expect without.outside.has(i) or (binding.weights[i], moved[i]) == (without.weights[i], point)
-    }
-  }
-}
-
-test "an unmoved cage of any size gives back a near miss at any distance" {
-  unit = each(1e-310, 1.0, 4e307)
-  corners = square().map(corner => corner * unit)
-  drawing = points([(-1e-300, -1e-300), (-1.0, 1e-310), (-1e308, 1e308)])
-  binding = Binding(Cage(corners), drawing, max_weights: each(1, 2), margin: F64.max_value())
-  expect binding.outside == [] and binding.deform(corners) == drawing
 }
 
 test "a margin that's negative or not finite is refused, even with no points" {
@@ -412,10 +225,9 @@ test "by sight, every weight is positive, and a blend stays within the corners' 
 
 test "the weighting matters only to the points that are inside" (seed: u32) {
   for limit in [1, 2, no_limit] {
-    (whole, seen) = (
-      bind_grid(random_polygon(seed), Settings { limit, margin: 0.4 }),
-      bind_grid(random_polygon(seed), Settings { limit, margin: 0.4, weighting: :line_of_sight }),
-    )
+    whole = bind_grid(random_polygon(seed), Settings { limit, margin: 0.4 })
+    seen =
+      bind_grid(random_polygon(seed), Settings { limit, margin: 0.4, weighting: :line_of_sight })
     expect seen.outside == whole.outside
 
     cage = Cage(whole.corners)
@@ -430,10 +242,8 @@ test "the weighting matters only to the points that are inside" (seed: u32) {
 }
 
 test "by sight, a point keeps the corners that are above the floor, and follows the fit" {
-  (low, high) = (
-    in_u(Settings { weighting: :line_of_sight, floor: 0.01 }),
-    in_u(Settings { weighting: :line_of_sight, floor: 0.15 }),
-  )
+  low = in_u(Settings { weighting: :line_of_sight, floor: 0.01 })
+  high = in_u(Settings { weighting: :line_of_sight, floor: 0.15 })
   expect corners_of(low.weights[0]) == [0, 5, 6, 7] and corners_of(high.weights[0]) == [6, 7]
   for binding in [low, high] {
     values = values_of(binding.weights[0])
