@@ -3,7 +3,7 @@
 
 pub module
 
-part moving
+part flatness, moving
 
 must only panic explicitly
 
@@ -509,75 +509,6 @@ fn winding(triangle: Triangle, points: [Point]) -> plane.Turn {
 
   turn(points[triangle[0]], points[triangle[1]], points[triangle[2]])
 }
-
-// The largest coordinates that went into the bound points, which their rounding is relative to, and
-// the frame, which says how much the fit magnifies it.
-data Scales { rest: F64, moved: F64, frame: Frame }
-
-fn Binding.scales(self, moved: [Point]) -> Scales {
-  require moved.size == @points.size
-
-  // Below the smallest normal float, rounding gets no finer.
-  rest = max(largest_coordinate(@corners), F64.smallest_normal())
-
-  // A moved point is its old place plus a shift, so it's rounded at least as much as at rest.
-  var largest = rest
-  for i, row in @weights {
-    // A near miss can be far beyond the corners, and mustn't hide other points' flips.
-    is_beyond = @follows_fit[i] and @points[i].max_abs_component() > rest
-    if not row.is_empty() and not is_beyond { largest = max(largest, moved[i].max_abs_component()) }
-  }
-
-  Scales { rest, moved: largest, frame: Frame(@corners) }
-}
-
-// Whether rounding alone could have given a triangle its area, at rest or now.
-fn Binding.is_flat(self, triangle: Triangle, moved: [Point], scales: Scales) -> Bool {
-  proved require moved.size == @points.size, triangle.all(index => 0 <= index < moved.size)
-
-  var rest_error = 0.0, moved_error = 0.0
-  [a, b, c] = triangle
-  for (i, j, k) in [(a, b, c), (b, c, a), (c, a, b)] {
-    if @weights[i].is_empty() {
-      rest_error += unbound_rounding(@points[i], @points[j], @points[k])
-      moved_error += unbound_rounding(moved[i], moved[j], moved[k])
-    } else {
-      error = @rounding(i, scales.frame)
-      rest_error += error * scales.rest
-      moved_error += error * max(scales.moved, moved[i].max_abs_component())
-    }
-  }
-
-  thickness(@points[a], @points[b], @points[c]) <= rest_error
-    or thickness(moved[a], moved[b], moved[c]) <= moved_error
-}
-
-// How much the rounding of an unbound point may change the thickness of its triangle. It's relative
-// to the point's own coordinates, but counts for little if the opposite side is short. Otherwise a
-// single distant point would hide a real flip of two that are near the cage.
-fn unbound_rounding(point: Point, from: Point, to: Point) -> F64 {
-  opposite = half_span(from, to)
-  longest = max(opposite, max(half_span(point, from), half_span(point, to)))
-  share = if opposite < longest { opposite / longest } else { 1.0 }
-  relative_tolerance * point.max_abs_component() * share
-}
-
-// Two points can be further apart than the largest float, but their halves can't.
-fn half_span(a: Point, b: Point) -> F64 { (a / 2.0 - b / 2.0).max_abs_component() }
-
-// How far bound point i may be from where it belongs, as a fraction of the largest coordinate.
-fn Binding.rounding(self, i: Int, frame: Frame) -> F64 {
-  proved require 0 <= i < @points.size
-
-  var magnitude = 0.0
-  for weight in @weights[i] { magnitude += weight.value.abs() }
-  error = sum_rounding(@weights[i].size) * magnitude
-  if not @follows_fit[i] { return error }
-  error + sum_rounding(@corners.size) * frame.leverage(@points[i])
-}
-
-// A point may miss an edge by the cage's tolerance, and each term of its sum is rounded.
-fn sum_rounding(terms: Size) -> F64 { relative_tolerance + F64(terms) * F64.epsilon() }
 
 fn Binding.check_moved_corners(self, moved_corners: [Point]) fails BindingError {
   @check_corner_count(moved_corners.size)
