@@ -13,8 +13,7 @@ import ./fitting { Frame, is_zero, moves_nothing, shift_at }
 import ./plane { first_not_finite, is_not_finite_at, largest_coordinate, thickness, turn }
 import ./polygon { follows, is_shared_by_ends, near_miss, near_miss_weights, relative_tolerance }
 import ./weights {
-  are_finite, has_no_negative, is_in_order, keeps_above_floor, keeps_largest, names_corners,
-  needs_trimming, trim,
+  are_finite, has_no_negative, is_in_order, is_trimmed_from, names_corners, needs_trimming, trim,
 }
 
 pub type Point = plane.Point
@@ -72,7 +71,9 @@ BindingError is Shown {
 
 // Points that are tied to a cage's corners. Every list here is in the order they were given.
 pub type Binding {
+  // The corners at rest. The cage below has them too, but callers can't read that.
   pub readonly corners: List<Point>,
+
   pub readonly points: List<Point>,
 
   // Each point's weights, in order of corner. A point that's unbound has none.
@@ -89,22 +90,37 @@ pub type Binding {
   // The indexes of the points that are outside by more than the margin, and so weren't bound.
   pub readonly outside: List<Int>,
 
-  // To blend a trimmed point, its untrimmed weights are worked out again from these.
+  // Whether the limit or the floor changed each point's weights. Unlike follows_fit, it's false for
+  // an untrimmed near miss, so blend doesn't have to search the outline again for one of those.
   is_trimmed: List<Bool>,
+
+  // To blend a trimmed point, its untrimmed weights are worked out again from these.
   cage: Cage,
   margin: F64,
   weighting: Weighting,
 }
   where corners.size == cage.corners.size >= 3,
     weights.size == follows_fit.size == strengths.size == is_trimmed.size == points.size
-  claim every row in @weights { names_corners(row, @corners.size) and is_in_order(row) }
-  claim is_ascending(@outside)
+  claim identical(@corners, @cage.corners)
   claim @corners.all(corner => corner.is_finite()) and @points.all(point => point.is_finite())
+  claim every row in @weights { names_corners(row, @corners.size) and is_in_order(row) }
   claim every row in @weights { are_finite(row) }
   claim every strength in @strengths { 0.0 <= strength <= 1.0 }
+
+  // Just the points that have no weights are reported, once each and in order.
+  claim is_ascending(@outside)
+  claim every i in @outside { 0 <= i < @points.size }
+  claim every i, row in @weights { @outside.has(i) == row.is_empty() }
+
+  // Only trimming changes a point's weights, and it never takes them all.
   claim every i, row in @weights {
     whole = untrimmed(@cage, @points[i], @margin, @weighting).weights
     if @is_trimmed[i] { not row.is_empty() and not whole.is_empty() } else { identical(row, whole) }
+  }
+
+  // Just the trimmed points and the near misses follow the fit.
+  claim every i, point in @points {
+    @follows_fit[i] == (@is_trimmed[i] or untrimmed(@cage, point, @margin, @weighting).is_near_miss)
   }
 
 // Its private fields would otherwise stop callers from comparing bindings.
@@ -115,11 +131,15 @@ spec fn is_ascending(indexes: [Int]) -> Bool {
   every k in 1..indexes.size { indexes[k - 1] < indexes[k] }
 }
 
-// Binds points to a cage at rest. A point that has more than max_weights weights keeps only its
-// largest, which saves time and memory but bends the points less evenly. A near miss, which is a
-// point that's outside by no more than the margin, gets the weights of the nearest place on the
-// outline. With :line_of_sight, a point inside goes only by the outline that it can see. A floor
-// above 0 drops each weight that's at or below it, unless that would leave a point with none.
+// Binds points to a cage at rest.
+// - A point that has more than max_weights weights keeps only its largest.
+// - A near miss, which is a point that's outside by no more than the margin, gets the weights of
+//   the nearest place on the outline.
+// - With :line_of_sight, a point inside goes only by the outline that it can see.
+// - A floor above 0 drops each weight that's at or below it, unless that would leave a point none.
+//
+// Trimming by the limit or the floor saves memory and speeds up deform. But it bends the points
+// less evenly, and slows down both binding and blend.
 pub fn Binding.new(
   cage: Cage,
   points: [Point],
@@ -128,6 +148,7 @@ pub fn Binding.new(
   weighting: Weighting = :whole_outline,
   floor: F64 = 0.0,
 ) -> Binding fails BindingError {
+  // Only bad input is refused.
   claim succeeds
     == (max_weights >= 1
       and margin.is_finite()
@@ -145,120 +166,33 @@ pub fn Binding.new(
       or (fails :point_not_finite(i) and is_not_finite_at(points, i))
   }
 
+  // The binding keeps what it was given.
   claim if succeeds {
-    identical(result.points, points) and identical(result.corners, cage.corners)
+    identical(result.points, points)
+      and identical((result.cage, result.margin, result.weighting), (cage, margin, weighting))
   }
 
-  claim if succeeds {
-    identical((result.cage, result.margin, result.weighting), (cage, margin, weighting))
-  }
-
-  // A point is reported, and has no weights, exactly when it's outside and isn't a near miss.
+  // Where a point lies decides which corners it can have weights for.
   claim if succeeds {
     every i, row in result.weights {
-      row.is_empty() == (bound_at(cage, points[i], margin) is :outside)
+      location = bound_at(cage, points[i], margin)
+      suits_location(row, location, cage.corners.size, max_weights, floor)
+        and (if cage.corners.has(points[i]) { pins_to_corner(row, cage, points[i]) })
     }
   }
 
-  claim if succeeds {
-    every i, row in result.weights { result.outside.has(i) == row.is_empty() }
-  }
-
-  claim if succeeds {
-    every i in result.outside { 0 <= i < points.size }
-  }
-
+  // The limit and the floor decide which of its untrimmed weights it keeps, and its strength.
   claim if succeeds {
     every i, row in result.weights {
-      row.size <= max_weights
-        and (if cage.corners.has(points[i]) {
-          row.size == 1 and row[0].value == 1.0 and cage.corners[row[0].corner] == points[i]
-        })
-        and (if bound_at(cage, points[i], margin) is not :inside { row.size <= 2 })
-    }
-  }
-
-  // With no floor, a point has all its weights if they're within the limit, and otherwise the
-  // largest.
-  claim if succeeds and floor == 0.0 {
-    every i, row in result.weights {
-      if cage.locate(points[i]) is :outside {
-        keeps_largest(row, near_miss_weights(cage, points[i], margin), max_weights)
-      } else {
-        keeps_largest(row, cage.weights_at(points[i], weighting), max_weights)
-      }
-    }
-  }
-
-  // With a floor, it has those that pass both the floor and the limit.
-  claim if succeeds and floor > 0.0 {
-    every i, row in result.weights {
-      if cage.locate(points[i]) is :outside {
-        keeps_above_floor(row, near_miss_weights(cage, points[i], margin), max_weights, floor)
-      } else {
-        keeps_above_floor(row, cage.weights_at(points[i], weighting), max_weights, floor)
-      }
-    }
-  }
-
-  // A point in the cage that isn't trimmed has its weights unchanged, whatever the floor.
-  claim if succeeds {
-    every i, row in result.weights {
-      if not result.follows_fit[i] { identical(row, cage.weights_at(points[i], weighting)) }
+      whole = untrimmed(cage, points[i], margin, weighting).weights
+      is_trimmed_from(row, whole, max_weights, floor)
+        and identical(result.strengths[i], trim(whole, max_weights, floor).strength)
+        and result.is_trimmed[i] == needs_trimming(whole, max_weights, floor)
     }
   }
 
   claim if succeeds and (weighting is :line_of_sight or floor > 0.0) {
     every row in result.weights { has_no_negative(row) }
-  }
-
-  // Just the near misses and the trimmed points follow the fit.
-  claim if succeeds {
-    every i, is_fitted in result.follows_fit {
-      if cage.locate(points[i]) is :outside {
-        is_fitted == not near_miss_weights(cage, points[i], margin).is_empty()
-      } else {
-        is_fitted == needs_trimming(cage.weights_at(points[i], weighting), max_weights, floor)
-      }
-    }
-  }
-
-  // Blending has to work out again only the weights that were trimmed.
-  claim if succeeds {
-    every i, is_trimmed in result.is_trimmed {
-      is_trimmed
-        == needs_trimming(untrimmed(cage, points[i], margin, weighting).weights, max_weights, floor)
-    }
-  }
-
-  // Each strength is the one that trim gives, and so is 1 if nothing was trimmed.
-  claim if succeeds {
-    every i, strength in result.strengths {
-      if cage.locate(points[i]) is :outside {
-        identical(
-          strength,
-          trim(near_miss_weights(cage, points[i], margin), max_weights, floor).strength,
-        )
-      } else {
-        identical(
-          strength,
-          trim(cage.weights_at(points[i], weighting), max_weights, floor).strength,
-        )
-      }
-    }
-  }
-
-  // A point that's bound at an edge has weights only for its ends, even if it's trimmed to one of
-  // them.
-  claim if succeeds {
-    every i, row in result.weights {
-      if bound_at(cage, points[i], margin) is :on_edge(edge, along) {
-        row.all(weight => weight.corner == edge or follows(weight.corner, edge, cage.corners.size))
-          and (max_weights == 1
-            or floor > 0.0
-            or is_shared_by_ends(row, edge, along, cage.corners.size))
-      }
-    }
   }
 
   if max_weights < 1 { fail :limit_too_small }
@@ -301,8 +235,9 @@ data Untrimmed { weights: List<Weight>, is_near_miss: Bool }
 fn untrimmed(cage: Cage, point: Point, margin: F64, weighting: Weighting) -> Untrimmed {
   claim if cage.locate(point) is :outside {
     identical(result.weights, near_miss_weights(cage, point, margin))
+      and result.is_near_miss == not result.weights.is_empty()
   } else {
-    identical(result.weights, cage.weights_at(point, weighting))
+    identical(result.weights, cage.weights_at(point, weighting)) and not result.is_near_miss
   }
 
   own = cage.weights_at(point, weighting)
@@ -315,6 +250,34 @@ fn untrimmed(cage: Cage, point: Point, margin: F64, weighting: Weighting) -> Unt
 // The place whose weights a point gets. The margin only matters to a point that's outside.
 spec fn bound_at(cage: Cage, point: Point, margin: F64) -> Location {
   if cage.locate(point) is :outside { near_miss(cage, point, margin) } else { cage.locate(point) }
+}
+
+// Whether a point that's bound at a location may have these weights. On an edge they're only for
+// its ends, and are for both unless the limit or the floor could have dropped one.
+spec fn suits_location(
+  row: [Weight],
+  location: Location,
+  corner_count: Int,
+  limit: Int,
+  floor: F64,
+) -> Bool {
+  match location {
+    :outside => row.size == 0
+    :inside => row.size > 0
+    :on_corner(_) => row.size == 1
+    :on_edge(edge, along) => {
+      1 <= row.size <= 2
+        and row.all(weight => weight.corner == edge or follows(weight.corner, edge, corner_count))
+        and (limit == 1 or floor > 0.0 or is_shared_by_ends(row, edge, along, corner_count))
+    }
+  }
+}
+
+// Whether a point's whole weight is on a corner that's in exactly the same place.
+spec fn pins_to_corner(row: [Weight], cage: Cage, point: Point) -> Bool {
+  require names_corners(row, cage.corners.size)
+
+  row is [only] and only.value == 1.0 and cage.corners[only.corner] == point
 }
 
 // Returns the affine map that takes the corners nearest to their moved places, by least squares.

@@ -38,6 +38,16 @@ pub type WeightLimit = Int where it >= 1
 // A weight that's at or below the floor is dropped. But a floor of 0 drops nothing.
 pub type Floor = F64 where 0.0 <= it < 1.0
 
+// Whether the right corners were kept, for a limit and a floor.
+pub spec fn is_trimmed_from(kept: [Weight], whole: [Weight], limit: Int, floor: F64) -> Bool {
+  kept.size <= limit
+    and if floor == 0.0 {
+      keeps_largest(kept, whole, limit)
+    } else {
+      keeps_above_floor(kept, whole, limit, floor)
+    }
+}
+
 spec fn has_corner(weights: [Weight], corner: Int) -> Bool {
   any weight in weights { weight.corner == corner }
 }
@@ -53,7 +63,7 @@ spec fn makes_the_cut(weight: Weight, whole: [Weight], limit: Int) -> Bool {
 
 // Whether just the weights that make the cut were kept. If none does, as when the largest all tie,
 // the limit is filled anyway. In neither case was a weight dropped for a smaller one.
-pub spec fn keeps_largest(kept: [Weight], whole: [Weight], limit: Int) -> Bool {
+spec fn keeps_largest(kept: [Weight], whole: [Weight], limit: Int) -> Bool {
   if whole.size <= limit { return identical(kept, whole) }
 
   is_right_cut = if any weight in whole { makes_the_cut(weight, whole, limit) } {
@@ -77,7 +87,7 @@ spec fn drops_no_larger(kept: [Weight], whole: [Weight]) -> Bool {
 
 // Whether just the weights that pass both the limit and a floor above 0 were kept. If none is above
 // the floor, one of the largest is kept anyway.
-pub spec fn keeps_above_floor(kept: [Weight], whole: [Weight], limit: Int, floor: F64) -> Bool {
+spec fn keeps_above_floor(kept: [Weight], whole: [Weight], limit: Int, floor: F64) -> Bool {
   above = count_above(whole, floor)
   if above == 0 {
     return kept.size == min(whole.size, 1) and drops_no_larger(kept, whole)
