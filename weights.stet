@@ -130,9 +130,12 @@ pub data Trimmed { weights: List<Weight>, strength: F64 }
 // Whether there are too many weights, or the floor drops or fades one.
 pub fn needs_trimming(weights: [Weight], limit: WeightLimit, floor: Floor) -> Bool {
   weights.size > limit
-    or (floor > 0.0
-      and weights.any(weight => weight.value <= floor or weight.value < min(2.0 * floor, 1.0)))
+    or (floor > 0.0 and weights.any(weight => weight.value - floor < fade_width(floor)))
 }
+
+// How far above the floor a weight is still faded. Fading ends at twice the floor, or at 1 if
+// that's less, so that a point on a corner keeps its full strength.
+fn fade_width(floor: Floor) -> F64 { min(floor, 1.0 - floor) }
 
 // Cuts weights that add up to 1 down to those that pass the limit and the floor, which are positive
 // and still add up to 1. The result is in order of corner, and is never cut down to nothing.
@@ -168,7 +171,7 @@ pub fn trim(take weights: List<Weight>, limit: WeightLimit, floor: Floor = 0.0) 
 // keeps the largest.
 fn trim_to_floor(weights: [Weight], limit: WeightLimit, floor: Floor) -> Trimmed {
   proved require is_in_order(weights), are_finite(weights), weights.size > 0
-  proved require count_above(weights, floor) <= limit
+  proved require floor > 0.0, count_above(weights, floor) <= limit
 
   claim 1 <= result.weights.size <= min(weights.size, limit)
   claim is_in_order(result.weights) and are_finite(result.weights)
@@ -211,12 +214,14 @@ fn trim_to_floor(weights: [Weight], limit: WeightLimit, floor: Floor) -> Trimmed
 }
 
 // The most that a weight may count for, so that it fades to 0 at the floor and nothing tears there.
-// The ramp catches up with the weight at twice the floor, or at 1 if that's less, so a point on a
-// corner keeps its full strength.
+// It's a straight line, which catches up with the weight where fading ends.
 fn ramp(value: F64, floor: Floor) -> F64 {
+  proved require floor > 0.0
+
   claim if value > floor { result > 0.0 }
 
-  (value - floor) / min(0.5, 1.0 - floor)
+  width = fade_width(floor)
+  (value - floor) / (width / (floor + width))
 }
 
 // Keeps the largest few weights.
