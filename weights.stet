@@ -52,6 +52,10 @@ spec fn has_corner(weights: [Weight], corner: Int) -> Bool {
   any weight in weights { weight.corner == corner }
 }
 
+spec fn adds_no_corner(kept: [Weight], whole: [Weight]) -> Bool {
+  every weight in kept { has_corner(whole, weight.corner) }
+}
+
 spec fn count_at_least(weights: [Weight], value: F64) -> Int {
   weights.count(weight => weight.value >= value)
 }
@@ -143,14 +147,10 @@ pub fn trim(take weights: List<Weight>, limit: WeightLimit, floor: Floor = 0.0) 
   proved require is_in_order(weights), are_finite(weights)
 
   claim result.weights.size <= limit and is_in_order(result.weights) and are_finite(result.weights)
-  claim every weight in result.weights {
-    any other in old weights { other.corner == weight.corner }
-  }
-
+  claim adds_no_corner(result.weights, old weights)
   claim result.weights.is_empty() == (old weights).is_empty()
   claim result.weights.size <= (old weights).size
-  claim if floor == 0.0 { keeps_largest(result.weights, old weights, limit) }
-  claim if floor > 0.0 { keeps_above_floor(result.weights, old weights, limit, floor) }
+  claim is_trimmed_from(result.weights, old weights, limit, floor)
   claim if floor > 0.0 or has_no_negative(old weights) { has_no_negative(result.weights) }
   claim 0.0 <= result.strength <= 1.0
   claim if not needs_trimming(old weights, limit, floor) {
@@ -175,10 +175,7 @@ fn trim_to_floor(weights: [Weight], limit: WeightLimit, floor: Floor) -> Trimmed
 
   claim 1 <= result.weights.size <= min(weights.size, limit)
   claim is_in_order(result.weights) and are_finite(result.weights)
-  claim every weight in result.weights {
-    any other in weights { other.corner == weight.corner }
-  }
-
+  claim adds_no_corner(result.weights, weights)
   claim keeps_above_floor(result.weights, weights, limit, floor)
   claim has_no_negative(result.weights)
   claim 0.0 <= result.strength <= 1.0
@@ -190,11 +187,7 @@ fn trim_to_floor(weights: [Weight], limit: WeightLimit, floor: Floor) -> Trimmed
   }
 
   // The limit still lowers the weights, or the drawing would tear where it takes over.
-  cutoff = if weights.size > limit {
-    max(largest(weights, limit + 1)[limit].value, 0.0)
-  } else {
-    0.0
-  }
+  cutoff = if weights.size > limit { cutoff_of(largest(weights, limit + 1)) } else { 0.0 }
 
   prove 0.0 <= cutoff <= floor
   prove every weight in kept { weight.value > floor }
@@ -204,13 +197,7 @@ fn trim_to_floor(weights: [Weight], limit: WeightLimit, floor: Floor) -> Trimmed
   }
 
   prove has_no_negative(kept)
-
-  var lowered_total = 0.0
-  for weight in kept { lowered_total += weight.value }
-
-  normalize(edit kept)
-  kept.shrink_to_fit()
-  Trimmed { weights: kept, strength: min(lowered_total, 1.0) }
+  rescaled(kept)
 }
 
 // The most that a weight may count for, so that it fades to 0 at the floor and nothing tears there.
@@ -229,10 +216,7 @@ fn trim_to_limit(weights: [Weight], limit: WeightLimit) -> Trimmed {
   proved require is_in_order(weights), are_finite(weights), weights.size > limit
 
   claim result.weights.size <= limit and is_in_order(result.weights) and are_finite(result.weights)
-  claim every weight in result.weights {
-    any other in weights { other.corner == weight.corner }
-  }
-
+  claim adds_no_corner(result.weights, weights)
   claim not result.weights.is_empty() and keeps_largest(result.weights, weights, limit)
   claim every weight in weights {
     if has_corner(result.weights, weight.corner) and count_above(weights, 0.0) > 0 {
@@ -247,7 +231,7 @@ fn trim_to_limit(weights: [Weight], limit: WeightLimit) -> Trimmed {
   claim 0.0 <= result.strength <= 1.0
 
   var kept = largest(weights, limit + 1)
-  cutoff = max(kept[limit].value, 0.0)
+  cutoff = cutoff_of(kept)
 
   // A weight is above the cutoff exactly when it's positive and at most limit are as large.
   prove every weight in weights {
@@ -277,33 +261,49 @@ fn trim_to_limit(weights: [Weight], limit: WeightLimit) -> Trimmed {
     if weight.value >= kept[0].value { count_above(weights, weight.value) == 0 }
   }
 
-  spec is_cut = kept[0].value > cutoff
+  // If the largest all tie, lowering would leave nothing. So they stay, but with no strength.
+  is_tied = kept[0].value <= cutoff
   kept.truncate(limit)
-
-  // Lowering each weight by the largest that was dropped makes it fade to 0 before another takes
-  // its place. Without that, a drawing tears along each line where the choice changes.
-  var lowered_total = 0.0
-  if kept[0].value > cutoff {
+  if not is_tied {
     kept.retain(weight => weight.value > cutoff)
     for edit weight in kept { weight.value -= cutoff }
     prove has_no_negative(kept)
-    for weight in kept { lowered_total += weight.value }
   }
 
-  prove if is_cut {
+  prove if not is_tied {
     every weight in weights { has_corner(kept, weight.corner) == (weight.value > cutoff) }
   }
 
   // Scaling and sorting don't change which corners were chosen.
   spec chosen = kept
-  normalize(edit kept)
-  kept.sort_by(weight => weight.corner)
+  var trimmed = rescaled(kept)
+  trimmed.weights.sort_by(weight => weight.corner)
   prove every weight in weights {
-    has_corner(kept, weight.corner) == has_corner(chosen, weight.corner)
+    has_corner(trimmed.weights, weight.corner) == has_corner(chosen, weight.corner)
   }
 
-  kept.shrink_to_fit()
-  Trimmed { weights: kept, strength: min(lowered_total, 1.0) }
+  if is_tied { trimmed.strength = 0.0 }
+  trimmed
+}
+
+// Takes the largest weights in order, down to the first that a limit drops, and returns how much to
+// lower the others by. That makes each fade to 0 before another takes its place. Without it, a
+// drawing tears along each line where the choice changes.
+fn cutoff_of(ranked: [Weight]) -> F64 {
+  proved require ranked.size > 0
+
+  max(ranked[ranked.size - 1].value, 0.0)
+}
+
+// Scales lowered weights back up to a total of 1. What they added up to becomes the strength.
+fn rescaled(take lowered: List<Weight>) -> Trimmed {
+  var total = 0.0
+  for weight in lowered { total += weight.value }
+  normalize(edit lowered)
+
+  // A binding keeps this list, along with any spare room in it.
+  lowered.shrink_to_fit()
+  Trimmed { weights: lowered, strength: min(total, 1.0) }
 }
 
 spec fn is_largest_first(weights: [Weight]) -> Bool {
