@@ -312,32 +312,54 @@ spec fn is_largest_first(weights: [Weight]) -> Bool {
   }
 }
 
+// Whether the best are that many of the largest weights, largest first.
+spec fn are_largest(best: [Weight], weights: [Weight], count: Int) -> Bool {
+  best.size == count >= 1
+    and has_no_repeats(best)
+    and is_largest_first(best)
+    and best.all(kept => weights.any(other => identical(other, kept)))
+    and weights.all(other => has_corner(best, other.corner) or other.value <= best[count - 1].value)
+    and every value: F64 {
+      count_at_least(best, value) == min(count, count_at_least(weights, value))
+    }
+}
+
 // Returns the largest weights, largest first. A tie goes to the one that's listed first.
 fn largest(weights: [Weight], count: Size) -> List<Weight> {
   require 1 <= count <= weights.size
 
   proved require is_in_order(weights), are_finite(weights)
 
-  claim result.size == count and has_no_repeats(result) and is_largest_first(result)
-  claim every kept in result {
-    any other in weights { identical(other, kept) }
-  }
+  claim are_largest(result, weights, count)
 
-  claim every other in weights {
-    has_corner(result, other.corner) or other.value <= result[count - 1].value
+  if count <= most_to_insert(weights.size) {
+    largest_by_inserting(weights, count)
+  } else {
+    largest_by_sorting(weights, count)
   }
+}
 
-  claim every value: F64 {
-    count_at_least(result, value) == min(count, count_at_least(weights, value))
-  }
+// Each insertion may move all the best so far, so beyond this many, sorting is quicker. The numbers
+// only affect speed. When 1,000 to 10,000 weights in no order are timed, the two ways break even at
+// about a sixteenth of them. In a smooth cage far more weights are inserted, so 500 caps what
+// each can cost. The first 16 keep the usual small limits from copying a whole row.
+fn most_to_insert(weight_count: Size) -> Size { min(16 + weight_count / 16, 500) }
 
-  // Each insertion below may move all the best so far, so for more than a few, sorting is quicker.
-  if count > min(16 + weights.size / 16, 500) {
-    var ranked = copy weights
-    ranked.sort_with((a, b) => a.value > b.value)
-    ranked.truncate(count)
-    return ranked
-  }
+fn largest_by_sorting(weights: [Weight], count: Size) -> List<Weight> {
+  proved require 1 <= count <= weights.size, is_in_order(weights), are_finite(weights)
+
+  claim are_largest(result, weights, count)
+
+  var ranked = copy weights
+  ranked.sort_with((a, b) => a.value > b.value)
+  ranked.truncate(count)
+  ranked
+}
+
+fn largest_by_inserting(weights: [Weight], count: Size) -> List<Weight> {
+  proved require 1 <= count <= weights.size, is_in_order(weights), are_finite(weights)
+
+  claim are_largest(result, weights, count)
 
   var best = List<Weight>()
   best.reserve(count)
