@@ -30,7 +30,7 @@ pub fn Cage.locate(self, point: Point) -> Location {
   at = scaled(point, @exponent)
   if not (at.x.abs() < 2.0 and at.y.abs() < 2.0) { return :outside }
 
-  (edge, contact) = @nearest_contact(at) else return if @encloses(at) { :inside } else { :outside }
+  (edge, contact) = @touched_edge(at) else return if @encloses(at) { :inside } else { :outside }
   if contact.along == 0.0 { return :on_corner(edge) }
   if contact.along == 1.0 { return :on_corner(@corner_after(edge)) }
   :on_edge(edge, contact.along)
@@ -40,8 +40,8 @@ spec fn Cage.is_touched_by(self, at: Point) -> Bool {
   any edge in @edges { edge.touched_by(at, @tolerance) }
 }
 
-// Returns the nearest edge that a scaled point touches, and where it touches.
-fn Cage.nearest_contact(self, at: Point) -> (Size, Contact)? {
+// Returns the edge that a scaled point touches, and where. If it touches several, the nearest wins.
+fn Cage.touched_edge(self, at: Point) -> (Size, Contact)? {
   claim (result is not none) == @is_touched_by(at)
   claim if result is some((edge, contact)) {
     edge < @edges.size and 0.0 <= contact.along <= 1.0 and @edges[edge].touched_by(at, @tolerance)

@@ -1,4 +1,9 @@
 // The place on the outline that stands in for a point that's outside, but within the margin.
+//
+// This search can't share `touched_edge` and `contact` with `locate`. Those run for every point, so
+// they skip at once any edge that's beyond the tolerance, and they compare what's left exactly.
+// `nearest_place` and `project` measure at any distance. They treat what differs only by rounding
+// as equal, so that rounding doesn't choose between two edges, or between an edge and its corner.
 
 part of polygon
 
@@ -30,21 +35,21 @@ fn Cage.nearest_place(self, at: Point) -> (Size, F64) {
 
   var best: Size = 0, best_place = @edges[0].from
   for i, edge in @edges {
-    place = edge.point_at(edge.nearest_along(at, @tolerance))
+    place = edge.point_at(edge.project(at, @tolerance))
     if i == 0 or is_nearer(place, best_place, at, @tolerance) { (best, best_place) = (i, place) }
   }
 
   // A corner seems as near as a place that's just past it, since the distance hardly changes there.
-  along = @edges[best].nearest_along(at, @tolerance)
+  along = @edges[best].project(at, @tolerance)
   if 0.0 < along < 1.0 { return (best, along) }
   neighbor = if along == 0.0 { @corner_before(best) } else { @corner_after(best) }
-  past = @edges[neighbor].nearest_along(at, @tolerance)
+  past = @edges[neighbor].project(at, @tolerance)
   if 0.0 < past < 1.0 { (neighbor, past) } else { (best, along) }
 }
 
-// Returns the fraction of the way along the edge that's nearest to a point. Within the tolerance of
-// an end, that's exactly 0 or 1.
-fn Edge.nearest_along(self, at: Point, tolerance: F64) -> F64 {
+// Returns the fraction of the way along the edge that's nearest to a point, however far off it is.
+// Within the tolerance of an end, that's exactly 0 or 1.
+fn Edge.project(self, at: Point, tolerance: F64) -> F64 {
   direction = @to - @from
   reach = direction.dot(at - @from)
   if reach <= tolerance * @length { return 0.0 }

@@ -182,7 +182,7 @@ fn Edge.starts_near(self, other: Edge, tolerance: F64) -> Bool {
   (@from - other.from).length() <= tolerance
 }
 
-// The point of an edge that's nearest to some other, as a fraction of the way along the edge.
+// Where a point touches an edge, as a fraction of the way along it, and by how much it misses.
 data Contact { along: F64, distance: F64 }
 
 // Returns none if the point is further from the edge than the tolerance.

@@ -20,17 +20,42 @@ pub fn Cage.weights_at(self, point: Point, weighting: Weighting = :whole_outline
     are_all_in_sight(result, @edges, scaled(point, @exponent))
   }
 
-  @weights_for(@locate(point), point, weighting)
+  location = @locate(point)
+  if location is not :inside { return @outline_weights(location) }
+
+  match weighting {
+    :whole_outline => mean_value_weights(@edges, scaled(point, @exponent))
+    :line_of_sight => weights_in_sight(@edges, scaled(point, @exponent))
+  }
 }
 
 // Takes a point that's outside, and returns the weights of the nearest place on the outline, or
 // none if that's further away than the margin.
 pub fn near_miss_weights(cage: Cage, point: Point, margin: F64) -> List<Weight> {
   claim names_corners(result, cage.corners.size) and is_in_order(result) and are_finite(result)
-  claim are_weights_for(result, near_miss(cage, point, margin), :whole_outline, cage.corners.size)
+  claim are_outline_weights(result, near_miss(cage, point, margin), cage.corners.size)
   claim are_positive(result)
 
-  cage.weights_for(near_miss(cage, point, margin), point, :whole_outline)
+  cage.outline_weights(near_miss(cage, point, margin))
+}
+
+// Returns the weights of a corner or a place on an edge. Any other location has none of these.
+fn Cage.outline_weights(self, location: Location) -> List<Weight> {
+  proved require if location is :on_corner(corner) { corner < @corners.size }
+  proved require if location is :on_edge(edge, along) { edge < @corners.size and 0.0 < along < 1.0 }
+
+  claim names_corners(result, @corners.size) and is_in_order(result) and are_finite(result)
+  claim are_outline_weights(result, location, @corners.size)
+
+  match location {
+    :on_corner(corner) => [Weight { corner, value: 1.0 }]
+    :on_edge(edge, along) => {
+      from = Weight { corner: edge, value: 1.0 - along }
+      to = Weight { corner: @corner_after(edge), value: along }
+      if from.corner < to.corner { [from, to] } else { [to, from] }
+    }
+    :outside | :inside => []
+  }
 }
 
 spec fn are_weights_for(
@@ -40,36 +65,17 @@ spec fn are_weights_for(
   corner_count: Int,
 ) -> Bool {
   match location {
-    :outside => weights.size == 0
-    :on_corner(corner) => weights is [only] and only.corner == corner and only.value == 1.0
-    :on_edge(edge, along) => is_shared_by_ends(weights, edge, along, corner_count)
     :inside if weighting is :line_of_sight => weights.size > 0 and are_positive(weights)
     :inside => weights.size == corner_count and every i, weight in weights { weight.corner == i }
+    else => are_outline_weights(weights, location, corner_count)
   }
 }
 
-fn Cage.weights_for(self, location: Location, point: Point, weighting: Weighting) -> List<Weight> {
-  proved require if location is :on_corner(corner) { corner < @corners.size }
-  proved require if location is :on_edge(edge, along) { edge < @corners.size and 0.0 < along < 1.0 }
-
-  claim names_corners(result, @corners.size) and is_in_order(result) and are_finite(result)
-  claim are_weights_for(result, location, weighting, @corners.size)
-  claim if weighting is :line_of_sight and location is :inside {
-    are_all_in_sight(result, @edges, scaled(point, @exponent))
-  }
-
+spec fn are_outline_weights(weights: [Weight], location: Location, corner_count: Int) -> Bool {
   match location {
-    :outside => []
-    :on_corner(corner) => [Weight { corner, value: 1.0 }]
-    :on_edge(edge, along) => {
-      from = Weight { corner: edge, value: 1.0 - along }
-      to = Weight { corner: @corner_after(edge), value: along }
-      if from.corner < to.corner { [from, to] } else { [to, from] }
-    }
-    :inside => match weighting {
-      :whole_outline => mean_value_weights(@edges, scaled(point, @exponent))
-      :line_of_sight => weights_in_sight(@edges, scaled(point, @exponent))
-    }
+    :on_corner(corner) => weights is [only] and only.corner == corner and only.value == 1.0
+    :on_edge(edge, along) => is_shared_by_ends(weights, edge, along, corner_count)
+    :outside | :inside => weights.size == 0
   }
 }
 
