@@ -32,7 +32,7 @@ pub fn Cage.locate(self, point: Point) -> Location {
 
   (edge, contact) = @touched_edge(at) else return if @encloses(at) { :inside } else { :outside }
   if contact.along == 0.0 { return :on_corner(edge) }
-  if contact.along == 1.0 { return :on_corner(@corner_after(edge)) }
+  if contact.along == 1.0 { return :on_corner(index_after(edge, @edges.size)) }
   :on_edge(edge, contact.along)
 }
 

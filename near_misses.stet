@@ -25,7 +25,7 @@ pub fn near_miss(cage: Cage, point: Point, margin: F64) -> Location {
   if gap.x.hypot(gap.y) - margin > tolerance { return :outside }
 
   if 0.0 < along < 1.0 { return :on_edge(edge, along) }
-  :on_corner(if along == 0.0 { edge } else { cage.corner_after(edge) })
+  :on_corner(if along == 0.0 { edge } else { index_after(edge, cage.edges.size) })
 }
 
 // Returns the edge that's nearest to a scaled point, and the nearest fraction of the way along it.
@@ -42,7 +42,8 @@ fn Cage.nearest_place(self, at: Point) -> (Size, F64) {
   // A corner seems as near as a place that's just past it, since the distance hardly changes there.
   along = @edges[best].project(at, @tolerance)
   if 0.0 < along < 1.0 { return (best, along) }
-  neighbor = if along == 0.0 { @corner_before(best) } else { @corner_after(best) }
+  count = @edges.size
+  neighbor = if along == 0.0 { index_before(best, count) } else { index_after(best, count) }
   past = @edges[neighbor].project(at, @tolerance)
   if 0.0 < past < 1.0 { (neighbor, past) } else { (best, along) }
 }

@@ -48,6 +48,25 @@ Cage is Equal
 
 data Edge { from: Point, to: Point, length: F64 }
 
+// The next corner or edge, on the way around that many.
+fn index_after(index: Size, count: Size) -> Size {
+  proved require index < count
+
+  if index + 1 == count { 0 } else { index + 1 }
+}
+
+fn index_before(index: Size, count: Size) -> Size {
+  proved require index < count
+
+  if index == 0 { count - 1 } else { index - 1 }
+}
+
+// Whether one corner or edge comes straight after another, on the way around that many. Claims
+// use this and not index_after, so that they would catch a slip there.
+pub spec fn follows(next: Int, previous: Int, count: Int) -> Bool {
+  next == if previous == count - 1 { 0 } else { previous + 1 }
+}
+
 // Whether edge i runs from corner i to the next.
 spec fn joins_corners(edges: [Edge], corners: [Point], exponent: Int) -> Bool {
   edges.size == corners.size and every i, edge in edges {
@@ -97,7 +116,7 @@ fn scaled_edges(corners: [Point]) -> List<Edge> {
   exponent = scale_exponent(corners)
   List.filled_by(corners.size, i => {
     from = scaled(corners[i], exponent)
-    to = scaled(corners[(i + 1) % corners.size], exponent)
+    to = scaled(corners[index_after(i, corners.size)], exponent)
     Edge { from, to, length: (to - from).length() }
   })
 }
@@ -126,21 +145,6 @@ spec fn edges_meet(edges: [Edge], i: Int, j: Int, tolerance: F64) -> Bool {
     or (not i_leads and not j_leads and edges[i].crosses(edges[j]))
 }
 
-// Whether one corner or edge comes straight after another, on the way around that many.
-pub spec fn follows(next: Int, previous: Int, count: Int) -> Bool {
-  next == if previous == count - 1 { 0 } else { previous + 1 }
-}
-
-fn Cage.corner_after(self, corner: Size) -> Size {
-  require corner < @corners.size
-
-  if corner + 1 == @corners.size { 0 } else { corner + 1 }
-}
-
-fn Cage.corner_before(self, corner: Size) -> Size {
-  if corner == 0 { @corners.size - 1 } else { corner - 1 }
-}
-
 fn check_simple(edges: [Edge], tolerance: F64) fails CageError {
   claim succeeds == is_flawless(edges, tolerance)
   claim if fails { fails :repeated_corner(_, _) | :edges_meet(_, _) }
@@ -166,7 +170,8 @@ fn check_simple(edges: [Edge], tolerance: F64) fails CageError {
     for i, earlier in edges[..j] {
       invariant every a in 0..i { not edges_meet(edges, a, j, tolerance) }
 
-      // Neighbors share a corner, which doesn't count as touching.
+      // Neighbors share a corner, which doesn't count as touching. Since i is below j, these
+      // don't need index_after, which would slow this loop by a sixth.
       is_next = j == i + 1
       is_previous = i == 0 and j == edges.size - 1
       if (not is_next and earlier.touched_by(later.from, tolerance))

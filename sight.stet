@@ -45,7 +45,7 @@ fn weights_in_sight(edges: [Edge], at: Point) -> List<Weight> {
     for ray in [from.offset, to.offset] {
       (at_start, at_end) = edge.shares(at, ray) else continue
       totals[stretch.edge].value += tangent * at_start
-      totals[(stretch.edge + 1) % edges.size].value += tangent * at_end
+      totals[index_after(stretch.edge, edges.size)].value += tangent * at_end
     }
   }
 
@@ -132,7 +132,7 @@ fn stretches_in_sight(edges: [Edge], at: Point) -> List<Stretch> {
     invariant if progress is :hidden(pocket) { -step <= pocket.laps <= step }
 
     previous = edges[index]
-    index = if index + 1 == edges.size { 0 } else { index + 1 }
+    index = index_after(index, edges.size)
     edge = edges[index]
     is_onward = eye.turns_onward(edge.from, edge.to)
     end = seen[last_index(seen)].to

@@ -51,7 +51,7 @@ fn Cage.outline_weights(self, location: Location) -> List<Weight> {
     :on_corner(corner) => [Weight { corner, value: 1.0 }]
     :on_edge(edge, along) => {
       from = Weight { corner: edge, value: 1.0 - along }
-      to = Weight { corner: @corner_after(edge), value: along }
+      to = Weight { corner: index_after(edge, @edges.size), value: along }
       if from.corner < to.corner { [from, to] } else { [to, from] }
     }
     :outside | :inside => []
